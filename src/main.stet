@@ -8,10 +8,16 @@ import server/auth
 import server/config
 import server/http
 import server/members
+import server/private_rows
 import server/saved_state
+import ./access
 import ./accounts
 import ./notebooks
 import ./state { database }
+
+// A notebook's rows can only be read for someone on its team. That takes this claim, and the claims
+// on these two functions.
+claim never uses private_rows.read_as except [access.viewer_for, access.writer_for]
 
 fn add_routes(edit router: http.Router<Text>) {
   accounts.add_routes(edit router)

@@ -1,4 +1,5 @@
 // These tests run the real server on a simulated network, disk and clock.
+import json
 import server/scenarios { TestClient, anonymous, as_user }
 
 fn with_server(scenario: fn()) { scenarios.run(main, scenario) }
@@ -13,5 +14,35 @@ test "a member can make a notebook, which needs a title" with scenarios {
     expect ann.post("/notebooks", `{"title":"Sales"}`).text_at("title") == "Sales"
     expect ann.post("/notebooks", `{"title":""}`).status() == 400
     expect anonymous().post("/notebooks", `{"title":"Sales"}`).status() == 401
+  })
+}
+
+// Returns the new notebook's path.
+fn new_notebook(owner: TestClient, title: Str = "Sales") -> Text {
+  id = owner.post("/notebooks", json.object().put("title", title).finish()).text_at("id")
+  "/notebooks/{id}"
+}
+
+test "members list their own notebooks, a page at a time" with scenarios {
+  with_server(() => {
+    (ann, bo) = (sign_up("ann"), sign_up("bo"))
+    for title in ["One", "Two", "Three"] { _ = new_notebook(ann, title) }
+    first = ann.get("/notebooks?limit=2")
+    expect first.int_at("notebooks.size") == 2 and first.text_at("notebooks.0.role") == "owner"
+    second = ann.get("/notebooks?limit=2&from={first.text_at("next")}")
+    expect second.text_at("notebooks.0.title") == "Three" and second.json_at("next") == "null"
+    expect bo.get("/notebooks").int_at("notebooks.size") == 0
+  })
+}
+
+test "a member owns up to 100 notebooks, and deleting one makes room" with scenarios {
+  with_server(() => {
+    (ann, bo) = (sign_up("ann"), sign_up("bo"))
+    paths = List.filled_by(100, _ => new_notebook(ann))
+    expect ann.post("/notebooks", `{"title":"More"}`).status() == 409
+    expect bo.delete(paths[0]).status() == 404
+    expect ann.delete(paths[0]).status() == 204
+    expect ann.delete(paths[0]).status() == 404
+    expect ann.post("/notebooks", `{"title":"More"}`).status() == 201
   })
 }

@@ -3,17 +3,49 @@ import json { Json }
 import server/http { Created, Reply, Request, Response, SignedIn }
 import server/private_rows { Private }
 import server/verbs { Verbs }
-import ./state { database, Heading, Title }
+import ./access
+import ./state { database, Heading, Role, Title }
 
-pub fn add_routes(edit router: http.Router<Text>) { router.write("POST /notebooks", create) }
+pub fn add_routes(edit router: http.Router<Text>) {
+  router.write("POST /notebooks", create)
+  router.read("GET /notebooks", list)
+  router.write("DELETE /notebooks/:id", delete)
+}
 
 data NewNotebook is Json { title: Title }
-data Summary is Json { id: Text, title: Text }
+data Summary is Json { id: Text, title: Text, role: Role }
 
 fn create(caller: SignedIn<Text>, request: Request, new: NewNotebook) -> Response {
   database.write(request, caller, (state, tx) => {
     id = tx.new_id()
     state.notebooks.insert(id, Private(id, Heading { title: new.title }))
-    Created(Summary { id, title: new.title }).respond()
+    state.roles.insert((id, tx.user_id), :owner)
+    Created(Summary { id, title: new.title, role: :owner }).respond()
+  })
+}
+
+type PageSize = Int where 1 <= it <= 200
+data WantedPage is http.Query { from: Text = "", limit: PageSize = 50 }
+
+data SummaryPage { notebooks: List<Summary>, next: Text? }
+SummaryPage is Json { writes_null = true }
+
+fn list(caller: SignedIn<Text>, request: Request, wanted: WantedPage) -> SummaryPage {
+  database.read(request, state => {
+    roles = state.roles.all_with_key(it => it.member, caller.id)
+    page = roles.page(wanted.from, wanted.limit, ((id, _), role) => {
+      viewer = access.viewer_for(state, caller, id, :see)
+      Summary { id, title: viewer.heading(state).title, role }
+    })
+
+    SummaryPage { notebooks: page.items, next: page.next }
+  })
+}
+
+fn delete(caller: SignedIn<Text>, request: Request, id: Str) -> Response {
+  database.write(request, caller, (state, tx) => {
+    _ = access.writer_for(state, tx, id, :manage)
+    state.remove_notebook(id)
+    http.empty(204)
   })
 }

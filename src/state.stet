@@ -1,18 +1,48 @@
 // The stored data, and the rules that it follows. Rows are kept in memory, and each change is
 // synced to a log on disk before its response is sent.
+import json { Json }
 import server/private_rows { Private }
 import server/saved_state { Tx }
 import server/store
+
+const max_notebooks_owned = 100
 
 pub type Title = Text where 1 <= it.char_count() <= 200
 
 pub data Heading { title: Title }
 
-// Each `Private` row is owned by its notebook's id, and can only be read through access.stet.
-pub type State { pub notebooks: store.Table<Text, Private<Heading>> = store.Table() }
+pub type Role = owner | editor | reader
+pub Role is Json
+
+pub data RoleIndexes { member: store.Index<Text>, owner: store.Index<Text> }
+
+pub RoleIndexes is store.Indexes<(Text, Text), Role> {
+  fn add_keys(edit self, key: (Text, Text), role: Role) {
+    @member.add(key.1)
+    if role is :owner { @owner.add(key.1) }
+  }
+}
+
+// Every key begins with a notebook's id. That id also owns each `Private` row, which can only be
+// read through access.stet.
+pub type State {
+  pub notebooks: store.Table<Text, Private<Heading>> = store.Table(),
+  pub roles: store.Table<(Text, Text), Role, store.InMemory, RoleIndexes> = store.Table(),
+}
+
 pub State is store.Tables
 
 pub const database = saved_state.Database<State>.new()
+
+pub fn State.role(self, notebook_id: Str, member_id: Str) -> Role? {
+  @roles.get((notebook_id, member_id))
+}
+
+pub fn State.remove_notebook(edit self, id: Str) {
+  State { notebooks: _, roles: _ } = self  // A new table won't compile until it's listed here.
+  @notebooks.remove(id)
+  _ = @roles.remove_range(:under(id))
+}
 
 pub State is saved_state.Stored {
   keeps_members = true
@@ -20,9 +50,25 @@ pub State is saved_state.Stored {
   // This runs after every change, whichever route made it. If a rule is broken, nothing is saved.
   fn rules(before: State, after: State, edit tx: Tx) {
     // A new table won't compile until it's listed here.
-    State { notebooks } = after
+    State { notebooks, roles } = after
+    user = tx.user_id
 
     is_filed = notebooks.all_changes(before.notebooks, (id, _, row) => (row?.owner else id) == id)
     tx.guard_rule("a row belongs to the notebook in its key", is_filed)
+
+    by_owner = notebooks.all_changes(before.notebooks, (id, was, row) => {
+      (was is not none and row is not none)
+        or before.role(id, user) == :owner
+        or (was is none and after.role(id, user) == :owner)
+    })
+
+    tx.guard_rule("only its owner makes or deletes a notebook", by_owner)
+
+    owned = roles.count_by(it => it.owner, user)
+    tx.guard_rule(
+      "a member owns a limited number of notebooks",
+      owned <= max_notebooks_owned,
+      message: "You own too many notebooks.",
+    )
   }
 }

@@ -1,0 +1,57 @@
+// Who may do what. Handlers look inside a notebook's rows only through a Viewer, and don't test the
+// caller's role themselves.
+import error
+import server/http { SignedIn }
+import server/private_rows { Private, Reader }
+import server/saved_state { Tx }
+import ./state { Heading, Role, State }
+
+pub type Action = see | change | manage
+
+table may(role: Role, action: Action) -> Bool {
+  :owner  | _               => true
+  :editor | :see or :change => true
+  :reader | :see            => true
+  _       | _               => false
+}
+
+// A member of one notebook's team.
+pub check Viewer { reader: Reader, pub readonly role: Role }
+
+// Lets the caller in for a read.
+pub fn viewer_for(state: State, caller: SignedIn<Text>, id: Str, action: Action) -> Viewer {
+  claim if succeeds {
+    result.reader.owner == id and state.role(id, caller.id) is not none
+  }
+
+  Viewer { role: permitted_role(state, caller.id, id, action), reader: private_rows.read_as(id) }
+}
+
+// Lets in whoever a change is made for, which a handler can't set.
+pub fn writer_for(state: State, tx: Tx, id: Str, action: Action) -> Viewer {
+  claim if succeeds {
+    result.reader.owner == id and state.role(id, tx.user_id) is not none
+  }
+
+  Viewer { role: permitted_role(state, tx.user_id, id, action), reader: private_rows.read_as(id) }
+}
+
+// Someone who isn't on the team gets 404, as if the notebook didn't exist.
+fn permitted_role(state: State, member_id: Str, id: Str, action: Action) -> Role {
+  role = error.found(state.role(id, member_id))
+  if not may(role, action) {
+    fail error.forbidden("your role doesn't allow that", code: "not_allowed")
+  }
+
+  role
+}
+
+pub fn Viewer.notebook_id(self) -> Str { @reader.owner }
+
+pub fn Viewer.open<T: Copy + Owned>(self, row: Private<T>) -> T {
+  row.read(@reader) else panic("a row belongs to the notebook in its key")
+}
+
+pub fn Viewer.heading(self, state: State) -> Heading {
+  @open(state.notebooks.get(@notebook_id()) else panic("a role goes when its notebook does"))
+}

@@ -1,0 +1,43 @@
+// These tests break each rule in `State.rules` on purpose. The routes never do, so nothing else
+// would notice if a rule were weakened or removed.
+
+fn add_notebook(edit state: State, id: Str, owner: Str) {
+  state.notebooks.insert(id, Private(id, Heading { title: "Sales" }))
+  state.roles.insert((id, owner), :owner)
+}
+
+// Ann owns notebook "n", which Ed edits and Rea reads.
+fn team_state() -> State {
+  var state = State {}
+  add_notebook(edit state, "n", "ann")
+  state.roles.insert(("n", "ed"), :editor)
+  state.roles.insert(("n", "rea"), :reader)
+  state
+}
+
+fn is_allowed(user_id: Str, make_edit: fn(edit State)) -> Bool {
+  before = team_state()
+  var after = copy before, tx = saved_state.fake_tx(user_id, Moment.epoch())
+  make_edit(edit after)
+  saved_state.run_rules(before, after, edit tx)
+  tx.broken_rule is none
+}
+
+test "a row belongs to the notebook in its key" {
+  heading = Private("other", Heading { title: "Sales" })
+  expect not is_allowed("ann", state => state.notebooks.put("n", heading))
+}
+
+test "only its owner makes or deletes a notebook" {
+  expect is_allowed("ed", state => add_notebook(edit state, "new", "ed"))
+  expect not is_allowed("ed", state => add_notebook(edit state, "new", "ann"))
+  expect is_allowed("ann", state => state.remove_notebook("n"))
+  expect not is_allowed(each("ed", "rea", "stranger"), state => state.remove_notebook("n"))
+}
+
+test "a deleted notebook leaves no rows, and takes no other's with it" {
+  var state = team_state()
+  add_notebook(edit state, "n2", "ed")
+  state.remove_notebook("n")
+  expect state.notebooks.all().keys() == ["n2"] and state.roles.all().keys() == [("n2", "ed")]
+}

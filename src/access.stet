@@ -6,13 +6,13 @@ import server/private_rows { Private, Reader }
 import server/saved_state { Tx }
 import ./state { Heading, Role, State }
 
-pub type Action = see | change | manage
+pub type Action = see | leave | change | manage
 
 table may(role: Role, action: Action) -> Bool {
-  :owner  | _               => true
-  :editor | :see or :change => true
-  :reader | :see            => true
-  _       | _               => false
+  _                 | :see or :leave => true
+  :owner or :editor | :change        => true
+  :owner            | :manage        => true
+  _                 | _              => false
 }
 
 // A member of one notebook's team.

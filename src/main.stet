@@ -14,6 +14,7 @@ import ./access
 import ./accounts
 import ./notebooks
 import ./state { database }
+import ./team
 
 // A notebook's rows can only be read for someone on its team. That takes this claim, and the claims
 // on these two functions.
@@ -22,6 +23,7 @@ claim never uses private_rows.read_as except [access.viewer_for, access.writer_f
 fn add_routes(edit router: http.Router<Text>) {
   accounts.add_routes(edit router)
   notebooks.add_routes(edit router)
+  team.add_routes(edit router)
   router.health("/healthz", () => true)
 }
 

@@ -1,6 +1,6 @@
 // These tests run the real server on a simulated network, disk and clock.
 import json
-import server/scenarios { TestClient, anonymous, as_user }
+import server/scenarios { Reply, TestClient, anonymous, as_user }
 
 fn with_server(scenario: fn()) { scenarios.run(main, scenario) }
 
@@ -44,5 +44,44 @@ test "a member owns up to 100 notebooks, and deleting one makes room" with scena
     expect ann.delete(paths[0]).status() == 204
     expect ann.delete(paths[0]).status() == 404
     expect ann.post("/notebooks", `{"title":"More"}`).status() == 201
+  })
+}
+
+fn share(owner: TestClient, path: Str, name: Str, role: Str) -> Reply {
+  owner.post("{path}/members", json.object().put("name", name).put("role", role).finish())
+}
+
+test "only the owner shares a notebook, and stays its owner" with scenarios {
+  with_server(() => {
+    (ann, ed, rea) = (sign_up("ann"), sign_up("ed"), sign_up("rea"))
+    path = new_notebook(ann)
+    expect ed.get("{path}/members").status() == 404
+    expect share(ann, path, "ed", "editor").status() == 200
+    expect ed.get("/notebooks").text_at("notebooks.0.role") == "editor"
+    expect ed.get("{path}/members").int_at("members.size") == 2
+
+    expect share(ed, path, "rea", "reader").status() == 403
+    expect share(rea, path, "rea", "reader").status() == 404
+    expect ed.delete(path).status() == 403
+    expect share(ann, path, "nobody", "reader").status() == 422
+    expect share(ann, path, "ed", "owner").status() == 400
+    expect share(ann, path, "ann", "reader").status() == 409
+  })
+}
+
+test "a member can leave a team, or be removed by its owner" with scenarios {
+  with_server(() => {
+    (ann, ed, rea) = (sign_up("ann"), sign_up("ed"), sign_up("rea"))
+    path = new_notebook(ann)
+    ann_id = ann.get("{path}/members").text_at("members.0.id")
+    ed_id = share(ann, path, "ed", "editor").text_at("id")
+    rea_id = share(ann, path, "rea", "reader").text_at("id")
+
+    expect ed.delete("{path}/members/{rea_id}").status() == 403
+    expect ann.delete("{path}/members/{ann_id}").status() == 409
+    expect rea.delete("{path}/members/{rea_id}").status() == 204
+    expect ann.delete("{path}/members/{ed_id}").status() == 204
+    expect ann.delete("{path}/members/{ed_id}").status() == 404
+    for former in [ed, rea] { expect former.get("{path}/members").status() == 404 }
   })
 }

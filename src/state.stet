@@ -6,6 +6,7 @@ import server/saved_state { Tx }
 import server/store
 
 const max_notebooks_owned = 100
+const max_team_size = 500
 
 pub type Title = Text where 1 <= it.char_count() <= 200
 
@@ -63,6 +64,24 @@ pub State is saved_state.Stored {
     })
 
     tx.guard_rule("only its owner makes or deletes a notebook", by_owner)
+
+    is_shared_by_owner = roles.all_changes(before.roles, ((id, member), was, role) => {
+      before.role(id, user) == :owner
+        or (member == user and role is none)
+        or (member == user and was is none and not before.notebooks.has(id))
+    })
+
+    tx.guard_rule("only its owner changes a team, though anyone may leave", is_shared_by_owner)
+
+    owner_stays = roles.all_changes(before.roles, ((id, _), was, role) => {
+      (was == :owner) == (role == :owner) or not before.notebooks.has(id) or not notebooks.has(id)
+    })
+
+    tx.guard_rule("a notebook keeps its one owner", owner_stays)
+
+    has_room =
+      roles.all_changes(before.roles, ((id, _), _, _) => roles.count_under(id) <= max_team_size)
+    tx.guard_rule("a team's size is limited", has_room, message: "The team is too large.")
 
     owned = roles.count_by(it => it.owner, user)
     tx.guard_rule(

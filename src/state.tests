@@ -35,6 +35,24 @@ test "only its owner makes or deletes a notebook" {
   expect not is_allowed(each("ed", "rea", "stranger"), state => state.remove_notebook("n"))
 }
 
+test "only its owner changes a team, though anyone may leave" {
+  expect is_allowed("ann", state => state.roles.put(("n", "rea"), :editor))
+  expect is_allowed("rea", state => state.roles.remove(("n", "rea")))
+  expect not is_allowed(each("ed", "rea"), state => state.roles.put(("n", "rea"), :editor))
+  expect not is_allowed("ed", state => state.roles.remove(("n", "rea")))
+  expect not is_allowed("stranger", state => state.roles.put(("n", "stranger"), :reader))
+}
+
+test "a notebook keeps its one owner" {
+  expect not is_allowed("ann", state => state.roles.remove(("n", "ann")))
+  expect not is_allowed("ann", state => state.roles.put(("n", "ed"), :owner))
+}
+
+test "a team has up to 500 members" {
+  expect is_allowed("ann", state => for i in 3..500 { state.roles.put(("n", "{i}"), :reader) })
+  expect not is_allowed("ann", state => for i in 3..501 { state.roles.put(("n", "{i}"), :reader) })
+}
+
 test "a deleted notebook leaves no rows, and takes no other's with it" {
   var state = team_state()
   add_notebook(edit state, "n2", "ed")

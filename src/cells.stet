@@ -1,0 +1,57 @@
+// A cell, and how edits to it are merged.
+import ./versions { Version }
+
+pub type CellId = Text
+  where 1 <= it.size <= 64 and it.bytes.all(is_id_byte), "must be 1 to 64 letters, digits, - or _"
+
+fn is_id_byte(byte: u8) -> Bool { byte.is_letter() or byte.is_digit() or byte is '-' | '_' }
+
+// A cell has one version, unless several compete. A deleted cell keeps its place, since an offline
+// editor may yet edit it or put another after it.
+pub data Cell { id: Text, versions: List<Version> }
+
+pub fn Cell.has_conflict(self) -> Bool { @versions.size > 1 }
+
+pub fn Cell.is_deleted(self) -> Bool { @versions.all(version => version.source is none) }
+
+pub fn Cell.has_version(self, id: Str) -> Bool { @versions.any(version => version.id == id) }
+
+// Merges an edit by someone who had the versions in `base` before them.
+pub fn Cell.revise(edit self, base: [Text], take version: Version) {
+  // The edit is kept, and so is every version that its author hadn't seen.
+  claim @has_version((old version).id)
+  claim every earlier in old @versions { base.has(earlier.id) or @versions.has(earlier) }
+
+  // Nothing is made up, and an ordinary edit replaces what it was based on.
+  claim every kept in @versions { (old @versions).has(kept) or kept == old version }
+  claim if not base.has((old version).id) {
+    every kept in @versions { not base.has(kept.id) }
+  }
+
+  is_new = not @has_version(version.id)
+
+  // An editor who chose offline may have chosen a version that someone else has since dropped. Then
+  // the two choices compete, and neither wins.
+  is_contested_choice = is_new and base.has(version.id)
+  if not is_contested_choice { @drop_all_but(version.id, base) }
+  if is_new { @versions.push(version) }
+}
+
+// Keeps one version in place of those in `over`. Returns false if the cell doesn't have it.
+pub fn Cell.choose(edit self, keep: Str, over: [Text]) -> Bool {
+  claim result == (old self).has_version(keep)
+  claim @versions
+    == if result {
+      (old @versions).filter(version => version.id == keep or not over.has(version.id))
+    } else {
+      old @versions
+    }
+
+  if not @has_version(keep) { return false }
+  @drop_all_but(keep, over)
+  true
+}
+
+fn Cell.drop_all_but(edit self, keep: Str, seen: [Text]) {
+  @versions.retain(version => version.id == keep or not seen.has(version.id))
+}

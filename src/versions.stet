@@ -1,0 +1,43 @@
+// One version of a cell. Its id is a hash of its content, so a tablet can work it out offline, and
+// two editors who make the same edit make the same version.
+import codec
+import json { Json }
+import sha256
+
+// A name is whatever the notebook's language calls one. It has no spaces, since those separate the
+// names in a hash.
+pub type Name = Text
+  where 1 <= it.size <= 200 and it.bytes.all(byte => byte > ' '),
+    "must be 1 to 200 bytes, with no spaces"
+
+pub type Names = List<Name> where it.size <= 1000
+pub type Code = Text where it.size <= 256 << 10
+
+pub data Source { code: Code, reads: Names, defines: Names }
+pub Source is Json
+
+// A deletion is a version with no source, so that it can compete with an edit.
+pub data Version { id: Text, source: Source?, author: Text }
+
+pub const deletion_id = "deleted"
+
+pub fn written(source: Source, author: Str) -> Version {
+  tidy = Source {
+    code: source.code,
+    reads: in_order(source.reads),
+    defines: in_order(source.defines),
+  }
+
+  id = digest("{tidy.reads.join(" ")}\n{tidy.defines.join(" ")}\n{tidy.code}")
+  Version { id, source: tidy, author }
+}
+
+pub fn deletion(author: Str) -> Version { Version { id: deletion_id, source: none, author } }
+
+pub fn digest(text: Str) -> Text { codec.hex(sha256.sha256(text)) }
+
+fn in_order(names: Names) -> Names {
+  var sorted = names.sorted()
+  sorted.dedup()
+  sorted
+}

@@ -20,6 +20,10 @@ pub Source is Json
 pub data Version { id: Text, source: Source?, author: Text }
 
 pub const deletion_id = "deleted"
+pub const max_competing = 100
+
+pub type VersionId = Text where is_digest(it) or it == deletion_id, "must be a version's id"
+pub type VersionIds = List<VersionId> where 1 <= it.size <= max_competing
 
 pub fn written(source: Source, author: Str) -> Version {
   tidy = Source {
@@ -35,6 +39,10 @@ pub fn written(source: Source, author: Str) -> Version {
 pub fn deletion(author: Str) -> Version { Version { id: deletion_id, source: none, author } }
 
 pub fn digest(text: Str) -> Text { codec.hex(sha256.sha256(text)) }
+
+pub fn is_digest(text: Str) -> Bool {
+  text.size == 64 and text.bytes.all(byte => byte is '0'..='9' | 'a'..='f')
+}
 
 fn in_order(names: Names) -> Names {
   var sorted = names.sorted()

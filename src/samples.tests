@@ -1,0 +1,47 @@
+// Short ways to write changes, for the other tests.
+import ./cells { Cell, CellId }
+import ./changes { Addition, Change, Deletion, Move, Revision }
+import ./versions { Name, Source, VersionId }
+
+// Code in these tests declares its own names, as in "c = a b", which defines c and reads a and b.
+// Numbers aren't names, so "a = 1" and "a = 2" are two versions that read nothing.
+pub fn source(code: versions.Code) -> Source {
+  (left, right) = code.cut('=')
+  Source { code, reads: names_in(right else ""), defines: names_in(left) }
+}
+
+fn names_in(text: Str) -> List<Name> {
+  text.words()
+    .filter(word => word.to_int() is none)
+    .map(word => Name.of(word) else panic("not a name"))
+}
+
+pub fn version_id(code: versions.Code) -> VersionId { versions.written(source(code), "").id }
+
+pub fn add(cell: CellId, after: CellId?, code: versions.Code) -> Change {
+  :add(Addition { cell, after, source: source(code) })
+}
+
+pub fn rewrite(cell: CellId, from: versions.Code, to: versions.Code) -> Change {
+  :revise(Revision { cell, base: [version_id(from)], source: source(to) })
+}
+
+pub fn delete(cell: CellId, seen: versions.Code) -> Change {
+  :delete(Deletion { cell, base: [version_id(seen)] })
+}
+
+pub fn move(cell: CellId, after: CellId?) -> Change { :move(Move { cell, after }) }
+
+pub fn merged(cells: [Cell], made: [Change]) -> List<Cell> {
+  var after = copy cells
+  for change in made { changes.apply(edit after, change, "ann") }
+  after
+}
+
+// Makes cells "0", "1", "2" and so on, in that order.
+pub fn notebook_of(codes: [versions.Code]) -> List<Cell> {
+  List.filled_by(codes.size, at => Cell {
+    id: "{at}",
+    versions: [versions.written(source(codes[at]), "ann")],
+  })
+}

@@ -4,6 +4,7 @@ import error
 import server/http { SignedIn }
 import server/private_rows { Private, Reader }
 import server/saved_state { Tx }
+import ./cells { Cell }
 import ./state { Heading, Role, State }
 
 pub type Action = see | leave | change | manage
@@ -54,4 +55,12 @@ pub fn Viewer.open<T: Copy + Owned>(self, row: Private<T>) -> T {
 
 pub fn Viewer.heading(self, state: State) -> Heading {
   @open(state.notebooks.get(@notebook_id()) else panic("a role goes when its notebook does"))
+}
+
+// Returns the notebook's cells in order, including those that were deleted.
+pub fn Viewer.cells(self, state: State) -> List<Cell> {
+  order = @open(state.orders.get(@notebook_id()) else return [])
+  order.cell_ids.map(id => {
+    @open(state.cells.get((@notebook_id(), id)) else panic("a cell is saved along with its place"))
+  })
 }

@@ -19,6 +19,15 @@ pub data Move { cell: CellId, after: CellId? } where after != some(cell)
 
 pub data UnknownCell { id: Text }
 
+pub fn Change.cell_id(self) -> Text {
+  match self {
+    :add(Addition { cell, .. })
+      | :revise(Revision { cell, .. })
+      | :delete(Deletion { cell, .. })
+      | :move(Move { cell, .. }) => cell
+  }
+}
+
 pub fn apply(edit cells: List<Cell>, change: Change, author: Str) {
   match change {
     :add(addition) => add(edit cells, addition, author)

@@ -14,6 +14,7 @@ import ./access
 import ./accounts
 import ./notebooks
 import ./state { database }
+import ./sync
 import ./team
 
 // A notebook's rows can only be read for someone on its team. That takes this claim, and the claims
@@ -24,6 +25,7 @@ fn add_routes(edit router: http.Router<Text>) {
   accounts.add_routes(edit router)
   notebooks.add_routes(edit router)
   team.add_routes(edit router)
+  sync.add_routes(edit router)
   router.health("/healthz", () => true)
 }
 

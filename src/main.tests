@@ -1,6 +1,8 @@
 // These tests run the real server on a simulated network, disk and clock.
 import json
-import server/scenarios { Reply, TestClient, anonymous, as_user }
+import server/scenarios { Reply, TestClient, anonymous, as_user, power_loss, start }
+import ./changes { Change }
+import ./samples { add, delete, move, rewrite }
 
 fn with_server(scenario: fn()) { scenarios.run(main, scenario) }
 
@@ -83,5 +85,73 @@ test "a member can leave a team, or be removed by its owner" with scenarios {
     expect ann.delete("{path}/members/{ed_id}").status() == 204
     expect ann.delete("{path}/members/{ed_id}").status() == 404
     for former in [ed, rea] { expect former.get("{path}/members").status() == 404 }
+  })
+}
+
+fn send(editor: TestClient, path: Str, made: List<Change>) -> Reply {
+  editor.post("{path}/sync", json.object().put("changes", made).finish())
+}
+
+// Ann owns the notebook at `path`, Ed edits it and Rea reads it.
+data Team { ann: TestClient, ed: TestClient, rea: TestClient, path: Text }
+
+// The notebook starts with cells "a", "b" and "c", each of which reads from the one above.
+fn new_team() -> Team {
+  (ann, ed, rea) = (sign_up("ann"), sign_up("ed"), sign_up("rea"))
+  path = new_notebook(ann)
+  expect share(ann, path, "ed", "editor").status() == 200
+  expect share(ann, path, "rea", "reader").status() == 200
+  cells = [add("a", none, "a = 1"), add("b", "a", "b = a"), add("c", "b", "c = b")]
+  expect send(ann, path, cells).status() == 200
+  Team { ann, ed, rea, path }
+}
+
+// Returns each cell's code, with "|" between competing versions.
+fn Team.codes(self) -> List<Text> {
+  notebook = @rea.get(@path)
+  List.filled_by(notebook.int_at("cells.size"), cell => {
+    List
+      .filled_by(notebook.int_at("cells.{cell}.versions.size"), version => {
+        source = "cells.{cell}.versions.{version}.source"
+        if notebook.json_at(source) == "null" {
+          "deleted"
+        } else {
+          notebook.text_at("{source}.code")
+        }
+      })
+      .join(" | ")
+  })
+}
+
+test "offline changes are merged with the team's, and outlast a power failure" with scenarios {
+  with_server(() => {
+    team = new_team()
+    online = [rewrite("a", "a = 1", "a = 2"), move("c", none), delete("b", "b = a")]
+    expect send(team.ann, team.path, online).json_at("conflicts") == "[]"
+    expect team.codes() == ["c = b", "a = 2"]
+
+    offline = [
+      rewrite("a", "a = 1", "a = 3"),
+      rewrite("b", "b = a", "b = a 1"),
+      rewrite("c", "c = b", "c = a"),
+    ]
+    expect send(team.ed, team.path, offline).json_at("conflicts") == `["a","b"]`
+
+    power_loss()
+    start([])
+    expect team.codes() == ["c = a", "a = 2 | a = 3", "deleted | b = a 1"]
+    expect team.rea.get(team.path).text_at("cells.1.versions.1.author") == "ed"
+  })
+}
+
+test "a batch with a bad change, or from a reader, saves nothing" with scenarios {
+  with_server(() => {
+    team = new_team()
+    edited = rewrite("a", "a = 1", "a = 2")
+    refusal = send(team.ed, team.path, [edited, move("nowhere", none)])
+    expect refusal.status() == 422 and refusal.contains("change 1 ")
+    expect send(team.rea, team.path, [edited]).status() == 403
+    expect send(sign_up("stranger"), team.path, [edited]).status() == 404
+    expect team.codes() == ["a = 1", "b = a", "c = b"]
   })
 }

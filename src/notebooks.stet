@@ -5,10 +5,12 @@ import server/private_rows { Private }
 import server/verbs { Verbs }
 import ./access
 import ./state { database, Heading, Role, Title }
+import ./views { CellView }
 
 pub fn add_routes(edit router: http.Router<Text>) {
   router.write("POST /notebooks", create)
   router.read("GET /notebooks", list)
+  router.read("GET /notebooks/:id", show)
   router.write("DELETE /notebooks/:id", delete)
 }
 
@@ -39,6 +41,16 @@ fn list(caller: SignedIn<Text>, request: Request, wanted: WantedPage) -> Summary
     })
 
     SummaryPage { notebooks: page.items, next: page.next }
+  })
+}
+
+data NotebookView is Json { id: Text, title: Text, role: Role, cells: List<CellView> }
+
+fn show(caller: SignedIn<Text>, request: Request, id: Str) -> NotebookView {
+  database.read(request, state => {
+    viewer = access.viewer_for(state, caller, id, :see)
+    cells = views.cell_views(viewer.cells(state))
+    NotebookView { id, title: viewer.heading(state).title, role: viewer.role, cells }
   })
 }
 

@@ -4,6 +4,7 @@ import json { Json }
 import server/private_rows { Private }
 import server/saved_state { Tx }
 import server/store
+import ./cells { Cell }
 
 const max_notebooks_owned = 100
 const max_team_size = 500
@@ -11,6 +12,8 @@ const max_team_size = 500
 pub type Title = Text where 1 <= it.char_count() <= 200
 
 pub data Heading { title: Title }
+
+pub data Order { cell_ids: List<Text> }
 
 pub type Role = owner | editor | reader
 pub Role is Json
@@ -29,6 +32,8 @@ pub RoleIndexes is store.Indexes<(Text, Text), Role> {
 pub type State {
   pub notebooks: store.Table<Text, Private<Heading>> = store.Table(),
   pub roles: store.Table<(Text, Text), Role, store.InMemory, RoleIndexes> = store.Table(),
+  pub orders: store.Table<Text, Private<Order>> = store.Table(),
+  pub cells: store.Table<(Text, Text), Private<Cell>> = store.Table(),
 }
 
 pub State is store.Tables
@@ -39,10 +44,26 @@ pub fn State.role(self, notebook_id: Str, member_id: Str) -> Role? {
   @roles.get((notebook_id, member_id))
 }
 
+fn State.is_editor(self, notebook_id: Str, member_id: Str) -> Bool {
+  @role(notebook_id, member_id) is some(:owner | :editor)
+}
+
+// Saves the order of a notebook's cells, and those of them whose ids are in `changed`.
+pub fn State.save_cells(edit self, id: Str, cells: [Cell], changed: Set<Text>) {
+  order = Private(id, Order { cell_ids: cells.map(cell => cell.id) })
+  if @orders.get(id) != order { @orders.put(id, order) }
+  for cell in cells {
+    if changed.has(cell.id) { @cells.put((id, cell.id), Private(id, cell)) }
+  }
+}
+
 pub fn State.remove_notebook(edit self, id: Str) {
-  State { notebooks: _, roles: _ } = self  // A new table won't compile until it's listed here.
+  // A new table won't compile until it's listed here.
+  State { notebooks: _, roles: _, orders: _, cells: _ } = self
   @notebooks.remove(id)
+  @orders.remove(id)
   _ = @roles.remove_range(:under(id))
+  _ = @cells.remove_range(:under(id))
 }
 
 pub State is saved_state.Stored {
@@ -51,11 +72,18 @@ pub State is saved_state.Stored {
   // This runs after every change, whichever route made it. If a rule is broken, nothing is saved.
   fn rules(before: State, after: State, edit tx: Tx) {
     // A new table won't compile until it's listed here.
-    State { notebooks, roles } = after
+    State { notebooks, roles, orders, cells } = after
     user = tx.user_id
 
     is_filed = notebooks.all_changes(before.notebooks, (id, _, row) => (row?.owner else id) == id)
+      and orders.all_changes(before.orders, (id, _, row) => (row?.owner else id) == id)
+      and cells.all_changes(before.cells, ((id, _), _, row) => (row?.owner else id) == id)
     tx.guard_rule("a row belongs to the notebook in its key", is_filed)
+
+    by_editor = orders.all_changes(before.orders, (id, _, _) => before.is_editor(id, user))
+      and cells.all_changes(before.cells, ((id, _), _, _) => before.is_editor(id, user))
+
+    tx.guard_rule("only its editors change a notebook's cells", by_editor)
 
     by_owner = notebooks.all_changes(before.notebooks, (id, was, row) => {
       (was is not none and row is not none)

@@ -1,5 +1,6 @@
 // These tests break each rule in `State.rules` on purpose. The routes never do, so nothing else
 // would notice if a rule were weakened or removed.
+import ./samples
 
 fn add_notebook(edit state: State, id: Str, owner: Str) {
   state.notebooks.insert(id, Private(id, Heading { title: "Sales" }))
@@ -12,6 +13,7 @@ fn team_state() -> State {
   add_notebook(edit state, "n", "ann")
   state.roles.insert(("n", "ed"), :editor)
   state.roles.insert(("n", "rea"), :reader)
+  state.save_cells("n", samples.notebook_of(["a = 1", "b = a"]), Set.of(["0", "1"]))
   state
 }
 
@@ -26,6 +28,18 @@ fn is_allowed(user_id: Str, make_edit: fn(edit State)) -> Bool {
 test "a row belongs to the notebook in its key" {
   heading = Private("other", Heading { title: "Sales" })
   expect not is_allowed("ann", state => state.notebooks.put("n", heading))
+  order = Private("other", Order { cell_ids: [] })
+  expect not is_allowed("ann", state => state.orders.put("n", order))
+  cell = Private("other", samples.notebook_of(["a = 1"])[0])
+  expect not is_allowed("ann", state => state.cells.put(("n", "0"), cell))
+}
+
+test "only its editors change a notebook's cells" {
+  user = each("ann", "ed", "rea", "stranger")
+  is_editor = user is "ann" | "ed"
+  edited = samples.notebook_of(["a = 2", "b = a"])
+  expect is_allowed(user, state => state.save_cells("n", edited, Set.of(["0"]))) == is_editor
+  expect is_allowed(user, state => state.save_cells("n", edited.reversed(), Set())) == is_editor
 }
 
 test "only its owner makes or deletes a notebook" {
@@ -58,4 +72,5 @@ test "a deleted notebook leaves no rows, and takes no other's with it" {
   add_notebook(edit state, "n2", "ed")
   state.remove_notebook("n")
   expect state.notebooks.all().keys() == ["n2"] and state.roles.all().keys() == [("n2", "ed")]
+  expect state.orders.size() == 0 and state.cells.size() == 0
 }

@@ -5,6 +5,7 @@ import server/http { SignedIn }
 import server/private_rows { Private, Reader }
 import server/saved_state { Tx }
 import ./cells { Cell }
+import ./receipts { Receipt }
 import ./state { Heading, Role, State }
 
 pub type Action = see | leave | change | manage
@@ -63,4 +64,8 @@ pub fn Viewer.cells(self, state: State) -> List<Cell> {
   order.cell_ids.map(id => {
     @open(state.cells.get((@notebook_id(), id)) else panic("a cell is saved along with its place"))
   })
+}
+
+pub fn Viewer.receipt(self, state: State, member_id: Str, device: Str) -> Receipt? {
+  @open(try state.receipts.get((@notebook_id(), member_id, device)))
 }

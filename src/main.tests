@@ -1,6 +1,7 @@
 // These tests run the real server on a simulated network, disk and clock.
 import json
-import server/scenarios { Reply, TestClient, anonymous, as_user, power_loss, start }
+import tasks
+import server/scenarios { Reply, TestClient, anonymous, as_user, day, power_loss, start, wait }
 import ./changes { Change }
 import ./samples { add, delete, move, rewrite }
 
@@ -88,8 +89,20 @@ test "a member can leave a team, or be removed by its owner" with scenarios {
   })
 }
 
+fn send_from(
+  editor: TestClient,
+  path: Str,
+  device: Str,
+  sequence: Int,
+  made: List<Change>,
+) -> Reply {
+  batch = json.object().put("device", device).put("sequence", sequence).put("changes", made)
+  editor.post("{path}/sync", batch.finish())
+}
+
+// Sends the first batch of a new device.
 fn send(editor: TestClient, path: Str, made: List<Change>) -> Reply {
-  editor.post("{path}/sync", json.object().put("changes", made).finish())
+  send_from(editor, path, "device {Random.below(1 << 40)}", 1, made)
 }
 
 // Ann owns the notebook at `path`, Ed edits it and Rea reads it.
@@ -153,5 +166,66 @@ test "a batch with a bad change, or from a reader, saves nothing" with scenarios
     expect send(team.rea, team.path, [edited]).status() == 403
     expect send(sign_up("stranger"), team.path, [edited]).status() == 404
     expect team.codes() == ["a = 1", "b = a", "c = b"]
+  })
+}
+
+test "a batch that's sent again weeks later doesn't undo what came between" with scenarios {
+  with_server(() => {
+    team = new_team()
+    batch = [rewrite("a", "a = 1", "a = 2"), move("c", none)]
+    expect send_from(team.ed, team.path, "tablet", 1, batch).json_at("is_repeat") == "false"
+    expect send(team.ann, team.path, [rewrite("a", "a = 2", "a = 3"), move("c", "b")]).status()
+      == 200
+    wait(14 * day)
+    expect send_from(team.ed, team.path, "tablet", 1, batch).json_at("is_repeat") == "true"
+    expect team.codes() == ["a = 3", "b = a", "c = b"]
+  })
+}
+
+test "a batch out of sequence is refused, and each editor's devices count apart" with scenarios {
+  with_server(() => {
+    team = new_team()
+    (first, second) = (rewrite("a", "a = 1", "a = 2"), rewrite("a", "a = 2", "a = 3"))
+    expect send_from(team.ed, team.path, "tablet", 2, [second]).status() == 409
+    expect send_from(team.ed, team.path, "tablet", 1, [first]).status() == 200
+    reused = send_from(team.ed, team.path, "tablet", 1, [second])
+    expect reused.status() == 409 and reused.contains("number 2")
+    expect send_from(team.ed, team.path, "tablet", 2, [second]).status() == 200
+    expect send_from(team.ed, team.path, "tablet", 1, [first]).status() == 409
+    expect send_from(team.ann, team.path, "tablet", 1, []).status() == 200
+    expect team.codes() == ["a = 3", "b = a", "c = b"]
+  })
+}
+
+// Each of these batches edits cell "a" in two steps, so one that's saved in part or twice shows.
+fn Team.edit_from_tablet(self, number: Int) -> Reply {
+  (draft, final) = ("a = {number} 0", "a = {number} 1")
+  batch = [rewrite("a", "a = 1", draft), rewrite("a", draft, final)]
+  send_from(if number == 0 { @ann } else { @ed }, @path, "tablet {number}", 1, batch)
+}
+
+test "when several tablets sync at once, each one's edit is kept once" with scenarios {
+  with_server(() => {
+    team = new_team()
+    replies = simulate(only: [], () => tasks.map_index(4, i => team.edit_from_tablet(i % 3)))
+    expect replies.count(reply => reply.json_at("is_repeat") == "true") == 1
+    expect team.codes()[0].split_text(" | ").list().sorted() == ["a = 0 1", "a = 1 1", "a = 2 1"]
+  })
+}
+
+test "whatever fails, a batch is saved whole or not at all, and a retry saves it once"
+    with scenarios {
+  with_server(() => {
+    team = new_team()
+    replies = simulate(() => tasks.map_index(2, i => team.edit_from_tablet(i)))
+    saved = team.codes()[0]
+    for i, reply in replies {
+      is_saved = saved.contains("a = {i} 1")
+      if reply.end is :status(200) { expect is_saved }
+      expect not saved.contains("a = {i} 0")
+      expect team.edit_from_tablet(i).json_at("is_repeat") == "{is_saved}"
+    }
+
+    expect team.codes()[0].split_text(" | ").list().sorted() == ["a = 0 1", "a = 1 1"]
   })
 }

@@ -5,9 +5,11 @@ import server/private_rows { Private }
 import server/saved_state { Tx }
 import server/store
 import ./cells { Cell }
+import ./receipts { Receipt }
 
 const max_notebooks_owned = 100
 const max_team_size = 500
+const max_devices = 1000
 
 pub type Title = Text where 1 <= it.char_count() <= 200
 
@@ -34,6 +36,9 @@ pub type State {
   pub roles: store.Table<(Text, Text), Role, store.InMemory, RoleIndexes> = store.Table(),
   pub orders: store.Table<Text, Private<Order>> = store.Table(),
   pub cells: store.Table<(Text, Text), Private<Cell>> = store.Table(),
+
+  // By notebook, member and device. These outlast a role, in case the member is let back in.
+  pub receipts: store.Table<(Text, Text, Text), Private<Receipt>> = store.Table(),
 }
 
 pub State is store.Tables
@@ -59,11 +64,12 @@ pub fn State.save_cells(edit self, id: Str, cells: [Cell], changed: Set<Text>) {
 
 pub fn State.remove_notebook(edit self, id: Str) {
   // A new table won't compile until it's listed here.
-  State { notebooks: _, roles: _, orders: _, cells: _ } = self
+  State { notebooks: _, roles: _, orders: _, cells: _, receipts: _ } = self
   @notebooks.remove(id)
   @orders.remove(id)
   _ = @roles.remove_range(:under(id))
   _ = @cells.remove_range(:under(id))
+  _ = @receipts.remove_range(:under(id))
 }
 
 pub State is saved_state.Stored {
@@ -72,12 +78,13 @@ pub State is saved_state.Stored {
   // This runs after every change, whichever route made it. If a rule is broken, nothing is saved.
   fn rules(before: State, after: State, edit tx: Tx) {
     // A new table won't compile until it's listed here.
-    State { notebooks, roles, orders, cells } = after
+    State { notebooks, roles, orders, cells, receipts } = after
     user = tx.user_id
 
     is_filed = notebooks.all_changes(before.notebooks, (id, _, row) => (row?.owner else id) == id)
       and orders.all_changes(before.orders, (id, _, row) => (row?.owner else id) == id)
       and cells.all_changes(before.cells, ((id, _), _, row) => (row?.owner else id) == id)
+      and receipts.all_changes(before.receipts, ((id, _, _), _, row) => (row?.owner else id) == id)
     tx.guard_rule("a row belongs to the notebook in its key", is_filed)
 
     by_editor = orders.all_changes(before.orders, (id, _, _) => before.is_editor(id, user))
@@ -110,6 +117,16 @@ pub State is saved_state.Stored {
     has_room =
       roles.all_changes(before.roles, ((id, _), _, _) => roles.count_under(id) <= max_team_size)
     tx.guard_rule("a team's size is limited", has_room, message: "The team is too large.")
+
+    has_few_devices = receipts.all_changes(before.receipts, ((id, member, _), _, _) => {
+      receipts.count_under((id, member)) <= max_devices
+    })
+
+    tx.guard_rule(
+      "an editor's devices are limited",
+      has_few_devices,
+      message: "You have synced this notebook from too many devices.",
+    )
 
     owned = roles.count_by(it => it.owner, user)
     tx.guard_rule(

@@ -67,10 +67,22 @@ test "a team has up to 500 members" {
   expect not is_allowed("ann", state => for i in 3..501 { state.roles.put(("n", "{i}"), :reader) })
 }
 
+fn add_devices(edit state: State, count: Int) {
+  for i in 0..count {
+    state.receipts.put(("n", "ed", "{i}"), Private("n", Receipt { sequence: 1, digest: "" }))
+  }
+}
+
+test "an editor syncs a notebook from up to 1,000 devices" {
+  expect is_allowed("ed", state => add_devices(edit state, 1000))
+  expect not is_allowed("ed", state => add_devices(edit state, 1001))
+}
+
 test "a deleted notebook leaves no rows, and takes no other's with it" {
   var state = team_state()
   add_notebook(edit state, "n2", "ed")
+  add_devices(edit state, 1)
   state.remove_notebook("n")
   expect state.notebooks.all().keys() == ["n2"] and state.roles.all().keys() == [("n2", "ed")]
-  expect state.orders.size() == 0 and state.cells.size() == 0
+  expect state.orders.size() == 0 and state.cells.size() == 0 and state.receipts.size() == 0
 }

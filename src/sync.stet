@@ -2,11 +2,15 @@
 import error
 import json { Json }
 import server/http { Request, Response, SignedIn }
+import server/private_rows { Private }
+import server/rules
 import server/verbs { Verbs }
 import ./access
 import ./cells { Cell }
 import ./changes { Change, UnknownCell }
+import ./receipts { Receipt, Sequence }
 import ./state { database }
+import ./versions
 
 pub fn add_routes(edit router: http.Router<Text>) {
   router.with(http.Options { max_body: 8 << 20 }, group => {
@@ -15,18 +19,36 @@ pub fn add_routes(edit router: http.Router<Text>) {
 }
 
 type Changes = List<Change> where it.size <= 1000
-data Batch is Json { changes: Changes }
-
-data Outcome is Json { conflicts: List<Text> }
+type Device = Text where 1 <= it.size <= 64
+data Batch is Json { device: Device, sequence: Sequence, changes: Changes }
 
 fn sync(caller: SignedIn<Text>, request: Request, id: Str, batch: Batch) -> Response {
-  database.write(request, caller, (state, tx) => {
+  sent = Receipt { sequence: batch.sequence, digest: versions.digest(json.encode(batch.changes)) }
+
+  // Receipts do the job of idempotency keys here.
+  database.write(request, rules.caller(caller).ignore_idempotency_key(), (state, tx) => {
     viewer = access.writer_for(state, tx, id, :change)
-    author = tx.members.get(tx.user_id) else panic("accounts are never removed")
+    last = viewer.receipt(state, tx.user_id, batch.device)
     var cells = viewer.cells(state)
-    merge(edit cells, batch.changes, author.name)
-    state.save_cells(id, cells, Set.of(batch.changes.map(change => change.cell_id())))
-    http.json_of(200, outcome(cells))
+    arrival = receipts.arrival(last, sent)
+    match arrival {
+      :next => {
+        author = tx.members.get(tx.user_id) else panic("accounts are never removed")
+        merge(edit cells, batch.changes, author.name)
+        state.save_cells(id, cells, Set.of(batch.changes.map(change => change.cell_id())))
+        state.receipts.put((id, tx.user_id, batch.device), Private(id, sent))
+      }
+      :repeat => {}
+      :out_of_sequence => {
+        expected = (last?.sequence else 0) + 1
+        fail error.conflict(
+          "this device's next batch is number {expected}",
+          code: "out_of_sequence",
+        )
+      }
+    }
+
+    http.json_of(200, outcome(cells, arrival is :repeat))
   })
 }
 
@@ -42,8 +64,11 @@ fn merge(edit cells: List<Cell>, made: [Change], author: Str) {
   }
 }
 
-fn outcome(cells: [Cell]) -> Outcome {
+data Outcome is Json { is_repeat: Bool, conflicts: List<Text> }
+
+fn outcome(cells: [Cell], is_repeat: Bool) -> Outcome {
   Outcome {
+    is_repeat,
     conflicts: cells.filter_map(cell => if cell.has_conflict() { some(cell.id) } else { none }),
   }
 }

@@ -3,7 +3,8 @@ import json
 import tasks
 import server/scenarios { Reply, TestClient, anonymous, as_user, day, power_loss, start, wait }
 import ./changes { Change }
-import ./samples { add, delete, move, rewrite }
+import ./samples { add, delete, move, rewrite, version_id }
+import ./versions { Code }
 
 fn with_server(scenario: fn()) { scenarios.run(main, scenario) }
 
@@ -227,5 +228,43 @@ test "whatever fails, a batch is saved whole or not at all, and a retry saves it
     }
 
     expect team.codes()[0].split_text(" | ").list().sorted() == ["a = 0 1", "a = 1 1"]
+  })
+}
+
+fn choose(editor: TestClient, path: Str, cell: Str, keep: Code, over: Code) -> Reply {
+  choice = json.object().put("keep", version_id(keep)).put("over", [version_id(over)])
+  editor.post("{path}/cells/{cell}/choice", choice.finish())
+}
+
+// Leaves cell "a" with the versions "a = 2" and "a = 3".
+fn Team.disagree(self) {
+  expect send(@ann, @path, [rewrite("a", "a = 1", "a = 2")]).status() == 200
+  expect send(@ed, @path, [rewrite("a", "a = 1", "a = 3")]).status() == 200
+}
+
+test "an editor chooses between competing versions, and a reader can't" with scenarios {
+  with_server(() => {
+    team = new_team()
+    team.disagree()
+    expect choose(team.rea, team.path, "a", "a = 2", "a = 3").status() == 403
+    expect choose(team.ed, team.path, "nowhere", "a = 2", "a = 3").status() == 404
+    expect choose(team.ed, team.path, "a", "a = 1", "a = 3").status() == 409
+    expect team.codes()[0] == "a = 2 | a = 3"
+    expect choose(team.ed, team.path, "a", "a = 2", "a = 3").status() == 204
+    expect team.codes()[0] == "a = 2"
+  })
+}
+
+test "of two opposite choices at once, one is saved and the other is refused" with scenarios {
+  with_server(() => {
+    team = new_team()
+    team.disagree()
+    codes: List<Code> = ["a = 2", "a = 3"]
+    statuses = simulate(only: [], () => tasks.map_index(2, i => {
+      choose(team.ed, team.path, "a", codes[i], codes[1 - i]).status()
+    }))
+
+    expect statuses.sorted() == [204, 409]
+    expect team.codes()[0] == codes[if statuses[0] == 204 { 0 } else { 1 }]
   })
 }

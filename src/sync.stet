@@ -1,4 +1,5 @@
-// The route by which a tablet sends what its editor did offline.
+// The routes that change cells: a tablet sends what its editor did offline, or an editor settles a
+// conflict.
 import error
 import json { Json }
 import server/http { Request, Response, SignedIn }
@@ -10,11 +11,12 @@ import ./cells { Cell }
 import ./changes { Change, UnknownCell }
 import ./receipts { Receipt, Sequence }
 import ./state { database }
-import ./versions
+import ./versions { VersionId, VersionIds }
 
 pub fn add_routes(edit router: http.Router<Text>) {
   router.with(http.Options { max_body: 8 << 20 }, group => {
     group.write("POST /notebooks/:id/sync", sync)
+    group.write("POST /notebooks/:id/cells/:cell/choice", choose)
   })
 }
 
@@ -62,6 +64,28 @@ fn merge(edit cells: List<Cell>, made: [Change], author: Str) {
       )
     }
   }
+}
+
+data Choice is Json { keep: VersionId, over: VersionIds }
+
+fn choose(
+  caller: SignedIn<Text>,
+  request: Request,
+  id: Str,
+  cell: Str,
+  choice: Choice,
+) -> Response {
+  database.write(request, caller, (state, tx) => {
+    viewer = access.writer_for(state, tx, id, :change)
+    var cells = viewer.cells(state)
+    at = error.found(cells.find_where(each => each.id == cell))
+    if not cells[at].choose(choice.keep, choice.over) {
+      fail error.conflict("the cell no longer has that version", code: "version_gone")
+    }
+
+    state.save_cells(id, cells, Set.of([cells[at].id]))
+    http.empty(204)
+  })
 }
 
 data Outcome is Json { is_repeat: Bool, conflicts: List<Text> }

@@ -16,6 +16,10 @@ pub fn Cell.is_deleted(self) -> Bool { @versions.all(version => version.source i
 
 pub fn Cell.has_version(self, id: Str) -> Bool { @versions.any(version => version.id == id) }
 
+// While versions compete, a cell reads and defines whatever any of them does.
+pub fn Cell.reads(self) -> List<Text> { @versions.flat_map(version => version.reads()) }
+pub fn Cell.defines(self) -> List<Text> { @versions.flat_map(version => version.defines()) }
+
 // Merges an edit by someone who had the versions in `base` before them.
 pub fn Cell.revise(edit self, base: [Text], take version: Version) {
   // The edit is kept, and so is every version that its author hadn't seen.

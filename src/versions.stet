@@ -38,6 +38,12 @@ pub fn written(source: Source, author: Str) -> Version {
 
 pub fn deletion(author: Str) -> Version { Version { id: deletion_id, source: none, author } }
 
+pub fn Version.reads(self) -> List<Text> { (@source else return []).reads.map(name => Text(name)) }
+
+pub fn Version.defines(self) -> List<Text> {
+  (@source else return []).defines.map(name => Text(name))
+}
+
 pub fn digest(text: Str) -> Text { codec.hex(sha256.sha256(text)) }
 
 pub fn is_digest(text: Str) -> Bool {

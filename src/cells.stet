@@ -1,4 +1,5 @@
 // A cell, and how edits to it are merged.
+import ./results { SavedResult }
 import ./versions { Version }
 
 pub type CellId = Text
@@ -7,8 +8,8 @@ pub type CellId = Text
 fn is_id_byte(byte: u8) -> Bool { byte.is_letter() or byte.is_digit() or byte is '-' | '_' }
 
 // A cell has one version, unless several compete. A deleted cell keeps its place, since an offline
-// editor may yet edit it or put another after it.
-pub data Cell { id: Text, versions: List<Version> }
+// editor may yet edit it or put another after it. Its results are in the order they were uploaded.
+pub data Cell { id: Text, versions: List<Version>, results: List<SavedResult> = [] }
 
 pub fn Cell.has_conflict(self) -> Bool { @versions.size > 1 }
 
@@ -54,6 +55,12 @@ pub fn Cell.choose(edit self, keep: Str, over: [Text]) -> Bool {
   if not @has_version(keep) { return false }
   @drop_all_but(keep, over)
   true
+}
+
+// A result that's uploaded again becomes the latest.
+pub fn Cell.record(edit self, take saved: SavedResult) {
+  @results.retain(earlier => earlier.id != saved.id)
+  @results.push(saved)
 }
 
 fn Cell.drop_all_but(edit self, keep: Str, seen: [Text]) {

@@ -2,13 +2,15 @@
 // Changes name cells by id and never by position, so they still apply after other people's.
 import json { Json }
 import ./cells { Cell, CellId }
+import ./results { Run }
 import ./versions { Source, VersionIds }
 
-pub type Change = add(Addition) | revise(Revision) | delete(Deletion) | move(Move)
+pub type Change = add(Addition) | revise(Revision) | delete(Deletion) | move(Move) | upload(Upload)
 
 pub Change is Json {
   tag = :member("type")
   revise as "edit"
+  upload as "result"
 }
 
 // With no `after`, a cell goes to the top. `base` has the versions that the editor was looking at.
@@ -16,6 +18,7 @@ pub data Addition { cell: CellId, after: CellId?, source: Source } where after !
 pub data Revision { cell: CellId, base: VersionIds, source: Source }
 pub data Deletion { cell: CellId, base: VersionIds }
 pub data Move { cell: CellId, after: CellId? } where after != some(cell)
+pub data Upload { cell: CellId, run: Run }
 
 pub data UnknownCell { id: Text }
 
@@ -24,7 +27,8 @@ pub fn Change.cell_id(self) -> Text {
     :add(Addition { cell, .. })
       | :revise(Revision { cell, .. })
       | :delete(Deletion { cell, .. })
-      | :move(Move { cell, .. }) => cell
+      | :move(Move { cell, .. })
+      | :upload(Upload { cell, .. }) => cell
   }
 }
 
@@ -40,6 +44,10 @@ pub fn apply(edit cells: List<Cell>, change: Change, author: Str) {
       cells[at].revise(deletion.base, versions.deletion(author))
     }
     :move(Move { cell, after }) => move(edit cells, position(cells, cell), gap_after(cells, after))
+    :upload(Upload { cell, run }) => {
+      at = position(cells, cell)
+      cells[at].record(run.saved(cell, author))
+    }
   }
 }
 

@@ -1,6 +1,7 @@
 // Short ways to write changes, for the other tests.
 import ./cells { Cell, CellId }
-import ./changes { Addition, Change, Deletion, Move, Revision }
+import ./changes { Addition, Change, Deletion, Move, Revision, Upload }
+import ./results { Digest, Run, Stamp }
 import ./versions { Name, Source, VersionId }
 
 // Code in these tests declares its own names, as in "c = a b", which defines c and reads a and b.
@@ -31,6 +32,25 @@ pub fn delete(cell: CellId, seen: versions.Code) -> Change {
 }
 
 pub fn move(cell: CellId, after: CellId?) -> Change { :move(Move { cell, after }) }
+
+// The upload of running `code` in `cell`. `inputs` has the upload that each name was read from.
+pub fn ran(
+  cell: CellId,
+  code: versions.Code,
+  inputs: [(Name, Change)] = [],
+  stamp: Stamp = "first",
+) -> Change {
+  ids = Map.of(inputs, ((name, upload)) => (name, result_id(upload)))
+  :upload(Upload {
+    cell,
+    run: Run { version: version_id(code), inputs: ids, stamp, output: "ran {code}" },
+  })
+}
+
+pub fn result_id(change: Change) -> Digest {
+  :upload(upload) = change else panic("not an upload")
+  upload.run.id(upload.cell)
+}
 
 pub fn merged(cells: [Cell], made: [Change]) -> List<Cell> {
   var after = copy cells

@@ -10,7 +10,9 @@ pub type Name = Text
   where 1 <= it.size <= 200 and it.bytes.all(byte => byte > ' '),
     "must be 1 to 200 bytes, with no spaces"
 
-pub type Names = List<Name> where it.size <= 1000
+pub const max_names = 1000
+
+pub type Names = List<Name> where it.size <= max_names
 pub type Code = Text where it.size <= 256 << 10
 
 pub data Source { code: Code, reads: Names, defines: Names }

@@ -1,0 +1,103 @@
+// Decides which results still match the code and the inputs that produced them. Nothing here is
+// stored, so a verdict can't fall behind an edit.
+import ./cells { Cell }
+import ./names { Definers }
+import ./results { SavedResult }
+
+// For each cell, the position of its current result among its results, if it has one.
+pub type Currents = List<Size?>
+
+// The rule. `current` only matters for the cells above `at`.
+pub spec fn matches(cells: [Cell], current: [Size?], at: Int, saved: SavedResult) -> Bool {
+  0 <= at < cells.size
+    and cells[at].versions.size == 1
+    and cells[at].versions[0].source is not none
+    and cells[at].versions[0].id == saved.version
+    and every name, _ in saved.inputs { cells[at].reads().has(name) }
+    and every name in cells[at].reads() {
+      names.nearest(cells, at, name) is some(from)
+        and from < current.size
+        and current[from] is some(upstream)
+        and upstream < cells[from].results.size
+        and saved.inputs.get(name) == cells[from].results[upstream].id
+    }
+}
+
+// A cell's current result is the latest one that matches.
+pub spec fn is_judged(cells: [Cell], current: [Size?], at: Int) -> Bool {
+  0 <= at < cells.size
+    and at < current.size
+    and (if current[at] is some(chosen) {
+      chosen < cells[at].results.size and matches(cells, current, at, cells[at].results[chosen])
+    })
+    and every later in (current[at] else -1) + 1..cells[at].results.size {
+      not matches(cells, current, at, cells[at].results[later])
+    }
+}
+
+pub data Judgment { definers: List<Definers>, current: Currents }
+
+pub spec fn Judgment.is_of(self, cells: [Cell]) -> Bool {
+  @definers.size == cells.size
+    and @current.size == cells.size
+    and every at in 0..cells.size { names.are_definers(cells, at, @definers[at]) }
+    and every at in 0..cells.size { is_judged(cells, @current, at) }
+}
+
+pub fn judge(cells: [Cell]) -> Judgment {
+  claim result.is_of(cells)
+
+  definers = names.resolve(cells)
+  var current = Currents()
+  for at, cell in cells {
+    invariant current.size == at
+    invariant every done in 0..at { is_judged(cells, current, done) }
+
+    current.push(
+      cell.results.find_last_where(
+        saved => staleness(cells, current, at, definers[at], saved) is none
+      )
+    )
+  }
+
+  Judgment { definers, current }
+}
+
+// The cases that hold a text say which name is at fault.
+pub type Staleness =
+  | deleted
+  | conflict
+  | code_changed
+  | wrong_inputs(Text)
+  | undefined_name(Text)
+  | input_stale(Text)
+  | input_changed(Text)
+
+// Says why a result of the cell at `at` doesn't match, or returns none if it does.
+pub fn staleness(
+  cells: [Cell],
+  current: [Size?],
+  at: Size,
+  definers: Definers,
+  saved: SavedResult,
+) -> Staleness? {
+  proved require names.are_definers(cells, at, definers)
+  claim (result is none) == matches(cells, current, at, saved)
+
+  cell = cells[at]
+  if cell.has_conflict() { return :conflict }
+  if cell.is_deleted() { return :deleted }
+  if not cell.has_version(saved.version) { return :code_changed }
+  for name in cell.reads() {
+    input = saved.inputs.get(name) else return :wrong_inputs(name)
+    from = definers.get(name) else return :undefined_name(name)
+    upstream = current[from] else return :input_stale(name)
+    if cells[from].results[upstream].id != input { return :input_changed(name) }
+  }
+
+  for name, _ in saved.inputs {
+    if not definers.has(name) { return :wrong_inputs(name) }
+  }
+
+  none
+}

@@ -44,6 +44,10 @@ pub spec fn Judgment.is_of(self, cells: [Cell]) -> Bool {
     and every at in 0..cells.size { is_judged(cells, @current, at) }
 }
 
+pub fn Judgment.current_result(self, cells: [Cell], at: Size) -> read SavedResult? {
+  cells[at].results[try @current[at]]
+}
+
 pub fn judge(cells: [Cell]) -> Judgment {
   claim result.is_of(cells)
 

@@ -3,7 +3,7 @@ import json
 import tasks
 import server/scenarios { Reply, TestClient, anonymous, as_user, day, power_loss, start, wait }
 import ./changes { Change }
-import ./samples { add, delete, move, rewrite, version_id }
+import ./samples { add, delete, move, ran, result_id, rewrite, version_id }
 import ./versions { Code }
 
 fn with_server(scenario: fn()) { scenarios.run(main, scenario) }
@@ -266,5 +266,80 @@ test "of two opposite choices at once, one is saved and the other is refused" wi
 
     expect statuses.sorted() == [204, 409]
     expect team.codes()[0] == codes[if statuses[0] == 204 { 0 } else { 1 }]
+  })
+}
+
+// The uploads of running a new team's three cells, with `first` as the code of "a".
+fn run_all(first: Code) -> List<Change> {
+  a = ran("a", first)
+  b = ran("b", "b = a", [("a", a)])
+  [a, b, ran("c", "c = b", [("b", b)])]
+}
+
+// Returns what a reader is told of each cell's result.
+fn Team.states(self) -> List<Text> {
+  notebook = @rea.get(@path)
+  List.filled_by(notebook.int_at("cells.size"), cell => {
+    result = "cells.{cell}.result"
+    if notebook.json_at(result) == "null" { return "none" }
+    state = notebook.text_at("{result}.state")
+    if state == "stale" { notebook.text_at("{result}.reason") } else { state }
+  })
+}
+
+test "a reader sees each name's source, and which results are stale" with scenarios {
+  with_server(() => {
+    team = new_team()
+    expect team.states() == ["none", "none", "none"]
+    expect send(team.ed, team.path, run_all("a = 1")).text_at("results.2.state") == "current"
+    expect team.states() == ["current", "current", "current"]
+
+    expect send(team.ann, team.path, [rewrite("a", "a = 1", "a = 2"), move("c", none)]).status()
+      == 200
+    expect team.states() == ["undefined_name", "code_changed", "input_stale"]
+    notebook = team.rea.get(team.path)
+    expect notebook.json_at("cells.0.sources") == `{"b":null}`
+    expect notebook.json_at("cells.2.sources") == `{"a":"a"}`
+    expect notebook.text_at("cells.2.result.name") == "a"
+    expect notebook.text_at("cells.2.result.output") == "ran b = a"
+  })
+}
+
+test "results made offline are stale if the team has moved on, and displace nothing"
+    with scenarios {
+  with_server(() => {
+    team = new_team()
+    expect send(team.ann, team.path, [rewrite("a", "a = 1", "a = 2")] + run_all("a = 2")).status()
+      == 200
+    late = send(team.ed, team.path, run_all("a = 1"))
+    reasons = List.filled_by(3, i => late.text_at("results.{i}.reason"))
+    expect reasons == ["code_changed", "input_changed", "input_changed"]
+    expect team.states() == ["current", "current", "current"]
+    expect team.rea.get(team.path).text_at("cells.2.result.id") == result_id(run_all("a = 2")[2])
+  })
+}
+
+test "the results of whichever version is chosen are current, with no rerun" with scenarios {
+  with_server(() => {
+    team = new_team()
+    expect send(team.ann, team.path, [rewrite("a", "a = 1", "a = 2")] + run_all("a = 2")).status()
+      == 200
+    expect send(team.ed, team.path, [rewrite("a", "a = 1", "a = 3")] + run_all("a = 3")).status()
+      == 200
+    expect team.states() == ["conflict", "input_stale", "input_stale"]
+
+    (keep, over) = each<(Code, Code)>(("a = 2", "a = 3"), ("a = 3", "a = 2"))
+    expect choose(team.ann, team.path, "a", keep, over).status() == 204
+    expect team.states() == ["current", "current", "current"]
+    expect team.rea.get(team.path).text_at("cells.0.result.output") == "ran {keep}"
+  })
+}
+
+test "of two matching uploads, the earlier is superseded" with scenarios {
+  with_server(() => {
+    team = new_team()
+    reply = send(team.ed, team.path, [ran("a", "a = 1"), ran("a", "a = 1", stamp: "second")])
+    expect reply.text_at("results.0.state") == "superseded"
+    expect reply.text_at("results.1.state") == "current"
   })
 }

@@ -1,6 +1,7 @@
 // The routes that change cells: a tablet sends what its editor did offline, or an editor settles a
 // conflict.
 import error
+import format
 import json { Json }
 import server/http { Request, Response, SignedIn }
 import server/private_rows { Private }
@@ -8,10 +9,12 @@ import server/rules
 import server/verbs { Verbs }
 import ./access
 import ./cells { Cell }
-import ./changes { Change, UnknownCell }
+import ./changes { Change, UnknownCell, Upload }
+import ./freshness
 import ./receipts { Receipt, Sequence }
 import ./state { database }
 import ./versions { VersionId, VersionIds }
+import ./views { Verdict }
 
 pub fn add_routes(edit router: http.Router<Text>) {
   router.with(http.Options { max_body: 8 << 20 }, group => {
@@ -50,7 +53,7 @@ fn sync(caller: SignedIn<Text>, request: Request, id: Str, batch: Batch) -> Resp
       }
     }
 
-    http.json_of(200, outcome(cells, arrival is :repeat))
+    http.json_of(200, outcome(cells, batch.changes, arrival is :repeat))
   })
 }
 
@@ -88,11 +91,24 @@ fn choose(
   })
 }
 
-data Outcome is Json { is_repeat: Bool, conflicts: List<Text> }
+data UploadOutcome is Json { cell: Text, id: Text, verdict: format.Flat<Verdict> }
+data Outcome is Json { is_repeat: Bool, conflicts: List<Text>, results: List<UploadOutcome> }
 
-fn outcome(cells: [Cell], is_repeat: Bool) -> Outcome {
-  Outcome {
-    is_repeat,
-    conflicts: cells.filter_map(cell => if cell.has_conflict() { some(cell.id) } else { none }),
+// Each upload is judged against the notebook as it stands after the whole batch.
+fn outcome(cells: [Cell], made: [Change], is_repeat: Bool) -> Outcome {
+  judged = freshness.judge(cells)
+  var results = List<UploadOutcome>()
+  for change in made {
+    :upload(Upload { cell, run }) = change else continue
+    at = changes.position(cells, cell) catch _ { panic("a merged change's cell is never removed") }
+    saved = run.saved(cell, author: "")
+    results.push(UploadOutcome {
+      cell,
+      id: saved.id,
+      verdict: format.Flat(views.verdict(cells, judged, at, saved)),
+    })
   }
+
+  conflicts = cells.filter(cell => cell.has_conflict()).map(cell => cell.id)
+  Outcome { is_repeat, conflicts, results }
 }

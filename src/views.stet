@@ -1,17 +1,74 @@
-// How cells are shown to clients.
+// How cells and their results are shown to clients.
+import format
 import json { Json }
 import ./cells { Cell }
+import ./freshness { Judgment, Staleness }
+import ./results { SavedResult }
 import ./versions { Source }
+
+// A result is superseded if it matches, but another that does was uploaded after it.
+type ResultState = current | stale | superseded
+
+// `reason` says why a result is stale, and `name` which name is at fault, if one is.
+pub data Verdict { state: ResultState, reason: Literal? = none, name: Text? = none }
+pub Verdict is Json
+
+pub fn verdict(cells: [Cell], judged: Judgment, at: Size, saved: SavedResult) -> Verdict {
+  proved require judged.is_of(cells) and at < cells.size
+  claim (result.state is :stale) == not freshness.matches(cells, judged.current, at, saved)
+  claim if result.state is :current { judged.current_result(cells, at)?.id == saved.id }
+
+  if freshness.staleness(cells, judged.current, at, judged.definers[at], saved) is some(why) {
+    (reason, name) = in_words(why)
+    return Verdict { state: :stale, reason, name }
+  }
+
+  Verdict {
+    state: if judged.current_result(cells, at)?.id == saved.id { :current } else { :superseded },
+  }
+}
+
+fn in_words(why: Staleness) -> (Literal, Text?) {
+  match why {
+    :deleted => ("deleted", none)
+    :conflict => ("conflict", none)
+    :code_changed => ("code_changed", none)
+    :wrong_inputs(name) => ("wrong_inputs", name)
+    :undefined_name(name) => ("undefined_name", name)
+    :input_stale(name) => ("input_stale", name)
+    :input_changed(name) => ("input_changed", name)
+  }
+}
 
 data VersionView { id: Text, author: Text, source: Source? }
 VersionView is Json { writes_null = true }
 
-pub data CellView { id: Text, versions: List<VersionView> }
-pub CellView is Json
+data ResultView {
+  id: Text,
+  verdict: format.Flat<Verdict>,
+  version: Text,
+  inputs: Map<Text, Text>,
+  stamp: Text,
+  output: Text,
+  author: Text,
+}
+
+ResultView is Json
+
+// `sources` has the cell that each name is read from, or null if no earlier cell defines it.
+pub data CellView {
+  id: Text,
+  versions: List<VersionView>,
+  sources: Map<Text, Text?>,
+  result: ResultView?,
+}
+
+pub CellView is Json { writes_null = true }
 
 pub fn cell_views(cells: [Cell]) -> List<CellView> {
+  judged = freshness.judge(cells)
   var views = List<CellView>()
-  for cell in cells {
+  for at, cell in cells {
     if cell.is_deleted() { continue }
     versions = cell.versions.map(version => VersionView {
       id: version.id,
@@ -19,8 +76,46 @@ pub fn cell_views(cells: [Cell]) -> List<CellView> {
       source: version.source,
     })
 
-    views.push(CellView { id: cell.id, versions })
+    views.push(CellView {
+      id: cell.id,
+      versions,
+      sources: sources(cells, judged, at),
+      result: result_view(cells, judged, at),
+    })
   }
 
   views
+}
+
+fn sources(cells: [Cell], judged: Judgment, at: Size) -> Map<Text, Text?> {
+  Map.of(
+    cells[at].reads(),
+    name => (name, judged.definers[at].get(name).map(from => cells[from].id)),
+  )
+}
+
+// A cell shows its current result, or else its latest.
+fn result_view(cells: [Cell], judged: Judgment, at: Size) -> ResultView? {
+  proved require judged.is_of(cells) and at < cells.size
+  claim (result is none) == cells[at].results.is_empty()
+  claim if result is some(shown) {
+    shown.verdict.value.state
+      == if judged.current[at] is none { ResultState.stale } else { ResultState.current }
+  }
+
+  claim if result is some(shown) and judged.current[at] is some(chosen) {
+    shown.id == cells[at].results[chosen].id and shown.output == cells[at].results[chosen].output
+  }
+
+  saved = judged.current_result(cells, at) else try cells[at].results.last()
+  SavedResult { id, version, inputs, stamp, output, author } = saved
+  ResultView {
+    id,
+    verdict: format.Flat(verdict(cells, judged, at, saved)),
+    version,
+    inputs,
+    stamp,
+    output,
+    author,
+  }
 }

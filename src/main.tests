@@ -343,3 +343,18 @@ test "of two matching uploads, the earlier is superseded" with scenarios {
     expect reply.text_at("results.1.state") == "current"
   })
 }
+
+test "an editor gets the cells to rerun in order, and those that can't be run" with scenarios {
+  with_server(() => {
+    team = new_team()
+    made = run_all("a = 1") + [rewrite("b", "b = a", "b = a 1"), add("d", "c", "d = missing")]
+    expect send(team.ed, team.path, made).status() == 200
+    plan = team.ed.get("{team.path}/rerun")
+    expect plan.int_at("rerun.size") == 2
+    expect plan.text_at("rerun.0.cell") == "b" and plan.text_at("rerun.1.cell") == "c"
+    expect plan.text_at("rerun.0.version") == version_id("b = a 1")
+    expect plan.json_at("rerun.1.sources") == `{"b":"b"}`
+    expect plan.json_at("blocked") == `[{"cell":"d","reason":"undefined_name","name":"missing"}]`
+    expect team.rea.get("{team.path}/rerun").status() == 403
+  })
+}

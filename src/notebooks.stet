@@ -5,12 +5,13 @@ import server/private_rows { Private }
 import server/verbs { Verbs }
 import ./access
 import ./state { database, Heading, Role, Title }
-import ./views { CellView }
+import ./views { CellView, PlanView }
 
 pub fn add_routes(edit router: http.Router<Text>) {
   router.write("POST /notebooks", create)
   router.read("GET /notebooks", list)
   router.read("GET /notebooks/:id", show)
+  router.read("GET /notebooks/:id/rerun", show_plan)
   router.write("DELETE /notebooks/:id", delete)
 }
 
@@ -51,6 +52,13 @@ fn show(caller: SignedIn<Text>, request: Request, id: Str) -> NotebookView {
     viewer = access.viewer_for(state, caller, id, :see)
     cells = views.cell_views(viewer.cells(state))
     NotebookView { id, title: viewer.heading(state).title, role: viewer.role, cells }
+  })
+}
+
+fn show_plan(caller: SignedIn<Text>, request: Request, id: Str) -> PlanView {
+  database.read(request, state => {
+    viewer = access.viewer_for(state, caller, id, :change)
+    views.plan_view(viewer.cells(state))
   })
 }
 

@@ -3,6 +3,7 @@ import format
 import json { Json }
 import ./cells { Cell }
 import ./freshness { Judgment, Staleness }
+import ./planning
 import ./results { SavedResult }
 import ./versions { Source }
 
@@ -118,4 +119,31 @@ fn result_view(cells: [Cell], judged: Judgment, at: Size) -> ResultView? {
     output,
     author,
   }
+}
+
+data RerunView { cell: Text, version: Text, sources: Map<Text, Text?> }
+data BlockedView { cell: Text, reason: Literal, name: Text? }
+
+pub data PlanView { rerun: List<RerunView>, blocked: List<BlockedView> }
+pub PlanView is Json
+
+pub fn plan_view(cells: [Cell]) -> PlanView {
+  judged = freshness.judge(cells)
+  plan = planning.plan(cells, judged)
+  rerun = plan.rerun.map(at => RerunView {
+    cell: cells[at].id,
+    version: cells[at].versions[0].id,
+    sources: sources(cells, judged, at),
+  })
+
+  blocked = plan.blocked.map((at, obstacle) => {
+    cell = cells[at].id
+    match obstacle {
+      :conflict => BlockedView { cell, reason: "conflict", name: none }
+      :undefined_name(name) => BlockedView { cell, reason: "undefined_name", name }
+      :input_blocked(name) => BlockedView { cell, reason: "input_blocked", name }
+    }
+  })
+
+  PlanView { rerun, blocked }
 }

@@ -358,3 +358,14 @@ test "an editor gets the cells to rerun in order, and those that can't be run" w
     expect team.rea.get("{team.path}/rerun").status() == 403
   })
 }
+
+test "a batch that's over a quota saves nothing, and doesn't use up its number" with scenarios {
+  with_server(() => {
+    team = new_team()
+    rivals = List.filled_by(100, i => rewrite("a", "a = 0", "a = 1 {i}"))
+    expect send_from(team.ed, team.path, "tablet", 1, rivals).text_at("error")
+      == "too_many_versions"
+    expect team.codes()[0] == "a = 1"
+    expect send_from(team.ed, team.path, "tablet", 1, copy rivals[1..]).status() == 200
+  })
+}

@@ -11,8 +11,10 @@ import ./access
 import ./cells { Cell }
 import ./changes { Change, UnknownCell, Upload }
 import ./freshness
+import ./quotas
 import ./receipts { Receipt, Sequence }
-import ./state { database }
+import ./retention
+import ./state { database, State }
 import ./versions { VersionId, VersionIds }
 import ./views { Verdict }
 
@@ -40,7 +42,7 @@ fn sync(caller: SignedIn<Text>, request: Request, id: Str, batch: Batch) -> Resp
       :next => {
         author = tx.members.get(tx.user_id) else panic("accounts are never removed")
         merge(edit cells, batch.changes, author.name)
-        state.save_cells(id, cells, Set.of(batch.changes.map(change => change.cell_id())))
+        save(edit state, id, edit cells, Set.of(batch.changes.map(change => change.cell_id())))
         state.receipts.put((id, tx.user_id, batch.device), Private(id, sent))
       }
       :repeat => {}
@@ -86,9 +88,15 @@ fn choose(
       fail error.conflict("the cell no longer has that version", code: "version_gone")
     }
 
-    state.save_cells(id, cells, Set.of([cells[at].id]))
+    save(edit state, id, edit cells, Set.of([cells[at].id]))
     http.empty(204)
   })
+}
+
+fn save(edit state: State, id: Str, edit cells: List<Cell>, changed: Set<Text>) {
+  retention.trim(edit cells, changed)
+  quotas.check(cells)
+  state.save_cells(id, cells, changed)
 }
 
 data UploadOutcome is Json { cell: Text, id: Text, verdict: format.Flat<Verdict> }

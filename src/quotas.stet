@@ -1,0 +1,49 @@
+// How large a notebook may be. Every request reads the whole of one, so these bound its work too.
+import error
+import ./cells { Cell }
+import ./versions
+
+const max_cells = 10_000
+const max_bytes = 16 << 20
+
+// What is counted beside the text, roughly as memory would.
+const bytes_per_record = 256
+const bytes_per_name = 128
+
+pub fn check(cells: [Cell]) {
+  if cells.size > max_cells {
+    fail error.conflict(
+      "a notebook has up to {max_cells} cells, counting deleted ones",
+      code: "too_many_cells",
+    )
+  }
+
+  if cells.any(cell => cell.versions.size > versions.max_competing) {
+    fail error.conflict(
+      "a cell has up to {versions.max_competing} competing versions",
+      code: "too_many_versions",
+    )
+  }
+
+  if cells.sum(cell_bytes) > max_bytes {
+    fail error.conflict("a notebook holds up to {max_bytes} bytes", code: "notebook_full")
+  }
+}
+
+fn cell_bytes(cell: Cell) -> Int {
+  var total = 0
+  for version in cell.versions {
+    total += bytes_per_record
+    source = version.source else continue
+    total += source.code.size + names_bytes(source.reads) + names_bytes(source.defines)
+  }
+
+  for saved in cell.results {
+    total += bytes_per_record + saved.stamp.size + saved.output.size
+    for name, _ in saved.inputs { total += bytes_per_name + name.size }
+  }
+
+  total
+}
+
+fn names_bytes(names: versions.Names) -> Int { names.sum(name => bytes_per_name + name.size) }

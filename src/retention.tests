@@ -1,0 +1,31 @@
+import ./changes { Change }
+import ./samples { delete, merged, notebook_of, ran, rewrite }
+import ./versions
+
+// Returns the stamps of the results that cell "1" keeps.
+fn kept_after(made: [Change]) -> Text {
+  var cells = merged(notebook_of(["a = 1", "b = a"]), made)
+  trim(edit cells, Set.of(["0", "1"]))
+  cells[1].results.map(saved => saved.stamp).join(" ")
+}
+
+fn stale_runs(code: versions.Code) -> List<Change> {
+  List.filled_by(6, i => ran("1", code, stamp: "{i}"))
+}
+
+test "a cell keeps its four latest results" { expect kept_after(stale_runs("b = a")) == "2 3 4 5" }
+
+test "stale uploads never push out the current result" {
+  a = ran("0", "a = 1")
+  current = [a, ran("1", "b = a", [("a", a)], "current")]
+  expect kept_after(current[..] + stale_runs("b = a")) == "current 2 3 4 5"
+}
+
+test "each competing version keeps its latest result" {
+  rival = [rewrite("1", "b = 0", "b = 2"), ran("1", "b = 2", stamp: "rival")]
+  expect kept_after(rival[..] + stale_runs("b = a")) == "rival 2 3 4 5"
+}
+
+test "a deleted cell keeps none" {
+  expect kept_after(stale_runs("b = a") + [delete("1", "b = a")]) == ""
+}

@@ -1,6 +1,8 @@
 // These tests run the real server on a simulated network, disk and clock.
 import json
 import tasks
+import server/access_test { Customer }
+import server/request_search
 import server/scenarios { Reply, TestClient, anonymous, as_user, day, power_loss, start, wait }
 import ./changes { Change }
 import ./samples { add, delete, move, ran, result_id, rewrite, version_id }
@@ -368,4 +370,52 @@ test "a batch that's over a quota saves nothing, and doesn't use up its number" 
     expect team.codes()[0] == "a = 1"
     expect send_from(team.ed, team.path, "tablet", 1, copy rivals[1..]).status() == 200
   })
+}
+
+// One team, which has used every route. Its texts have its name in them, so that a leak shows.
+fn set_up_team(name: Str) -> Customer {
+  (owner, editor) = (sign_up(name), sign_up("{name}-editor"))
+  (reader, spare) = (sign_up("{name}-reader"), sign_up("{name}-spare"))
+  path = new_notebook(owner, "{name}'s sales")
+  expect share(owner, path, "{name}-editor", "editor").status() == 200
+  expect share(owner, path, "{name}-reader", "reader").status() == 200
+  spare_id = share(owner, path, "{name}-spare", "editor").text_at("id")
+
+  (first, second, third) = ("a = 1 # by {name}", "a = 2 # by {name}", "a = 3 # by {name}")
+  made = [add("a", none, first), add("b", "a", "b = a"), ran("a", first)]
+  expect send_from(owner, path, "laptop", 1, made).status() == 200
+  rivals = [rewrite("a", first, second), rewrite("a", first, third)]
+  expect send_from(editor, path, "tablet", 1, rivals).status() == 200
+  expect choose(editor, path, "a", second, third).status() == 204
+  tidying = [move("a", "b"), delete("b", "b = a")]
+  expect send_from(editor, path, "phone", 1, tidying).status() == 200
+
+  Customer {
+    people: [owner, editor, reader],
+    refused: [
+      (reader, "POST /notebooks/:id/*"),
+      (reader, "GET /notebooks/:id/rerun"),
+      (reader, "DELETE /notebooks/:id"),
+      (editor, "POST /notebooks/:id/members"),
+      (editor, "DELETE /notebooks/:id"),
+    ],
+    leavers: [(spare, owner.new_request("DELETE", "{path}/members/{spare_id}", ""))],
+  }
+}
+
+test "each route keeps teams apart, and keeps each role to its own" with scenarios {
+  set_time_limit(5m)
+
+  access_test.run(with_server, set_up_team, [
+    // An owner may share a notebook with any account, by its name.
+    :shared_input("POST /notebooks/:id/members", "name"),
+
+    // A version's id is a hash that anyone can work out. Citing one fetches nothing.
+    :shared_input("POST /notebooks/:id/sync", "version"),
+    :shared_input("POST /notebooks/:id/sync", ""),  // the items of `base`, which have no name
+  ])
+}
+
+test "no sequence of requests breaks a rule" (seed: request_search.Seed) with scenarios {
+  request_search.run(with_server, seed, set_up_team)
 }

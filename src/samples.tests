@@ -5,9 +5,9 @@ import ./results { Digest, Run, Stamp }
 import ./versions { Name, Source, VersionId }
 
 // Code in these tests declares its own names, as in "c = a b", which defines c and reads a and b.
-// Numbers aren't names, so "a = 1" and "a = 2" are two versions that read nothing.
+// Numbers and # comments aren't names, so "a = 1" and "a = 2" are two versions that read nothing.
 pub fn source(code: versions.Code) -> Source {
-  (left, right) = code.cut('=')
+  (left, right) = code.cut('#').0.cut('=')
   Source { code, reads: names_in(right else ""), defines: names_in(left) }
 }
 

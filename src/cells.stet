@@ -18,8 +18,25 @@ pub fn Cell.is_deleted(self) -> Bool { @versions.all(version => version.source i
 pub fn Cell.has_version(self, id: Str) -> Bool { @versions.any(version => version.id == id) }
 
 // While versions compete, a cell reads and defines whatever any of them does.
-pub fn Cell.reads(self) -> List<Text> { @versions.flat_map(version => version.reads()) }
-pub fn Cell.defines(self) -> List<Text> { @versions.flat_map(version => version.defines()) }
+pub fn Cell.reads(self) -> List<Text> {
+  claim every name: Text {
+    result.has(name) == any version in @versions {
+      version.source is some(source) and source.reads.any(declared => declared == name)
+    }
+  }
+
+  @versions.flat_map(version => version.reads())
+}
+
+pub fn Cell.defines(self) -> List<Text> {
+  claim every name: Text {
+    result.has(name) == any version in @versions {
+      version.source is some(source) and source.defines.any(declared => declared == name)
+    }
+  }
+
+  @versions.flat_map(version => version.defines())
+}
 
 // Merges an edit by someone who had the versions in `base` before them.
 pub fn Cell.revise(edit self, base: [Text], take version: Version) {

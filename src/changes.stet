@@ -3,7 +3,7 @@
 import json { Json }
 import ./cells { Cell, CellId }
 import ./results { Run }
-import ./versions { Source, VersionIds }
+import ./versions { Source, Version, VersionIds }
 
 pub type Change = add(Addition) | revise(Revision) | delete(Deletion) | move(Move) | upload(Upload)
 
@@ -32,7 +32,26 @@ pub fn Change.cell_id(self) -> Text {
   }
 }
 
+// Whether the change was made by someone who had this version of this cell before them.
+spec fn Change.replaces(self, cell_id: Text, version: Version) -> Bool {
+  match self {
+    :revise(Revision { cell, base, .. }) | :delete(Deletion { cell, base }) =>
+      cell == cell_id and base.any(seen => seen == version.id)
+    :add(Addition { cell, .. }) => cell == cell_id and version.id == versions.deletion_id
+    :move(_) | :upload(_) => false
+  }
+}
+
 pub fn apply(edit cells: List<Cell>, change: Change, author: Str) {
+  // No cell is lost, and nor is any version that the change's author hadn't seen.
+  claim every earlier in old cells {
+    any kept in cells {
+      kept.id == earlier.id and every version in earlier.versions {
+        kept.versions.has(version) or change.replaces(earlier.id, version)
+      }
+    }
+  }
+
   match change {
     :add(addition) => add(edit cells, addition, author)
     :revise(revision) => {

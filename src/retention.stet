@@ -15,6 +15,10 @@ pub fn trim(edit cells: List<Cell>, changed: Set<Text>) {
 }
 
 fn worth_keeping(cell: Cell, current: Size?) -> List<SavedResult> {
+  claim if current is some(at) and at < cell.results.size and not cell.is_deleted() {
+    any kept in result { identical(kept, cell.results[at]) }
+  }
+
   if cell.is_deleted() { return [] }
   latest_of_each_version = cell.versions.filter_map(
     version => cell.results.find_last_where(saved => saved.version == version.id)

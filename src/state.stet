@@ -85,12 +85,14 @@ pub State is saved_state.Stored {
       and orders.all_changes(before.orders, (id, _, row) => (row?.owner else id) == id)
       and cells.all_changes(before.cells, ((id, _), _, row) => (row?.owner else id) == id)
       and receipts.all_changes(before.receipts, ((id, _, _), _, row) => (row?.owner else id) == id)
-    tx.guard_rule("a row belongs to the notebook in its key", is_filed)
+    kept_is_filed = tx.keeps_rule("a row belongs to the notebook in its key", is_filed)
+    proved require kept_is_filed
 
     by_editor = orders.all_changes(before.orders, (id, _, _) => before.is_editor(id, user))
       and cells.all_changes(before.cells, ((id, _), _, _) => before.is_editor(id, user))
 
-    tx.guard_rule("only its editors change a notebook's cells", by_editor)
+    kept_by_editor = tx.keeps_rule("only its editors change a notebook's cells", by_editor)
+    proved require kept_by_editor
 
     by_owner = notebooks.all_changes(before.notebooks, (id, was, row) => {
       (was is not none and row is not none)
@@ -98,7 +100,8 @@ pub State is saved_state.Stored {
         or (was is none and after.role(id, user) == :owner)
     })
 
-    tx.guard_rule("only its owner makes or deletes a notebook", by_owner)
+    kept_by_owner = tx.keeps_rule("only its owner makes or deletes a notebook", by_owner)
+    proved require kept_by_owner
 
     is_shared_by_owner = roles.all_changes(before.roles, ((id, member), was, role) => {
       before.role(id, user) == :owner
@@ -106,13 +109,16 @@ pub State is saved_state.Stored {
         or (member == user and was is none and not before.notebooks.has(id))
     })
 
-    tx.guard_rule("only its owner changes a team, though anyone may leave", is_shared_by_owner)
+    kept_is_shared_by_owner =
+      tx.keeps_rule("only its owner changes a team, though anyone may leave", is_shared_by_owner)
+    proved require kept_is_shared_by_owner
 
     owner_stays = roles.all_changes(before.roles, ((id, _), was, role) => {
       (was == :owner) == (role == :owner) or not before.notebooks.has(id) or not notebooks.has(id)
     })
 
-    tx.guard_rule("a notebook keeps its one owner", owner_stays)
+    kept_owner_stays = tx.keeps_rule("a notebook keeps its one owner", owner_stays)
+    proved require kept_owner_stays
 
     has_room =
       roles.all_changes(before.roles, ((id, _), _, _) => roles.count_under(id) <= max_team_size)

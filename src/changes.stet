@@ -70,7 +70,7 @@ pub fn apply(edit cells: List<Cell>, change: Change, author: Str) {
   }
 }
 
-pub fn position(cells: [Cell], id: Str) -> Size {
+fn position(cells: [Cell], id: Str) -> Size {
   claim if succeeds { result < cells.size and cells[result].id == id }
 
   cells.find_where(cell => cell.id == id) else fail UnknownCell { id }

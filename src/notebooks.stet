@@ -47,11 +47,17 @@ fn list(caller: SignedIn<Text>, request: Request, wanted: WantedPage) -> Summary
 
 data NotebookView is Json { id: Text, title: Text, role: Role, cells: List<CellView> }
 
-fn show(caller: SignedIn<Text>, request: Request, id: Str) -> NotebookView {
+// The JSON can be large, so it's written inside the read, where other requests get their turns.
+fn show(caller: SignedIn<Text>, request: Request, id: Str) -> Response {
   database.read(request, state => {
     viewer = access.viewer_for(state, caller, id, :see)
     cells = views.cell_views(viewer.cells(state))
-    NotebookView { id, title: viewer.heading(state).title, role: viewer.role, cells }
+    http.json_of(200, NotebookView {
+      id,
+      title: viewer.heading(state).title,
+      role: viewer.role,
+      cells,
+    })
   })
 }
 

@@ -19,7 +19,8 @@ import ./versions { VersionId, VersionIds }
 import ./views { Verdict }
 
 pub fn add_routes(edit router: http.Router<Text>) {
-  router.with(http.Options { max_body: 8 << 20 }, group => {
+  // The body has room for one cell's largest code and output, however JSON escapes them.
+  router.with(http.Options { max_body: 8 << 20, cpu: 2s }, group => {
     group.write("POST /notebooks/:id/sync", sync)
     group.write("POST /notebooks/:id/cells/:cell/choice", choose)
   })
@@ -105,10 +106,11 @@ data Outcome is Json { is_repeat: Bool, conflicts: List<Text>, results: List<Upl
 // Each upload is judged against the notebook as it stands after the whole batch.
 fn outcome(cells: [Cell], made: [Change], is_repeat: Bool) -> Outcome {
   judged = freshness.judge(cells)
+  positions = Map.of_pairs(List.filled_by(cells.size, at => (cells[at].id, at)))
   var results = List<UploadOutcome>()
   for change in made {
     :upload(Upload { cell, run }) = change else continue
-    at = changes.position(cells, cell) catch _ { panic("a merged change's cell is never removed") }
+    at = positions[cell]
     saved = run.saved(cell, author: "")
     results.push(UploadOutcome {
       cell,

@@ -23,3 +23,28 @@ SPEC.md is silent on these. Each is followed by what the service does today.
    nothing that's current.
 6. A sync is saved whole or not at all, and only once, however often the tablet sends it.
 7. Only the team sees a notebook, and only its editors change it.
+
+## Other rules
+- A version is its content. The same edit by two editors is one version, credited to the first, and
+  an editor who has seen that code counts as having seen that version.
+- An edit whose source is one of its own `base` versions is a choice made offline. If that version
+  has since been dropped, it comes back and competes, and replaces nothing.
+- A deleted cell keeps its place, so offline changes that name it still apply. An edit brings it
+  back as a conflict, and a move doesn't bring it back.
+- `add` under a deleted cell's id starts that cell again. Under an id in use, it competes with that
+  cell's versions and leaves it where it is.
+- A change that names a cell that never existed gets 422 `unknown_cell`, for its whole batch. An
+  upload that's stale is saved, and refuses nothing.
+- A choice whose `keep` is no longer one of the cell's versions gets 409 `version_gone`.
+- A cell keeps its current result, the latest for each of its versions, and its four latest. One of
+  those is current again as soon as it matches, as after an undo. A deleted cell keeps none.
+- A cell that reads a name that it also defines gets it from an earlier cell.
+- Sharing needs no acceptance. A notebook's owner can't be changed, and accounts can't be deleted.
+- A batch has up to 1,000 changes and 8 MiB. Code has up to 256 KiB, and an output 1 MiB. A cell
+  reads up to 1,000 names and defines as many, each of up to 200 bytes with no spaces.
+- A cell's id is 1 to 64 letters, digits, `-` or `_`. A device's name has up to 64 bytes, a stamp
+  one line of 200 bytes, and a title 200 characters.
+- A notebook has up to 10,000 cells, counting deleted ones, and 100 competing versions of each. It
+  holds 16 MiB, counting 256 bytes more for each version or result and 128 for each name.
+- A member owns up to 100 notebooks, and syncs each notebook from up to 1,000 devices. A team has up
+  to 500 members. A write that would pass one of these quotas, or a notebook's, gets 409.

@@ -1,4 +1,132 @@
 # Offline Code Notebook
 
 An HTTP service that merges edits to a shared programming notebook, and decides which uploaded
-results still match the code and inputs that produced them. It never runs any code.
+results still match the code and inputs that produced them. It never runs any code. Editors work
+offline, sync later and get an ordered list of cells to rerun. Readers see which results are stale.
+
+## Run it
+
+    stet build    # writes tmp/main
+    tmp/main      # serves http://127.0.0.1:8080, and keeps its data in data/
+
+HOST, PORT and DATA change those. In another shell, make a notebook with two cells, and upload the
+first one's result:
+
+```sh
+url=http://127.0.0.1:8080
+field() { python3 -c "import json, sys; print(json.load(sys.stdin)['$1'])"; }
+token=$(curl -s $url/join --json '{"name": "ann", "password": "a long password"}' | field token)
+api() { path=$1; shift; curl -s -H "Authorization: Bearer $token" "$url$path" "$@"; echo; }
+
+id=$(api /notebooks --json '{"title": "Sales"}' | field id)
+version=$(printf '\nx\nx = 1' | sha256sum | cut -c1-64)
+api /notebooks/$id/sync --json '{"device": "tablet", "sequence": 1, "changes": [
+  {"type": "add", "cell": "load", "source": {"code": "x = 1", "reads": [], "defines": ["x"]}},
+  {"type": "add", "cell": "show", "after": "load", "source": {"code": "print(x)", "reads": ["x"], "defines": []}},
+  {"type": "result", "cell": "load", "run": {"version": "'$version'", "inputs": {}, "stamp": "1", "output": ""}}]}'
+
+api /notebooks/$id          # "load" has a current result
+api /notebooks/$id/rerun    # "show" is left to run
+```
+
+## Routes
+
+| Route | Who | What it does |
+|-|-|-|
+| `POST /join`, `POST /login` | anyone | Takes `name` and `password`, and returns a bearer `token` |
+| `POST /logout` | signed in | Ends the session |
+| `POST /notebooks` | signed in | Makes a notebook with this `title`, which the caller owns |
+| `GET /notebooks` | signed in | Lists the caller's notebooks. Pass `limit`, and a page's `next` as `from` |
+| `GET /notebooks/:id` | reader | The `cells` in order, each with its `versions`, its `result`, and in `sources` the cell that each name comes from |
+| `POST /notebooks/:id/sync` | editor | Merges a batch of changes |
+| `POST /notebooks/:id/cells/:cell/choice` | editor | Keeps the version `keep`, and drops those listed in `over` |
+| `GET /notebooks/:id/rerun` | editor | The cells to `rerun`, in order, and those that are `blocked` |
+| `GET /notebooks/:id/members` | reader | Lists the team |
+| `POST /notebooks/:id/members` | owner | Gives the account `name` the `role` of `editor` or `reader` |
+| `DELETE /notebooks/:id/members/:member` | owner, or that member | Takes someone off the team, by their id |
+| `DELETE /notebooks/:id` | owner | Deletes the notebook |
+| `GET /healthz` | anyone | Says that the server is up |
+
+The owner is also an editor, and an editor is also a reader. Anyone else gets 404. A refusal is
+`{"error": CODE, "message": …}`.
+
+## Syncing
+
+A batch is `{"device", "sequence", "changes"}`. Each device numbers its batches for a notebook
+from 1. If no reply comes, send the same batch again, however much later: it is saved once. Any other
+number than the next gets 409 `out_of_sequence`. A refused batch saves nothing, and doesn't use up
+its number. After a sync, get the notebook to see the team's changes.
+
+| A change's `type` | Its other fields |
+|-|-|
+| `add` | `cell`, a new id of your own such as a UUID; `after`; `source` |
+| `edit` | `cell`; `base`, a list of the ids of the versions that you saw; `source` |
+| `delete` | `cell`; `base` |
+| `move` | `cell`; `after` |
+| `result` | `cell`; `run` |
+
+- `after` is a cell's id. If it's null or left out, the cell goes to the top.
+- A `source` is `{"code", "reads", "defines"}`.
+- A `run` is `{"version", "inputs", "stamp", "output"}`. `version` is the id of the version that ran.
+  `inputs` maps each name that it read to the id of the result that defined it. `stamp` is a digest
+  of the values that the run defined, or a random word if you can't make one.
+
+An edit or a deletion replaces just the versions in its `base`. Any other stays and competes with
+it, until an editor chooses one or makes an edit based on them all. A competing deletion is shown as
+a version whose id is `deleted` and whose source is null. The reply lists such cells in `conflicts`,
+and has the id and state of each upload in `results`.
+
+**Ids are hashes,** so a tablet can cite its own edits and results while it's offline. Each is the
+lower-case hex SHA-256 of these parts in UTF-8, joined by `\n`. Names are sorted by their bytes,
+without repeats, and a list is joined by spaces.
+
+- A version: its reads, its defines, its code.
+- A result: the cell's id, the version's id, its inputs as `name id name id …`, its stamp, its output.
+
+## Results
+
+A cell shows the latest uploaded result that matches, whose `state` is `current`. If none does, it
+shows its latest as `stale`, with a `reason`, and the `name` at fault if there is one. A sync's
+reply calls an upload `superseded` if it matches but isn't the one shown.
+
+| `reason` | Meaning |
+|-|-|
+| `code_changed` | The cell's code or declared names aren't what was run |
+| `input_changed` | The name now comes from another result than the one that was read |
+| `input_stale` | The cell that defines the name has no current result |
+| `undefined_name` | No earlier cell defines the name |
+| `wrong_inputs` | The upload left out a name that the cell reads, or cited one that it doesn't |
+| `conflict` | The cell has competing versions |
+| `deleted` | The cell has been deleted |
+
+A cell is `blocked` by a `conflict`, by an `undefined_name`, or by reading from a blocked cell
+(`input_blocked`). NOTES.md has the limits on size, and the finer rules.
+
+## What's proved, and what's tested
+
+These are proved for every notebook. They compare versions and results by id, so they rely on
+SHA-256, and on the client's word for what it ran. Working out the ids is only tested.
+
+- Each name resolves to the nearest earlier cell that defines it.
+- A cell shows a current result exactly when it has one version, and a result of that version that
+  read each of its names from the current result of that name's source, and read nothing else. So
+  every cell upstream of a current result has a current result too, of the code that it has now.
+- Reordering cells without changing any name's source leaves the same results current.
+- No change loses a cell, or a version of code that isn't in the change's `base`. A choice drops
+  only the versions that it lists. Where an added or moved cell lands is only tested.
+- The rerun list has exactly the cells that aren't current and can run, each after those that it
+  reads from. Every other cell that's neither current nor deleted is listed as blocked.
+- A notebook's title and cells are only read for someone on its team. Only its editors change its
+  cells, and only its owner deletes it or changes its team, apart from someone leaving. This trusts
+  the library's sign-in and store, and the rules on changes are also checked at each save.
+
+These are only tested:
+
+- The steps around those proofs: loading and saving cells, dropping spare results, the reasons that
+  are given, and the JSON.
+- Merging, staleness and the rerun list agree with a plain model, as two tablets edit and sync at
+  random. Following the list leaves nothing to rerun.
+- A batch is saved whole and only once, through retries, simultaneous syncs, crashes and disk faults.
+- Each route keeps teams and roles apart.
+- The quotas, which are checked at each save. test/largest.py runs the built server on the largest
+  notebooks, where each request takes about half a second or less.

@@ -49,6 +49,8 @@ proof fn first_cells_agree(
   if count > 0 {
     last = count - 1
     first_cells_agree(before, after, place, was, now, last)
+
+    // This cell reads only from those above it, which agree, so the same results match.
     prove every saved in before[last].results {
       freshness.matches(before, was, last, saved)
         == freshness.matches(after, now, place[last], saved)

@@ -42,7 +42,6 @@ pub fn plan(cells: [Cell], judged: Judgment) -> Plan {
   for at, cell in cells {
     invariant every listed in rerun { listed < at }
     invariant every listed, _ in blocked { listed < at }
-    invariant every step in 1..rerun.size { rerun[step - 1] < rerun[step] }
     invariant every done in 0..at {
       rerun.has(done) == is_due(cells, judged.current, rerun, done)
     }

@@ -5,7 +5,7 @@ import server/access_test { Customer }
 import server/request_search
 import server/scenarios { Reply, TestClient, anonymous, as_user, day, power_loss, start, wait }
 import ./changes { Change }
-import ./samples { add, delete, move, ran, result_id, rewrite, version_id }
+import ./samples { add, delete, move, ran, result_id, rewrite, version_id, with_output }
 import ./versions { Code }
 
 fn with_server(scenario: fn()) { scenarios.run(main, scenario) }
@@ -369,6 +369,41 @@ test "a batch that's over a quota saves nothing, and doesn't use up its number" 
       == "too_many_versions"
     expect team.codes()[0] == "a = 1"
     expect send_from(team.ed, team.path, "tablet", 1, copy rivals[1..]).status() == 200
+  })
+}
+
+// Returns the path of a notebook with a cell "load" that defines x, and 30 below it that read x.
+fn new_plots(owner: TestClient) -> Text {
+  path = new_notebook(owner)
+  plots = List.filled_by(30, i => add("plot-{i}", "load", "= x"))
+  expect send(owner, path, [add("load", none, "x = 0")] + plots).status() == 200
+  path
+}
+
+// The batch that edits "load" to `x = k` and reruns everything, which makes 4.5 MB of plots.
+fn plots_run(k: Int) -> List<Change> {
+  load = with_output(ran("load", "x = {k}", stamp: "{k}"), 0)
+  plots =
+    List.filled_by(30, i => with_output(ran("plot-{i}", "= x", [("x", load)], "{k}"), 150_000))
+  [rewrite("load", "x = {k - 1}", "x = {k}"), load] + plots
+}
+
+test "a 4.5 MB notebook can be rerun again and again" with scenarios {
+  set_time_limit(120s)
+
+  with_server(() => {
+    ann = sign_up("ann")
+    path = new_plots(ann)
+    for k in 1..=10 {
+      expect send(ann, path, plots_run(k)).status() == 200
+      expect ann.get(path).body.count(`"state":"current"`) == 31
+      expect ann.get("{path}/rerun").json_at("rerun") == "[]"
+    }
+
+    before = ann.get(path).body
+    power_loss()
+    start([])
+    expect ann.get(path).body == before
   })
 }
 

@@ -47,6 +47,12 @@ pub fn ran(
   })
 }
 
+// The same upload, with an output of `size` bytes.
+pub fn with_output(change: Change, size: Size) -> Change {
+  :upload(upload) = change else panic("not an upload")
+  :upload(Upload { ..upload, run: Run { ..upload.run, output: "x".repeat(size) } })
+}
+
 pub fn result_id(change: Change) -> Digest {
   :upload(upload) = change else panic("not an upload")
   upload.run.id(upload.cell)

@@ -4,13 +4,13 @@ import ./cells { Cell }
 import ./versions
 
 const max_cells = 10_000
-const max_bytes = 16 << 20
+pub const max_bytes = 16 << 20
 
 // What is counted beside the text, roughly as memory would.
 const bytes_per_record = 256
 const bytes_per_name = 128
 
-pub fn check(cells: [Cell]) {
+pub fn check(cells: [Cell], byte_limit: Int = max_bytes) {
   if cells.size > max_cells {
     fail error.conflict(
       "a notebook has up to {max_cells} cells, counting deleted ones",
@@ -25,10 +25,12 @@ pub fn check(cells: [Cell]) {
     )
   }
 
-  if cells.sum(cell_bytes) > max_bytes {
-    fail error.conflict("a notebook holds up to {max_bytes} bytes", code: "notebook_full")
+  if notebook_bytes(cells) > byte_limit {
+    fail error.conflict("a notebook holds up to {byte_limit} bytes", code: "notebook_full")
   }
 }
+
+pub fn notebook_bytes(cells: [Cell]) -> Int { cells.sum(cell_bytes) }
 
 fn cell_bytes(cell: Cell) -> Int {
   var total = 0

@@ -94,9 +94,16 @@ fn choose(
   })
 }
 
-fn save(edit state: State, id: Str, edit cells: List<Cell>, changed: Set<Text>) {
+// Every write of cells goes through here. `changed` has the ids of those that it named.
+fn save(
+  edit state: State,
+  id: Str,
+  edit cells: List<Cell>,
+  changed: Set<Text>,
+  byte_limit: Int = quotas.max_bytes,
+) {
   retention.trim(edit cells, changed)
-  quotas.check(cells)
+  quotas.check(cells, byte_limit)
   state.save_cells(id, cells, changed)
 }
 

@@ -1,5 +1,7 @@
 // Two tablets edit and run a notebook offline, and sync in any order. After each sync, the real
 // notebook has to agree with the model in model.tests.
+import sim
+import server/saved_state
 import ./changes { Deletion, Revision }
 import ./model
 import ./planning
@@ -48,6 +50,7 @@ data World {
   tablets: List<Tablet> = [Tablet {}, Tablet {}],
   result_ids: Map<Text, Digest> = Map(),  // by story
   cells_made: Int = 0,
+  batches: List<List<Change>> = [],  // all that have been synced
 }
 
 fn id_of(code: Text) -> VersionId {
@@ -109,7 +112,9 @@ fn anchor(seen: [model.Cell], gap: Pick) -> cells.CellId? {
 }
 
 fn World.sync(edit self, tablet: Size) {
-  merge(edit @real, @tablets[tablet].queue.map(queued => queued.1), "ann")
+  batch = @tablets[tablet].queue.map(queued => queued.1)
+  merge(edit @real, batch, "ann")
+  @batches.push(batch)
   for (deed, _) in @tablets[tablet].queue { perform(edit @expected, deed) }
   @tablets[tablet] = Tablet { notebook: @expected }
 
@@ -144,7 +149,7 @@ fn new_world() -> World {
   world
 }
 
-test "offline work merges and is judged as in the model" (steps: List<Step>) {
+fn world_after(steps: [Step]) -> World {
   var world = new_world()
   for step in steps {
     world.act(
@@ -155,6 +160,11 @@ test "offline work merges and is judged as in the model" (steps: List<Step>) {
   }
 
   for tablet in 0..2 { world.sync(tablet) }
+  world
+}
+
+test "offline work merges and is judged as in the model" (steps: List<Step>) {
+  var world = world_after(steps)
 
   // Following the rerun list leaves nothing to rerun, and blocks nothing new.
   plan = planning.plan(world.real, freshness.judge(world.real))
@@ -162,4 +172,76 @@ test "offline work merges and is judged as in the model" (steps: List<Step>) {
   world.sync(1)
   expect planning.plan(world.real, freshness.judge(world.real))
     == planning.Plan { ..plan, rerun: [] }
+}
+
+fn stored_cells(state: State) -> List<Cell> {
+  access.writer_for(state, saved_state.fake_tx("ann", Moment.epoch()), "n", :change).cells(state)
+}
+
+fn save_batch(edit state: State, batch: [Change], byte_limit: Int) {
+  var cells = stored_cells(state)
+  merge(edit cells, batch, "ann")
+  save(edit state, "n", edit cells, Set.of(batch.map(change => change.cell_id())), byte_limit)
+}
+
+fn stored_after(state: State, batch: [Change], byte_limit: Int) -> List<Cell> {
+  var after = copy state
+  save_batch(edit after, batch, byte_limit)
+  stored_cells(after)
+}
+
+// Drops the oldest spare result of the last cell that has one, or returns none if no cell does.
+fn without_next_spare(take cells: List<Cell>) -> List<Cell>? {
+  current = current_ids(cells)
+  for at in reverse 0..cells.size {
+    cell = cells[at]
+    shown = current[at] else cell.results.last()?.id
+    competing = if cell.versions.size > 1 { cell.versions } else { [] }
+    latest =
+      competing.map(version => cell.results.last_where(saved => saved.version == version.id)?.id)
+    spare =
+      cell.results.find_where(saved => shown != saved.id and not latest.has(saved.id)) else continue
+    cells[at].results.remove(spare)
+    return cells
+  }
+
+  none
+}
+
+// What the batch's author, a reader and an editor are told.
+fn replies(cells: [Cell], batch: [Change]) -> List<Text> {
+  [
+    json.encode(outcome(cells, batch, false)),
+    json.encode(views.cell_views(cells)),
+    json.encode(views.plan_view(cells)),
+  ]
+}
+
+test "whatever the limit, spare results give way to a batch, and nobody sees a difference" (
+  steps: List<Step>,
+) {
+  set_time_limit(120s)
+
+  var state = State {}
+  state.roles.insert(("n", "ann"), :owner)
+  for batch in world_after(steps).batches {
+    roomy = stored_after(state, batch, quotas.max_bytes)
+
+    // A notebook that just fits loses nothing more, and one that's a byte over loses one result.
+    var expected = copy roomy
+    loop {
+      size = quotas.notebook_bytes(expected)
+      expect stored_after(state, batch, size) == expected
+      expect replies(expected, batch) == replies(roomy, batch)
+      expected = without_next_spare(expected) else break
+      expect stored_after(state, batch, size - 1) == expected
+    }
+
+    (least, most) = (quotas.notebook_bytes(expected), quotas.notebook_bytes(roomy))
+    before = stored_cells(state)
+    expect save_batch(edit state, batch, least - 1) fails error.Error { code: "notebook_full", .. }
+    expect stored_cells(state) == before
+
+    save_batch(edit state, batch, least + Sim.below(most - least + 1))
+  }
 }

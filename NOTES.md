@@ -23,6 +23,10 @@ SPEC.md is silent on these. Each is followed by what the service does today.
    nothing that's current.
 6. A sync is saved whole or not at all, and only once, however often the tablet sends it.
 7. Only the team sees a notebook, and only its editors change it.
+8. Spare results never keep anyone's work from being saved. A result is *spare* unless, once the whole
+   batch or choice is applied, its cell shows it, or it's the latest of one of several competing
+   versions.
+9. Making room never changes any code, which result a cell shows, or whether that result is current.
 
 ## Other rules
 - A version is its content. The same edit by two editors is one version, credited to the first, and
@@ -34,10 +38,16 @@ SPEC.md is silent on these. Each is followed by what the service does today.
 - `add` under a deleted cell's id starts that cell again. Under an id in use, it competes with that
   cell's versions and leaves it where it is.
 - A change that names a cell that never existed gets 422 `unknown_cell`, for its whole batch. An
-  upload that's stale is saved, and refuses nothing.
+  upload that's stale refuses nothing, and is kept like any other.
 - A choice whose `keep` is no longer one of the cell's versions gets 409 `version_gone`.
-- A cell keeps its current result, the latest for each of its versions, and its four latest. One of
-  those is current again as soon as it matches, as after an undo. A deleted cell keeps none.
+- While there's room, a cell keeps its current result, the latest for each of its versions, and its
+  four latest. One of those is current again as soon as it matches, as after an undo. A deleted cell
+  keeps none.
+- When a write would pass 16 MiB, spare results are dropped one at a time until the notebook fits:
+  from the last cell up, and in each cell the earliest upload first. That includes cells that the
+  write didn't name, and results that it uploaded, whose ids and states are still in the reply.
+- A write gets 409 `notebook_full` only if the notebook wouldn't fit with every spare result gone.
+  It then saves nothing and drops nothing.
 - A cell that reads a name that it also defines gets it from an earlier cell.
 - Sharing needs no acceptance. A notebook's owner can't be changed, and accounts can't be deleted.
 - A batch has up to 1,000 changes and 8 MiB. Code has up to 256 KiB, and an output 1 MiB. A cell

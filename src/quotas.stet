@@ -1,6 +1,7 @@
 // How large a notebook may be. Every request reads the whole of one, so these bound its work too.
 import error
 import ./cells { Cell }
+import ./results { SavedResult }
 import ./versions
 
 const max_cells = 10_000
@@ -40,11 +41,12 @@ fn cell_bytes(cell: Cell) -> Int {
     total += source.code.size + names_bytes(source.reads) + names_bytes(source.defines)
   }
 
-  for saved in cell.results {
-    total += bytes_per_record + saved.stamp.size + saved.output.size
-    for name, _ in saved.inputs { total += bytes_per_name + name.size }
-  }
+  total + cell.results.sum(result_bytes)
+}
 
+pub fn result_bytes(saved: SavedResult) -> Int {
+  var total = bytes_per_record + saved.stamp.size + saved.output.size
+  for name, _ in saved.inputs { total += bytes_per_name + name.size }
   total
 }
 

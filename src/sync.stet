@@ -103,14 +103,15 @@ fn save(
   byte_limit: Int = quotas.max_bytes,
 ) {
   retention.trim(edit cells, changed)
+  thinned = retention.make_room(edit cells, byte_limit)
   quotas.check(cells, byte_limit)
-  state.save_cells(id, cells, changed)
+  state.save_cells(id, cells, changed.union(thinned))
 }
 
 data UploadOutcome is Json { cell: Text, id: Text, verdict: format.Flat<Verdict> }
 data Outcome is Json { is_repeat: Bool, conflicts: List<Text>, results: List<UploadOutcome> }
 
-// Each upload is judged against the notebook as it stands after the whole batch.
+// Each upload is judged against the notebook as it stands after the whole batch, kept or not.
 fn outcome(cells: [Cell], made: [Change], is_repeat: Bool) -> Outcome {
   judged = freshness.judge(cells)
   positions = Map.of_pairs(List.filled_by(cells.size, at => (cells[at].id, at)))

@@ -129,7 +129,7 @@ fn World.sync(edit self, tablet: Size) {
   expect current_ids(@real) == current
   expect planning.plan(@real, freshness.judge(@real)).rerun == @expected.rerun()
 
-  // The model keeps every result. Dropping the spare ones mustn't change what's current.
+  // The model keeps every result. Trimming them mustn't change what's current.
   var trimmed = copy @real
   retention.trim(edit trimmed, Set.of(@real.map(cell => cell.id)))
   expect current_ids(trimmed) == current

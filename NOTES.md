@@ -1,17 +1,7 @@
 # Notes
 
 ## Open questions
-SPEC.md is silent on these. Each is followed by what the service does today.
-
-- **When do two runs of the same code give "the same input"?** The service can't see values, so
-  each result carries a `stamp` from the client: a digest of the values that it defined, or else a
-  random word. A rerun with another stamp or another output makes the results below it stale.
-- **Are two edits to different lines of one cell merged?** No. Code that nobody wrote is never made
-  up, so they compete like any others.
-- **Do two moves of one cell compete?** No. A cell has one place, and the later sync decides it.
-- **What is current while a cell's versions compete?** Neither its result nor any that depends on
-  it. It counts as defining every name that any of its versions defines.
-- **Who is on the team?** Whoever made the notebook owns it, and names its editors and readers.
+None.
 
 ## Rules that must always hold
 1. A result is shown as current only if its code, and every input upstream of it, match what was run.
@@ -29,6 +19,14 @@ SPEC.md is silent on these. Each is followed by what the service does today.
 9. Making room never changes any code, which result a cell shows, or whether that result is current.
 
 ## Other rules
+- The service can't see values, so it goes by the `stamp` that the client gives each result. A rerun
+  with another stamp or another output makes the results below it stale.
+- Two edits to different lines of one cell compete like any others. Code that nobody wrote is never
+  made up.
+- Two moves of one cell don't compete. A cell has one place, and the later sync decides it.
+- While a cell's versions compete, neither its result nor any that depends on it is current. It
+  counts as defining every name that any of its versions defines.
+- Whoever made a notebook owns it, and names its editors and readers.
 - A version is its content. The same edit by two editors is one version, credited to the first, and
   an editor who has seen that code counts as having seen that version.
 - An edit whose source is one of its own `base` versions is a choice made offline. If that version

@@ -4,7 +4,9 @@ import tasks
 import server/access_test { Customer }
 import server/request_search
 import server/scenarios { Reply, TestClient, anonymous, as_user, day, power_loss, start, wait }
+import ./cells { CellId }
 import ./changes { Change }
+import ./results { Stamp }
 import ./samples { add, delete, move, ran, result_id, rewrite, version_id, with_output }
 import ./versions { Code }
 
@@ -388,6 +390,12 @@ fn plots_run(k: Int) -> List<Change> {
   [rewrite("load", "x = {k - 1}", "x = {k}"), load] + plots
 }
 
+fn run_plots(editor: TestClient, path: Str, times: Int) {
+  for k in 1..=times { expect send(editor, path, plots_run(k)).status() == 200 }
+}
+
+fn count_current(notebook: Reply) -> Int { notebook.body.count(`"state":"current"`) }
+
 test "a 4.5 MB notebook can be rerun again and again" with scenarios {
   set_time_limit(120s)
 
@@ -396,13 +404,96 @@ test "a 4.5 MB notebook can be rerun again and again" with scenarios {
     path = new_plots(ann)
     for k in 1..=10 {
       expect send(ann, path, plots_run(k)).status() == 200
-      expect ann.get(path).body.count(`"state":"current"`) == 31
+      expect count_current(ann.get(path)) == 31
       expect ann.get("{path}/rerun").json_at("rerun") == "[]"
     }
 
     before = ann.get(path).body
     power_loss()
     start([])
+    expect ann.get(path).body == before
+  })
+}
+
+test "while there's room, an undo makes an earlier run current again" with scenarios {
+  with_server(() => {
+    ann = sign_up("ann")
+    path = new_plots(ann)
+    run_plots(ann, path, 3)
+    expect send(ann, path, [rewrite("load", "x = 3", "x = 1")]).status() == 200
+    notebook = ann.get(path)
+    expect count_current(notebook) == 31 and notebook.body.count(`"stamp":"1"`) == 31
+  })
+}
+
+fn largest_run(cell: CellId, code: Code, stamp: Stamp = "first") -> Change {
+  with_output(ran(cell, code, stamp: stamp), 1 << 20)
+}
+
+test "room is made in cells that a batch doesn't name, and no more than it needs" with scenarios {
+  with_server(() => {
+    ann = sign_up("ann")
+    path = new_plots(ann)
+    run_plots(ann, path, 3)
+    added = List.filled_by(4, i => add("{i}", none, "a = 1"))
+    uploads = List.filled_by(4, i => largest_run("{i}", "a = 1"))
+    expect send(ann, path, added + uploads).status() == 200
+    expect count_current(ann.get(path)) == 35
+
+    // Seven results had to go: runs 1 and 2 of the last three plots, and run 1 of the one above.
+    power_loss()
+    start([])
+    expect send(ann, path, [rewrite("load", "x = 3", "x = 2")]).status() == 200
+    expect count_current(ann.get(path)) == 35 - 3
+    expect send(ann, path, [rewrite("load", "x = 2", "x = 1")]).status() == 200
+    expect count_current(ann.get(path)) == 35 - 4
+  })
+}
+
+test "making room leaves each competing version its result" with scenarios {
+  set_time_limit(120s)
+
+  with_server(() => {
+    ann = sign_up("ann")
+    path = new_plots(ann)
+    codes: List<Code> = ["a = 1", "a = 2"]
+    for code in codes {
+      expect send(ann, path, [add("a", "plot-0", code), largest_run("a", code)]).status() == 200
+    }
+
+    run_plots(ann, path, 10)
+    keep = each(0, 1)
+    expect choose(ann, path, "a", codes[keep], codes[1 - keep]).status() == 204
+    notebook = ann.get(path)
+    expect notebook.text_at("cells.31.result.id") == result_id(largest_run("a", codes[keep]))
+    expect count_current(notebook) == 32
+  })
+}
+
+test "a notebook is full once the results that it shows don't fit" with scenarios {
+  set_time_limit(120s)
+
+  with_server(() => {
+    ann = sign_up("ann")
+    path = new_notebook(ann)
+    expect send(ann, path, List.filled_by(16, i => add("{i}", none, "a = 1"))).status() == 200
+    for round in 1..=2 {
+      for i in 0..15 {
+        expect send(ann, path, [largest_run("{i}", "a = 1", "{round}")]).status() == 200
+      }
+    }
+
+    before = ann.get(path).body
+    refusal = send_from(ann, path, "tablet", 1, [largest_run("15", "a = 1")])
+    expect refusal.status() == 409 and refusal.text_at("error") == "notebook_full"
+    expect ann.get(path).body == before
+    expect send_from(ann, path, "tablet", 1, []).json_at("is_repeat") == "false"
+
+    // A late upload is spare, so it's answered for, though there's no room to keep it.
+    late = largest_run("0", "a = 0")
+    reply = send(ann, path, [late])
+    expect reply.text_at("results.0.id") == result_id(late)
+    expect reply.text_at("results.0.state") == "stale"
     expect ann.get(path).body == before
   })
 }

@@ -3,9 +3,10 @@ import ./samples { delete, merged, notebook_of, ran, rewrite }
 import ./versions
 
 // Returns the stamps of the results that cell "1" keeps.
-fn kept_after(made: [Change]) -> Text {
+fn kept_after(made: [Change], byte_limit: Int = quotas.max_bytes) -> Text {
   var cells = merged(notebook_of(["a = 1", "b = a"]), made)
   trim(edit cells, Set.of(["0", "1"]))
+  _ = make_room(edit cells, byte_limit)
   cells[1].results.map(saved => saved.stamp).join(" ")
 }
 
@@ -28,4 +29,18 @@ test "each competing version keeps its latest result" {
 
 test "a deleted cell keeps none" {
   expect kept_after(stale_runs("b = a") + [delete("1", "b = a")]) == ""
+}
+
+test "with no room, a cell with one version keeps just the result that it shows" {
+  a = ran("0", "a = 1")
+  current = [a, ran("1", "b = a", [("a", a)], "current")]
+  expect kept_after(current[..] + stale_runs("b = a"), byte_limit: 0) == "current"
+  old_code = ran("1", "b = 0", stamp: "latest")
+  expect kept_after(stale_runs("b = a") + [old_code], byte_limit: 0) == "latest"
+}
+
+test "with no room, a conflict keeps the result that it shows and the latest of each version" {
+  rival = [rewrite("1", "b = 0", "b = 2"), ran("1", "b = 2", stamp: "rival")]
+  old_code = ran("1", "b = 0", stamp: "latest")
+  expect kept_after(rival[..] + stale_runs("b = a") + [old_code], byte_limit: 0) == "rival 5 latest"
 }

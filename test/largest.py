@@ -112,12 +112,28 @@ def most_text():
     notebook.expect_all_depend_on_first(12)
 
 
+def most_spare_results():
+    """Nearly every cell has three, and one batch pushes out most of them."""
+    notebook = Notebook()
+    changes = []
+    for at in range(9_989):
+        add, upload = notebook.add_and_run(f"{at:064}", [], [])
+        changes += [add] + [{**upload, "run": {**upload["run"], "stamp": stamp}} for stamp in "1234"]
+    for at in range(0, len(changes), 1000):
+        notebook.sync(changes[at:at + 1000])
+    large = [notebook.add_and_run(f"c{at}", [], [], output="x" * (1 << 20)) for at in range(11)]
+    for batch in [large[:3], large[3:10], large[10:]]:
+        notebook.sync(sum(batch, []))
+    assert notebook.states() == ["current"] * 10_000
+
+
 server = start()
 try:
     token = call("POST", "/join", {"name": "ann", "password": "a long password"})["token"]
     chain = longest_chain()
     most_names()
     most_text()
+    most_spare_results()
 
     saved = call("GET", chain.path)
     server.kill()

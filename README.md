@@ -100,7 +100,11 @@ reply calls an upload `superseded` if it matches but isn't the one shown.
 | `deleted` | The cell has been deleted |
 
 A cell is `blocked` by a `conflict`, by an `undefined_name`, or by reading from a blocked cell
-(`input_blocked`). NOTES.md has the limits on size, and the finer rules.
+(`input_blocked`).
+
+A cell also keeps a few spare results, which an undo can make current again. They're dropped as
+needed to keep a notebook within 16 MiB, so they never cause a refusal. NOTES.md has the order that
+they go in, the limits on size, and the finer rules.
 
 ## What's proved, and what's tested
 
@@ -114,6 +118,8 @@ SHA-256, and on the client's word for what it ran. Working out the ids is only t
 - Reordering cells without changing any name's source leaves the same results current.
 - No change loses a cell, or a version of code that isn't in the change's `base`. A choice drops
   only the versions that it lists. Where an added or moved cell lands is only tested.
+- Dropping spare results to make room changes no code, nor which result a cell shows, nor whether
+  that result is current.
 - The rerun list has exactly the cells that aren't current and can run, each after those that it
   reads from. Every other cell that's neither current nor deleted is listed as blocked.
 - A notebook's title and cells are only read for someone on its team. Only its editors change its
@@ -122,8 +128,10 @@ SHA-256, and on the client's word for what it ran. Working out the ids is only t
 
 These are only tested:
 
-- The steps around those proofs: loading and saving cells, dropping spare results, the reasons that
-  are given, and the JSON.
+- The steps around those proofs: loading and saving cells, which results a cell keeps while there's
+  room, the reasons that are given, and the JSON.
+- Spare results never cause a refusal. They go in order, only until the notebook fits, and each
+  competing version keeps its latest result.
 - Merging, staleness and the rerun list agree with a plain model, as two tablets edit and sync at
   random. Following the list leaves nothing to rerun.
 - A batch is saved whole and only once, through retries, simultaneous syncs, crashes and disk faults.

@@ -1,7 +1,10 @@
 // Which results a cell keeps. While there's room, it keeps more than the one that it shows, since
 // undoing an edit or choosing a version can make an earlier result current again.
+part proofs/retention
+
 import ./cells { Cell }
 import ./freshness
+import ./names
 import ./quotas
 import ./results { SavedResult }
 
@@ -32,30 +35,73 @@ fn worth_keeping(cell: Cell, current: Size?) -> List<SavedResult> {
   kept
 }
 
+// The cell has the same code and shows the same result, which is current in both or in neither.
+spec fn looks_the_same(before: Cell, after: Cell, was: Size?, now: Size?) -> Bool {
+  after.id == before.id and identical(after.versions, before.versions) and match (was, now) {
+    (none, none) => identical(after.results.last(), before.results.last())
+    (some(from), some(to)) => identical(after.results.get(to), before.results.get(from))
+    else => false
+  }
+}
+
 // Drops spare results until the notebook fits or has none left, and returns the ids of the cells
 // that lost any. It starts at the last cell, since a result is of no use without those that it
 // read.
 pub fn make_room(edit cells: List<Cell>, byte_limit: Int) -> Set<Text> {
+  claim cells.size == (old cells).size
+  claim if freshness.judge(old cells) returns was and freshness.judge(cells) returns now {
+    every at in 0..cells.size {
+      looks_the_same((old cells)[at], cells[at], was.current[at], now.current[at])
+    }
+  }
+
   var excess = quotas.notebook_bytes(cells) - byte_limit, thinned = Set<Text>()
   if excess <= 0 { return thinned }
 
   judged = freshness.judge(cells)
   for at in reverse 0..cells.size {
+    invariant cells.size == (old cells).size
+    invariant every left in 0..at { identical(cells[left], (old cells)[left]) }
+    invariant every done in at..cells.size {
+      keeps_shown((old cells)[done], cells[done], judged.current[done])
+    }
+
     if excess <= 0 { break }
     freed = drop_spares(edit cells[at], judged.current[at], excess)
     if freed > 0 { thinned.add(cells[at].id) }
     excess -= freed
   }
 
+  proof first_cells_look_the_same(
+    old cells,
+    cells,
+    judged.current,
+    freshness.judge(cells).current,
+    cells.size,
+  )
   thinned
 }
 
 // Drops a cell's spare results, oldest first, until `wanted` bytes are freed. Returns how many
 // were.
 fn drop_spares(edit cell: Cell, current: Size?, wanted: Int) -> Int {
+  proved require (current else -1) < cell.results.size
+  claim keeps_shown(old cell, cell, current)
+
   needed = needed_results(cell, current)
   var kept = List<SavedResult>(), freed = 0
   for at, saved in cell.results {
+    invariant are_among(kept, 0, cell.results, 0)
+    invariant if current is none and at == cell.results.size {
+      identical(kept.last(), cell.results.last())
+    }
+
+    invariant if current is some(was) and was < at {
+      any now in 0..kept.size {
+        identical(kept[now], cell.results[was]) and are_among(kept, now + 1, cell.results, was + 1)
+      }
+    }
+
     if freed >= wanted or needed.has(at) {
       kept.push(saved)
     } else {

@@ -1,0 +1,52 @@
+// Why making room changes nothing that's shown.
+part of retention
+
+// `after` is `before` less some results. The one that it showed is left, and none has overtaken it.
+spec fn keeps_shown(before: Cell, after: Cell, current: Size?) -> Bool {
+  after.id == before.id and identical(after.versions, before.versions) and match current {
+    none => identical(after.results.last(), before.results.last())
+      and are_among(after.results, 0, before.results, 0)
+    some(was) => was < before.results.size and any now in 0..after.results.size {
+      identical(after.results[now], before.results[was])
+        and are_among(after.results, now + 1, before.results, was + 1)
+    }
+  }
+}
+
+// Whether all of `kept[from..]` are in `all[since..]`.
+spec fn are_among(kept: [SavedResult], from: Int, all: [SavedResult], since: Int) -> Bool {
+  from >= 0 and since >= 0 and every at in from..kept.size {
+    any origin in since..all.size { identical(kept[at], all[origin]) }
+  }
+}
+
+proof fn first_cells_look_the_same(
+  before: [Cell],
+  after: [Cell],
+  was: [Size?],
+  now: [Size?],
+  count: Size,
+) {
+  require count <= before.size and before.size == after.size == was.size == now.size
+  require every at in 0..before.size { keeps_shown(before[at], after[at], was[at]) }
+  require every at in 0..before.size { freshness.is_judged(before, was, at) }
+  require every at in 0..after.size { freshness.is_judged(after, now, at) }
+  claim every at in 0..count { looks_the_same(before[at], after[at], was[at], now[at]) }
+  claim every name: Text {
+    names.nearest(after, count, name) == names.nearest(before, count, name)
+  }
+
+  if count > 0 {
+    last = count - 1
+    first_cells_look_the_same(before, after, was, now, last)
+    prove keeps_shown(before[last], after[last], was[last])
+    prove after[last].reads() == before[last].reads()
+    prove after[last].defines() == before[last].defines()
+    prove every saved in before[last].results {
+      freshness.matches(before, was, last, saved) == freshness.matches(after, now, last, saved)
+    }
+
+    prove freshness.is_judged(before, was, last) and freshness.is_judged(after, now, last)
+    prove looks_the_same(before[last], after[last], was[last], now[last])
+  }
+}

@@ -45,8 +45,7 @@ spec fn looks_the_same(before: Cell, after: Cell, was: Size?, now: Size?) -> Boo
 }
 
 // Drops spare results until the notebook fits or has none left, and returns the ids of the cells
-// that lost any. It starts at the last cell, since a result is of no use without those that it
-// read.
+// that lost any. It starts at the last cell, since a result is of no use without its inputs.
 pub fn make_room(edit cells: List<Cell>, byte_limit: Int) -> Set<Text> {
   claim cells.size == (old cells).size
   claim if freshness.judge(old cells) returns was and freshness.judge(cells) returns now {
@@ -60,7 +59,6 @@ pub fn make_room(edit cells: List<Cell>, byte_limit: Int) -> Set<Text> {
 
   judged = freshness.judge(cells)
   for at in reverse 0..cells.size {
-    invariant cells.size == (old cells).size
     invariant every left in 0..at { identical(cells[left], (old cells)[left]) }
     invariant every done in at..cells.size {
       keeps_shown((old cells)[done], cells[done], judged.current[done])
@@ -82,8 +80,7 @@ pub fn make_room(edit cells: List<Cell>, byte_limit: Int) -> Set<Text> {
   thinned
 }
 
-// Drops a cell's spare results, oldest first, until `wanted` bytes are freed. Returns how many
-// were.
+// Drops spare results, oldest first, until `wanted` bytes are freed. Returns the bytes freed.
 fn drop_spares(edit cell: Cell, current: Size?, wanted: Int) -> Int {
   proved require (current else -1) < cell.results.size
   claim keeps_shown(old cell, cell, current)

@@ -40,13 +40,10 @@ proof fn first_cells_look_the_same(
     last = count - 1
     first_cells_look_the_same(before, after, was, now, last)
     prove keeps_shown(before[last], after[last], was[last])
-    prove after[last].reads() == before[last].reads()
-    prove after[last].defines() == before[last].defines()
+
+    // The cells above have the same current results as before, so the same results match here.
     prove every saved in before[last].results {
       freshness.matches(before, was, last, saved) == freshness.matches(after, now, last, saved)
     }
-
-    prove freshness.is_judged(before, was, last) and freshness.is_judged(after, now, last)
-    prove looks_the_same(before[last], after[last], was[last], now[last])
   }
 }

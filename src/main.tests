@@ -456,7 +456,7 @@ test "making room leaves each competing version its result" with scenarios {
   with_server(() => {
     ann = sign_up("ann")
     path = new_plots(ann)
-    codes: List<Code> = ["a = 1", "a = 2"]
+    codes: List<Code> = ["# one", "# other"]
     for code in codes {
       expect send(ann, path, [add("a", "plot-0", code), largest_run("a", code)]).status() == 200
     }

@@ -498,6 +498,8 @@ test "a notebook is full once the results that it shows don't fit" with scenario
   })
 }
 
+fn long_id(seed: Str) -> CellId { versions.digest(seed) }
+
 // One team, which has used every route. Its texts have its name in them, so that a leak shows.
 fn set_up_team(name: Str) -> Customer {
   (owner, editor) = (sign_up(name), sign_up("{name}-editor"))
@@ -507,14 +509,28 @@ fn set_up_team(name: Str) -> Customer {
   expect share(owner, path, "{name}-reader", "reader").status() == 200
   spare_id = share(owner, path, "{name}-spare", "editor").text_at("id")
 
+  // The access test copies these requests. It takes a long word of hex for an id, and varies each
+  // text that has the team's name. So a copy comes from a new device, and isn't out of sequence.
+  (top, a, b) = (long_id("{name} top"), long_id("{name} a"), long_id("{name} b"))
+
+  // It also makes up changes, and finds an id for their `after` only if a cell has that word in it.
+  opening = [add(top, none, "after = 1"), add(long_id("{name} end"), top, "= after")]
+  expect send_from(owner, path, "{name}'s phone", 1, opening).status() == 200
+
   (first, second, third) = ("a = 1 # by {name}", "a = 2 # by {name}", "a = 3 # by {name}")
-  made = [add("a", none, first), add("b", "a", "b = a"), ran("a", first)]
-  expect send_from(owner, path, "laptop", 1, made).status() == 200
-  rivals = [rewrite("a", first, second), rewrite("a", first, third)]
-  expect send_from(editor, path, "tablet", 1, rivals).status() == 200
-  expect choose(editor, path, "a", second, third).status() == 204
-  tidying = [move("a", "b"), delete("b", "b = a")]
-  expect send_from(editor, path, "phone", 1, tidying).status() == 200
+  made = [
+    add(a, top, first),
+    add(b, a, "b = a"),
+    ran(a, first),
+    ran(b, "b = a", [("a", ran(a, first))]),
+    rewrite(a, first, second),
+    rewrite(a, first, third),
+    move(top, b),
+    delete(b, "b = a"),
+  ]
+
+  expect send_from(owner, path, "{name}'s laptop", 1, made).status() == 200
+  expect choose(editor, path, a, second, third).status() == 204
 
   Customer {
     people: [owner, editor, reader],
@@ -536,9 +552,8 @@ test "each route keeps teams apart, and keeps each role to its own" with scenari
     // An owner may share a notebook with any account, by its name.
     :shared_input("POST /notebooks/:id/members", "name"),
 
-    // A version's id is a hash that anyone can work out. Citing one fetches nothing.
-    :shared_input("POST /notebooks/:id/sync", "version"),
-    :shared_input("POST /notebooks/:id/sync", ""),  // the items of `base`, which have no name
+    // A tablet picks its own ids for cells, so `add` takes one that another notebook has too.
+    :shared_input("POST /notebooks/:id/sync", "cell"),
   ])
 }
 

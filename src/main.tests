@@ -4,6 +4,7 @@ import tasks
 import server/access_test { Customer }
 import server/request_search
 import server/scenarios { Reply, TestClient, anonymous, as_user, day, power_loss, start, wait }
+import server/two_worlds
 import ./cells { CellId }
 import ./changes { Change }
 import ./results { Stamp }
@@ -559,4 +560,62 @@ test "each route keeps teams apart, and keeps each role to its own" with scenari
 
 test "no sequence of requests breaks a rule" (seed: request_search.Seed) with scenarios {
   request_search.run(with_server, seed, set_up_team)
+}
+
+fn secret_run() -> Change { ran("secret", "s = 42") }
+
+fn secret_work() -> List<Change> { [add("secret", none, "s = 42"), secret_run()] }
+
+// An outsider has guessed the secret cell's id, its code and its result. They cite those in each
+// input of a sync and a choice, to the secret's notebook and to one of their own.
+fn cite_secret(outsider: TestClient, secret_path: Str) {
+  guesses = [
+    add("mine", none, "m = s"),
+    add("next", "secret", "n = 1"),
+    move("mine", "secret"),
+    move("secret", none),
+    rewrite("secret", "s = 42", "s = 0"),
+    delete("secret", "s = 42"),
+    secret_run(),
+    ran("mine", "s = 42"),
+    ran("mine", "m = s", [("s", secret_run())]),
+    rewrite("mine", "s = 42", "m = 1"),
+    delete("mine", "s = 42"),
+    add("secret", none, "s = 42"),
+  ]
+
+  for path in [Text(secret_path), new_notebook(outsider)] {
+    for at, guess in guesses {
+      // The team's device has the first of these names too.
+      _ = send_from(outsider, path, "tablet {at}", 1, [guess])
+      for cell in ["mine", "secret"] { _ = choose(outsider, path, cell, "s = 42", "s = 0") }
+      for page in [path, "{path}/rerun"] { _ = outsider.get(page) }
+    }
+  }
+}
+
+test "an outsider can't tell that a notebook exists" with scenarios {
+  two_worlds.run(with_server, worlds => {
+    (ann, bo) = (sign_up("ann"), sign_up("bo"))
+    notebook = worlds.secretly(owner: ann, outsiders: [bo, anonymous()], () => {
+      path = new_notebook(ann)
+      expect send_from(ann, path, "tablet 0", 1, secret_work()).status() == 200
+      ann.get(path)
+    })
+
+    cite_secret(bo, "/notebooks/{notebook.text_at("id")}")
+  })
+}
+
+test "a former editor can't tell what the team has done since" with scenarios {
+  two_worlds.run(with_server, worlds => {
+    team = new_team()
+    ed_id = share(team.ann, team.path, "ed", "editor").text_at("id")
+    expect team.ann.delete("{team.path}/members/{ed_id}").status() == 204
+    _ = worlds.secretly(owner: team.ann, outsiders: [team.ed], () => {
+      send_from(team.ann, team.path, "tablet 0", 1, secret_work())
+    })
+
+    cite_secret(team.ed, team.path)
+  })
 }

@@ -11,6 +11,12 @@ fn is_id_byte(byte: u8) -> Bool { byte.is_letter() or byte.is_digit() or byte is
 // editor may yet edit it or put another after it. Its results are in the order they were uploaded.
 pub data Cell { id: Text, versions: List<Version>, results: List<SavedResult> = [] }
 
+pub spec fn have_distinct_ids(cells: [Cell]) -> Bool {
+  every at in 0..cells.size {
+    every above in 0..at { cells[above].id != cells[at].id }
+  }
+}
+
 pub fn Cell.has_conflict(self) -> Bool { @versions.size > 1 }
 
 pub fn Cell.is_deleted(self) -> Bool { @versions.all(version => version.source is none) }

@@ -1,8 +1,8 @@
 // What an editor can do offline, and how each change is merged into a notebook's list of cells.
 // Changes name cells by id and never by position, so they still apply after other people's.
 import json { Json }
-import ./cells { Cell, CellId }
-import ./results { Run }
+import ./cells { Cell, CellId, have_distinct_ids }
+import ./results { Run, SavedResult }
 import ./versions { Source, Version, VersionIds }
 
 pub type Change = add(Addition) | revise(Revision) | delete(Deletion) | move(Move) | upload(Upload)
@@ -33,24 +33,92 @@ pub fn Change.cell_id(self) -> Text {
 }
 
 // Whether the change was made by someone who had this version of this cell before them.
-spec fn Change.replaces(self, cell_id: Text, version: Version) -> Bool {
+pub spec fn Change.replaces(self, cell_id: Text, version_id: Text) -> Bool {
   match self {
     :revise(Revision { cell, base, .. }) | :delete(Deletion { cell, base }) =>
-      cell == cell_id and base.any(seen => seen == version.id)
-    :add(Addition { cell, .. }) => cell == cell_id and version.id == versions.deletion_id
+      cell == cell_id and base.any(seen => seen == version_id)
+    :add(Addition { cell, .. }) => cell == cell_id and version_id == versions.deletion_id
     :move(_) | :upload(_) => false
   }
 }
 
+// What a change should leave in its cell. These two are for claims, so `apply` doesn't use them.
+pub fn Change.new_version(self, author: Str) -> Version? {
+  match self {
+    :add(Addition { source, .. }) | :revise(Revision { source, .. }) =>
+      versions.written(source, author)
+    :delete(_) => versions.deletion(author)
+    :move(_) | :upload(_) => none
+  }
+}
+
+pub fn Change.new_result(self, author: Str) -> SavedResult? {
+  :upload(Upload { cell, run }) = self else return none
+  run.saved(cell, author)
+}
+
+// Whether the change can only be made in a notebook that has this cell.
+pub spec fn Change.needs(self, cell_id: Text) -> Bool {
+  match self {
+    :add(Addition { after, .. }) => after is some(id) and id == cell_id
+    :move(Move { cell, after }) => cell == cell_id or (after is some(id) and id == cell_id)
+    :revise(Revision { cell, .. })
+      | :delete(Deletion { cell, .. })
+      | :upload(Upload { cell, .. }) => cell == cell_id
+  }
+}
+
+pub spec fn has_cell(cells: [Cell], id: Text) -> Bool {
+  any cell in cells { cell.id == id }
+}
+
+pub spec fn has_version(cells: [Cell], cell_id: Text, id: Text) -> Bool {
+  any cell in cells {
+    cell.id == cell_id and any version in cell.versions { version.id == id }
+  }
+}
+
+pub spec fn has_result(cells: [Cell], cell_id: Text, id: Text) -> Bool {
+  any cell in cells {
+    cell.id == cell_id and any saved in cell.results { saved.id == id }
+  }
+}
+
 pub fn apply(edit cells: List<Cell>, change: Change, author: Str) {
+  // A change is refused only if it names a cell that the notebook never had.
+  claim if fails UnknownCell { id } { change.needs(id) and not has_cell(old cells, id) }
+  claim if fails { identical(cells, old cells) }
+
   // No cell is lost, and nor is any version that the change's author hadn't seen.
   claim every earlier in old cells {
     any kept in cells {
       kept.id == earlier.id and every version in earlier.versions {
-        kept.versions.has(version) or change.replaces(earlier.id, version)
+        kept.versions.has(version) or change.replaces(earlier.id, version.id)
       }
     }
   }
+
+  // The new version is kept, and the new result is its cell's latest.
+  claim if succeeds and change.new_version(author) is some(version) {
+    has_version(cells, change.cell_id(), version.id)
+  }
+
+  claim if succeeds and change.new_result(author) is some(saved) {
+    any cell in cells {
+      cell.id == change.cell_id() and identical(cell.results.last(), some(saved))
+    }
+  }
+
+  claim every earlier in old cells {
+    every saved in earlier.results { has_result(cells, earlier.id, saved.id) }
+  }
+
+  // Every other cell is as it was, and no id comes to name two.
+  claim every kept in cells {
+    kept.id == change.cell_id() or any earlier in old cells { identical(kept, earlier) }
+  }
+
+  claim if have_distinct_ids(old cells) { have_distinct_ids(cells) }
 
   match change {
     :add(addition) => add(edit cells, addition, author)

@@ -1,5 +1,7 @@
 // What an editor can do offline, and how each change is merged into a notebook's list of cells.
 // Changes name cells by id and never by position, so they still apply after other people's.
+part proofs/changes
+
 import json { Json }
 import ./cells { Cell, CellId, have_distinct_ids }
 import ./results { Run, SavedResult }
@@ -84,6 +86,32 @@ pub spec fn has_result(cells: [Cell], cell_id: Text, id: Text) -> Bool {
   }
 }
 
+// Whether the cell is just below the one that `after` names, or at the top if it names none.
+spec fn is_placed(cells: [Cell], id: Text, after: CellId?) -> Bool {
+  any at in 0..cells.size {
+    cells[at].id == id and match after {
+      none => at == 0
+      some(above) => at > 0 and cells[at - 1].id == above
+    }
+  }
+}
+
+spec fn have_same_order(before: [Cell], after: [Cell]) -> Bool {
+  after.size == before.size and every at in 0..before.size { after[at].id == before[at].id }
+}
+
+// A cell that's added under an id in use stays where it is.
+spec fn is_added(before: [Cell], after: [Cell], addition: Addition) -> Bool {
+  if before.find_where(cell => cell.id == addition.cell) is some(at)
+      and not before[at].is_deleted() {
+    have_same_order(before, after)
+  } else {
+    is_placed(after, addition.cell, addition.after)
+  }
+}
+
+spec fn others(cells: [Cell], id: Text) -> [Cell] { cells.filter(cell => cell.id != id) }
+
 pub fn apply(edit cells: List<Cell>, change: Change, author: Str) {
   // A change is refused only if it names a cell that the notebook never had.
   claim if fails UnknownCell { id } { change.needs(id) and not has_cell(old cells, id) }
@@ -113,9 +141,21 @@ pub fn apply(edit cells: List<Cell>, change: Change, author: Str) {
     every saved in earlier.results { has_result(cells, earlier.id, saved.id) }
   }
 
-  // Every other cell is as it was, and no id comes to name two.
+  // A cell lands where it's moved or added, and no other change moves one.
+  claim if succeeds {
+    match change {
+      :move(Move { cell, after }) =>
+        is_placed(cells, cell, after) and is_permutation(cells, old cells)
+      :add(addition) => is_added(old cells, cells, addition)
+      :revise(_) | :delete(_) | :upload(_) => have_same_order(old cells, cells)
+    }
+  }
+
+  // The other cells are as they were, in the same order, and no id comes to name two.
+  spec named = change.cell_id()
+  claim identical(others(cells, named), others(old cells, named))
   claim every kept in cells {
-    kept.id == change.cell_id() or any earlier in old cells { identical(kept, earlier) }
+    kept.id == named or any earlier in old cells { identical(kept, earlier) }
   }
 
   claim if have_distinct_ids(old cells) { have_distinct_ids(cells) }
@@ -152,6 +192,9 @@ fn gap_after(cells: [Cell], after: CellId?) -> Size {
 // Two editors may pick the same id for a new cell. Their versions then compete, where the first put
 // it.
 fn add(edit cells: List<Cell>, addition: Addition, author: Str) {
+  claim identical(others(cells, addition.cell), others(old cells, addition.cell))
+  claim if succeeds { is_added(old cells, cells, addition) }
+
   gap = gap_after(cells, addition.after)
   version = versions.written(addition.source, author)
   match cells.find_where(cell => cell.id == addition.cell) {
@@ -167,7 +210,20 @@ fn add(edit cells: List<Cell>, addition: Addition, author: Str) {
 fn move(edit cells: List<Cell>, from: Size, gap: Size) {
   require from < cells.size and gap <= cells.size
   claim is_permutation(cells, old cells)
+  claim identical(others(cells, (old cells)[from].id), others(old cells, (old cells)[from].id))
+  claim if gap == 0 { cells[0].id == (old cells)[from].id }
+  claim if 0 < gap and gap != from + 1 {
+    any at in 1..cells.size {
+      cells[at].id == (old cells)[from].id and cells[at - 1].id == (old cells)[gap - 1].id
+    }
+  }
 
+  to = if gap > from { gap - 1 } else { gap }
   cell = cells.remove(from)
-  cells.insert(if gap > from { gap - 1 } else { gap }, cell)
+  cells.insert(to, cell)
+
+  // The two lists are the same with the moved cell taken out.
+  prove identical(cells.without(to), (old cells).without(from))
+  proof others_without(old cells, from)
+  proof others_without(cells, to)
 }

@@ -8,8 +8,9 @@ import server/private_rows { Private }
 import server/rules
 import server/verbs { Verbs }
 import ./access
+import ./batches { merge }
 import ./cells { Cell }
-import ./changes { Change, UnknownCell, Upload }
+import ./changes { Change, Upload }
 import ./freshness
 import ./quotas
 import ./receipts { Receipt, Sequence }
@@ -58,18 +59,6 @@ fn sync(caller: SignedIn<Text>, request: Request, id: Str, batch: Batch) -> Resp
 
     http.json_of(200, outcome(cells, batch.changes, arrival is :repeat))
   })
-}
-
-fn merge(edit cells: List<Cell>, made: [Change], author: Str) {
-  for at, change in made {
-    changes.apply(edit cells, change, author) catch UnknownCell(_) {
-      fail error.new(
-        422,
-        "change {at} names a cell that the notebook never had",
-        code: "unknown_cell",
-      )
-    }
-  }
 }
 
 data Choice is Json { keep: VersionId, over: VersionIds }

@@ -1,0 +1,77 @@
+// Merges a whole batch of changes, and says what that keeps.
+import error
+import ./cells { Cell, have_distinct_ids }
+import ./changes { Change, UnknownCell, has_cell, has_result, has_version }
+
+pub fn merge(edit cells: List<Cell>, made: [Change], author: Str) {
+  claim if succeeds { loses_no_edit(old cells, cells, made, author) }
+  claim if succeeds { has_uploads(cells, made, author) }
+  claim if succeeds { changes_only_named_cells(old cells, cells, made) }
+  claim if have_distinct_ids(old cells) { have_distinct_ids(cells) }
+  claim if fails { names_unknown_cell(old cells, made) }
+
+  for at, change in made {
+    invariant loses_no_edit(old cells, cells, made[..at], author)
+    invariant has_uploads(cells, made[..at], author)
+    invariant changes_only_named_cells(old cells, cells, made[..at])
+    invariant if have_distinct_ids(old cells) { have_distinct_ids(cells) }
+    invariant every done in 0..at { has_cell(cells, made[done].cell_id()) }
+
+    changes.apply(edit cells, change, author) catch UnknownCell(_) {
+      fail error.new(
+        422,
+        "change {at} names a cell that the notebook never had",
+        code: "unknown_cell",
+      )
+    }
+  }
+}
+
+pub spec fn loses_no_edit(before: [Cell], after: [Cell], made: [Change], author: Str) -> Bool {
+  keeps_unseen_versions(before, after, made) and has_new_versions(after, made, author)
+}
+
+// Every cell is still there, with each of its versions that no change was based on.
+spec fn keeps_unseen_versions(before: [Cell], after: [Cell], made: [Change]) -> Bool {
+  every earlier in before {
+    any kept in after {
+      kept.id == earlier.id and every version in earlier.versions {
+        kept.versions.has(version) or any change in made { change.replaces(earlier.id, version.id) }
+      }
+    }
+  }
+}
+
+// Each version that the batch made is there, unless one of its later changes was based on it.
+spec fn has_new_versions(cells: [Cell], made: [Change], author: Str) -> Bool {
+  every at, change in made {
+    if change.new_version(author) is some(version) {
+      has_version(cells, change.cell_id(), version.id)
+        or any later in at + 1..made.size { made[later].replaces(change.cell_id(), version.id) }
+    }
+  }
+}
+
+spec fn has_uploads(cells: [Cell], made: [Change], author: Str) -> Bool {
+  every change in made {
+    if change.new_result(author) is some(saved) { has_result(cells, change.cell_id(), saved.id) }
+  }
+}
+
+spec fn changes_only_named_cells(before: [Cell], after: [Cell], made: [Change]) -> Bool {
+  every kept in after {
+    any change in made { change.cell_id() == kept.id }
+      or any earlier in before { identical(kept, earlier) }
+  }
+}
+
+// Some change needs a cell that's neither in the notebook nor named by an earlier change.
+spec fn names_unknown_cell(cells: [Cell], made: [Change]) -> Bool {
+  any at in 0..made.size {
+    any id: Text {
+      made[at].needs(id)
+        and not has_cell(cells, id)
+        and every earlier in 0..at { made[earlier].cell_id() != id }
+    }
+  }
+}

@@ -8,6 +8,7 @@ pub fn merge(edit cells: List<Cell>, made: [Change], author: Str) {
   claim if succeeds { has_uploads(cells, made, author) }
   claim if succeeds { changes_only_named_cells(old cells, cells, made) }
   claim if have_distinct_ids(old cells) { have_distinct_ids(cells) }
+  claim if made.all(change => change is :move(_)) { is_permutation(cells, old cells) }
   claim if fails { names_unknown_cell(old cells, made) }
 
   for at, change in made {
@@ -15,6 +16,7 @@ pub fn merge(edit cells: List<Cell>, made: [Change], author: Str) {
     invariant has_uploads(cells, made[..at], author)
     invariant changes_only_named_cells(old cells, cells, made[..at])
     invariant if have_distinct_ids(old cells) { have_distinct_ids(cells) }
+    invariant if made.all(each => each is :move(_)) { is_permutation(cells, old cells) }
     invariant every done in 0..at { has_cell(cells, made[done].cell_id()) }
 
     changes.apply(edit cells, change, author) catch UnknownCell(_) {

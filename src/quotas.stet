@@ -45,6 +45,8 @@ fn cell_bytes(cell: Cell) -> Int {
 }
 
 pub fn result_bytes(saved: SavedResult) -> Int {
+  claim result > 0
+
   var total = bytes_per_record + saved.stamp.size + saved.output.size
   for name, _ in saved.inputs { total += bytes_per_name + name.size }
   total

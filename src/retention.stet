@@ -10,38 +10,69 @@ import ./results { SavedResult }
 
 const recent_results = 4
 
-// Drops the results that aren't worth keeping, from the cells whose ids are in `changed`.
-pub fn trim(edit cells: List<Cell>, changed: Set<Text>) {
-  judged = freshness.judge(cells)
-  for at, edit cell in cells {
-    if changed.has(cell.id) { cell.results = worth_keeping(cell, judged.current[at]) }
+// The cell has the same code and shows the same result, which is current in both or in neither. A
+// deleted cell shows none.
+spec fn looks_the_same(before: Cell, after: Cell, was: Size?, now: Size?) -> Bool {
+  after.id == before.id and identical(after.versions, before.versions) and match (was, now) {
+    (none, none) => before.is_deleted() or identical(after.results.last(), before.results.last())
+    (some(from), some(to)) => identical(after.results.get(to), before.results.get(from))
+    else => false
   }
 }
 
-fn worth_keeping(cell: Cell, current: Size?) -> List<SavedResult> {
-  claim if current is some(at) and at < cell.results.size and not cell.is_deleted() {
-    any kept in result { identical(kept, cell.results[at]) }
+// Drops the results that aren't worth keeping, from the cells whose ids are in `changed`.
+pub fn trim(edit cells: List<Cell>, changed: Set<Text>) {
+  claim cells.size == (old cells).size
+  claim if freshness.judge(old cells) returns was and freshness.judge(cells) returns now {
+    every at in 0..cells.size {
+      looks_the_same((old cells)[at], cells[at], was.current[at], now.current[at])
+    }
   }
+
+  claim every at, cell in cells { changed.has(cell.id) or identical(cell, (old cells)[at]) }
+
+  judged = freshness.judge(cells)
+  for at, edit cell in cells {
+    invariant every left in at..cells.size { identical(cells[left], (old cells)[left]) }
+    invariant every done in 0..at {
+      keeps_shown((old cells)[done], cells[done], judged.current[done])
+    }
+
+    invariant every done in 0..at {
+      changed.has(cells[done].id) or identical(cells[done], (old cells)[done])
+    }
+
+    if changed.has(cell.id) { cell.results = worth_keeping(cell, judged.current[at]) }
+  }
+
+  proof first_cells_look_the_same(
+    old cells,
+    cells,
+    judged.current,
+    freshness.judge(cells).current,
+    cells.size,
+  )
+}
+
+fn worth_keeping(cell: Cell, current: Size?) -> List<SavedResult> {
+  proved require may_be_current(cell, current)
+  claim keeps_shown(cell, Cell { ..cell, results: result }, current)
 
   if cell.is_deleted() { return [] }
   latest = latest_of_each_version(cell)
 
   var kept = List<SavedResult>()
   for at, saved in cell.results {
+    invariant keeps_current(kept, cell.results[..at], current)
+    invariant if current is none and at == cell.results.size {
+      identical(kept.last(), cell.results.last())
+    }
+
     is_recent = at >= cell.results.size - recent_results
     if is_recent or current == at or latest.has(at) { kept.push(saved) }
   }
 
   kept
-}
-
-// The cell has the same code and shows the same result, which is current in both or in neither.
-spec fn looks_the_same(before: Cell, after: Cell, was: Size?, now: Size?) -> Bool {
-  after.id == before.id and identical(after.versions, before.versions) and match (was, now) {
-    (none, none) => identical(after.results.last(), before.results.last())
-    (some(from), some(to)) => identical(after.results.get(to), before.results.get(from))
-    else => false
-  }
 }
 
 // Drops spare results until the notebook fits or has none left, and returns the ids of the cells
@@ -54,6 +85,8 @@ pub fn make_room(edit cells: List<Cell>, byte_limit: Int) -> Set<Text> {
     }
   }
 
+  claim every at, cell in cells { result.has(cell.id) or identical(cell, (old cells)[at]) }
+
   var excess = quotas.notebook_bytes(cells) - byte_limit, thinned = Set<Text>()
   if excess <= 0 { return thinned }
 
@@ -62,6 +95,10 @@ pub fn make_room(edit cells: List<Cell>, byte_limit: Int) -> Set<Text> {
     invariant every left in 0..at { identical(cells[left], (old cells)[left]) }
     invariant every done in at..cells.size {
       keeps_shown((old cells)[done], cells[done], judged.current[done])
+    }
+
+    invariant every done in at..cells.size {
+      thinned.has(cells[done].id) or identical(cells[done], (old cells)[done])
     }
 
     if excess <= 0 { break }
@@ -82,22 +119,19 @@ pub fn make_room(edit cells: List<Cell>, byte_limit: Int) -> Set<Text> {
 
 // Drops spare results, oldest first, until `wanted` bytes are freed. Returns the bytes freed.
 fn drop_spares(edit cell: Cell, current: Size?, wanted: Int) -> Int {
-  proved require (current else -1) < cell.results.size
+  proved require may_be_current(cell, current)
   claim keeps_shown(old cell, cell, current)
+  claim result > 0 or identical(cell, old cell)
 
   needed = needed_results(cell, current)
   var kept = List<SavedResult>(), freed = 0
   for at, saved in cell.results {
-    invariant are_among(kept, 0, cell.results, 0)
+    invariant keeps_current(kept, cell.results[..at], current)
     invariant if current is none and at == cell.results.size {
       identical(kept.last(), cell.results.last())
     }
 
-    invariant if current is some(was) and was < at {
-      any now in 0..kept.size {
-        identical(kept[now], cell.results[was]) and are_among(kept, now + 1, cell.results, was + 1)
-      }
-    }
+    invariant freed > 0 or (freed == 0 and identical(kept, cell.results[..at]))
 
     if freed >= wanted or needed.has(at) {
       kept.push(saved)

@@ -1,16 +1,32 @@
-// Why making room changes nothing that's shown.
+// Why dropping results changes nothing that's shown.
 part of retention
 
 // `after` is `before` less some results. The one that it showed is left, and none has overtaken it.
 spec fn keeps_shown(before: Cell, after: Cell, current: Size?) -> Bool {
   after.id == before.id and identical(after.versions, before.versions) and match current {
-    none => identical(after.results.last(), before.results.last())
+    none => (before.is_deleted() or identical(after.results.last(), before.results.last()))
       and are_among(after.results, 0, before.results, 0)
     some(was) => was < before.results.size and any now in 0..after.results.size {
       identical(after.results[now], before.results[was])
         and are_among(after.results, now + 1, before.results, was + 1)
     }
   }
+}
+
+spec fn may_be_current(cell: Cell, current: Size?) -> Bool {
+  if current is some(at) {
+    at < cell.results.size and not cell.is_deleted() and not cell.has_conflict()
+  }
+}
+
+// `kept` is some of `seen`. If the current result was among those, it's kept and not overtaken.
+spec fn keeps_current(kept: [SavedResult], seen: [SavedResult], current: Size?) -> Bool {
+  are_among(kept, 0, seen, 0)
+    and if current is some(was) and was < seen.size {
+      any now in 0..kept.size {
+        identical(kept[now], seen[was]) and are_among(kept, now + 1, seen, was + 1)
+      }
+    }
 }
 
 // Whether all of `kept[from..]` are in `all[since..]`.

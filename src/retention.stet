@@ -20,6 +20,27 @@ spec fn looks_the_same(before: Cell, after: Cell, was: Size?, now: Size?) -> Boo
   }
 }
 
+// If the cell's versions compete, each has the same latest result as it had.
+spec fn keeps_competing_results(before: Cell, after: Cell) -> Bool {
+  if before.versions.size > 1 and not before.is_deleted() {
+    every version in before.versions {
+      identical(latest_result(after.results, version.id), latest_result(before.results, version.id))
+    }
+  }
+}
+
+spec fn is_latest_of_a_version(cell: Cell, at: Int) -> Bool {
+  0 <= at < cell.results.size
+    and any version in cell.versions { version.id == cell.results[at].version }
+    and every later in at + 1..cell.results.size {
+      cell.results[later].version != cell.results[at].version
+    }
+}
+
+spec fn latest_result(results: [SavedResult], version_id: Text) -> SavedResult? {
+  results.last_where(saved => saved.version == version_id)
+}
+
 // Drops the results that aren't worth keeping, from the cells whose ids are in `changed`.
 pub fn trim(edit cells: List<Cell>, changed: Set<Text>) {
   claim cells.size == (old cells).size
@@ -29,6 +50,7 @@ pub fn trim(edit cells: List<Cell>, changed: Set<Text>) {
     }
   }
 
+  claim every at, cell in cells { keeps_competing_results((old cells)[at], cell) }
   claim every at, cell in cells { changed.has(cell.id) or identical(cell, (old cells)[at]) }
 
   judged = freshness.judge(cells)
@@ -41,6 +63,8 @@ pub fn trim(edit cells: List<Cell>, changed: Set<Text>) {
     invariant every done in 0..at {
       changed.has(cells[done].id) or identical(cells[done], (old cells)[done])
     }
+
+    invariant every done in 0..at { keeps_competing_results((old cells)[done], cells[done]) }
 
     if changed.has(cell.id) { cell.results = worth_keeping(cell, judged.current[at]) }
   }
@@ -57,6 +81,7 @@ pub fn trim(edit cells: List<Cell>, changed: Set<Text>) {
 fn worth_keeping(cell: Cell, current: Size?) -> List<SavedResult> {
   proved require may_be_current(cell, current)
   claim keeps_shown(cell, Cell { ..cell, results: result }, current)
+  claim keeps_competing_results(cell, Cell { ..cell, results: result })
 
   if cell.is_deleted() { return [] }
   latest = latest_of_each_version(cell)
@@ -64,6 +89,7 @@ fn worth_keeping(cell: Cell, current: Size?) -> List<SavedResult> {
   var kept = List<SavedResult>()
   for at, saved in cell.results {
     invariant keeps_current(kept, cell.results[..at], current)
+    invariant keeps_latest(kept, cell, at)
     invariant if current is none and at == cell.results.size {
       identical(kept.last(), cell.results.last())
     }
@@ -85,6 +111,7 @@ pub fn make_room(edit cells: List<Cell>, byte_limit: Int) -> Set<Text> {
     }
   }
 
+  claim every at, cell in cells { keeps_competing_results((old cells)[at], cell) }
   claim every at, cell in cells { result.has(cell.id) or identical(cell, (old cells)[at]) }
 
   var excess = quotas.notebook_bytes(cells) - byte_limit, thinned = Set<Text>()
@@ -99,6 +126,10 @@ pub fn make_room(edit cells: List<Cell>, byte_limit: Int) -> Set<Text> {
 
     invariant every done in at..cells.size {
       thinned.has(cells[done].id) or identical(cells[done], (old cells)[done])
+    }
+
+    invariant every done in at..cells.size {
+      keeps_competing_results((old cells)[done], cells[done])
     }
 
     if excess <= 0 { break }
@@ -121,12 +152,14 @@ pub fn make_room(edit cells: List<Cell>, byte_limit: Int) -> Set<Text> {
 fn drop_spares(edit cell: Cell, current: Size?, wanted: Int) -> Int {
   proved require may_be_current(cell, current)
   claim keeps_shown(old cell, cell, current)
+  claim keeps_competing_results(old cell, cell)
   claim result > 0 or identical(cell, old cell)
 
   needed = needed_results(cell, current)
   var kept = List<SavedResult>(), freed = 0
   for at, saved in cell.results {
     invariant keeps_current(kept, cell.results[..at], current)
+    invariant keeps_latest(kept, cell, at)
     invariant if current is none and at == cell.results.size {
       identical(kept.last(), cell.results.last())
     }
@@ -153,6 +186,8 @@ fn needed_results(cell: Cell, current: Size?) -> List<Size> {
 }
 
 fn latest_of_each_version(cell: Cell) -> List<Size> {
+  claim every at in 0..cell.results.size { result.has(at) == is_latest_of_a_version(cell, at) }
+
   cell.versions.filter_map(
     version => cell.results.find_last_where(saved => saved.version == version.id)
   )

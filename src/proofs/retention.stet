@@ -29,6 +29,15 @@ spec fn keeps_current(kept: [SavedResult], seen: [SavedResult], current: Size?) 
     }
 }
 
+// If a competing version's latest result is among the cell's first `count`, it's the latest kept.
+spec fn keeps_latest(kept: [SavedResult], cell: Cell, count: Int) -> Bool {
+  cell.versions.size <= 1 or every at in 0..count {
+    if is_latest_of_a_version(cell, at) {
+      identical(latest_result(kept, cell.results[at].version), some(cell.results[at]))
+    }
+  }
+}
+
 // Whether all of `kept[from..]` are in `all[since..]`.
 spec fn are_among(kept: [SavedResult], from: Int, all: [SavedResult], since: Int) -> Bool {
   from >= 0 and since >= 0 and every at in from..kept.size {

@@ -11,7 +11,37 @@ pub const max_bytes = 16 << 20
 const bytes_per_record = 256
 const bytes_per_name = 128
 
+// A notebook's size, as NOTES.md counts it. These repeat its numbers, so as to check those above.
+pub spec fn notebook_size(cells: [Cell]) -> Int { cells.sum(cell => cell_size(cell)) }
+
+pub spec fn cell_size(cell: Cell) -> Int {
+  cell.versions.sum(version => version_size(version)) + results_size(cell.results)
+}
+
+pub spec fn results_size(results: [SavedResult]) -> Int { results.sum(saved => result_size(saved)) }
+
+spec fn version_size(version: versions.Version) -> Int {
+  source = version.source else return 256
+  256
+    + source.code.size
+    + source.reads.sum(name => 128 + name.size)
+    + source.defines.sum(name => 128 + name.size)
+}
+
+spec fn result_size(saved: SavedResult) -> Int {
+  256
+    + saved.stamp.size
+    + saved.output.size
+    + saved.inputs.entry_list().sum(input => 128 + input.key.size)
+}
+
+pub spec fn has_few_cells_and_versions(cells: [Cell]) -> Bool {
+  cells.size <= 10_000 and every cell in cells { cell.versions.size <= 100 }
+}
+
 pub fn check(cells: [Cell], byte_limit: Int = max_bytes) {
+  claim succeeds == (has_few_cells_and_versions(cells) and notebook_size(cells) <= byte_limit)
+
   if cells.size > max_cells {
     fail error.conflict(
       "a notebook has up to {max_cells} cells, counting deleted ones",
@@ -31,9 +61,15 @@ pub fn check(cells: [Cell], byte_limit: Int = max_bytes) {
   }
 }
 
-pub fn notebook_bytes(cells: [Cell]) -> Int { cells.sum(cell_bytes) }
+pub fn notebook_bytes(cells: [Cell]) -> Int {
+  claim result == notebook_size(cells)
+
+  cells.sum(cell_bytes)
+}
 
 fn cell_bytes(cell: Cell) -> Int {
+  claim result == cell_size(cell)
+
   var total = 0
   for version in cell.versions {
     total += bytes_per_record
@@ -45,7 +81,7 @@ fn cell_bytes(cell: Cell) -> Int {
 }
 
 pub fn result_bytes(saved: SavedResult) -> Int {
-  claim result > 0
+  claim result == result_size(saved) and result > 0
 
   var total = bytes_per_record + saved.stamp.size + saved.output.size
   for name, _ in saved.inputs { total += bytes_per_name + name.size }

@@ -41,6 +41,20 @@ spec fn latest_result(results: [SavedResult], version_id: Text) -> SavedResult? 
   results.last_where(saved => saved.version == version_id)
 }
 
+// A result is spare unless its cell shows it, or it's the latest of one of several competing
+// versions.
+spec fn is_spare(cell: Cell, current: Size?, at: Int) -> Bool {
+  is_shown = at == (current else (cell.results.size - 1))
+  cell.is_deleted()
+    or not (is_shown or (cell.versions.size > 1 and is_latest_of_a_version(cell, at)))
+}
+
+pub spec fn has_no_spares(cells: [Cell], current: [Size?]) -> Bool {
+  current.size == cells.size and every at, cell in cells {
+    every kept in 0..cell.results.size { not is_spare(cell, current[at], kept) }
+  }
+}
+
 // Drops the results that aren't worth keeping, from the cells whose ids are in `changed`.
 pub fn trim(edit cells: List<Cell>, changed: Set<Text>) {
   claim cells.size == (old cells).size
@@ -114,6 +128,13 @@ pub fn make_room(edit cells: List<Cell>, byte_limit: Int) -> Set<Text> {
   claim every at, cell in cells { keeps_competing_results((old cells)[at], cell) }
   claim every at, cell in cells { result.has(cell.id) or identical(cell, (old cells)[at]) }
 
+  // It drops nothing from a notebook that fits, and leaves one too large only with no spare
+  // results.
+  claim if quotas.notebook_size(old cells) <= byte_limit { identical(cells, old cells) }
+  claim if quotas.notebook_size(cells) > byte_limit and freshness.judge(cells) returns now {
+    has_no_spares(cells, now.current)
+  }
+
   var excess = quotas.notebook_bytes(cells) - byte_limit, thinned = Set<Text>()
   if excess <= 0 { return thinned }
 
@@ -131,6 +152,9 @@ pub fn make_room(edit cells: List<Cell>, byte_limit: Int) -> Set<Text> {
     invariant every done in at..cells.size {
       keeps_competing_results((old cells)[done], cells[done])
     }
+
+    invariant excess == quotas.notebook_size(cells) - byte_limit
+    invariant excess <= 0 or every done in at..cells.size { is_bare(cells[done]) }
 
     if excess <= 0 { break }
     freed = drop_spares(edit cells[at], judged.current[at], excess)
@@ -153,6 +177,8 @@ fn drop_spares(edit cell: Cell, current: Size?, wanted: Int) -> Int {
   proved require may_be_current(cell, current)
   claim keeps_shown(old cell, cell, current)
   claim keeps_competing_results(old cell, cell)
+  claim result == quotas.cell_size(old cell) - quotas.cell_size(cell)
+  claim result >= wanted or is_bare(cell)
   claim result > 0 or identical(cell, old cell)
 
   needed = needed_results(cell, current)
@@ -160,10 +186,12 @@ fn drop_spares(edit cell: Cell, current: Size?, wanted: Int) -> Int {
   for at, saved in cell.results {
     invariant keeps_current(kept, cell.results[..at], current)
     invariant keeps_latest(kept, cell, at)
-    invariant if current is none and at == cell.results.size {
+    invariant if current is none and at == cell.results.size and not cell.is_deleted() {
       identical(kept.last(), cell.results.last())
     }
 
+    invariant freed + quotas.results_size(kept) == quotas.results_size(cell.results[..at])
+    invariant freed >= wanted or keeps_only_needed(kept, cell, current, at)
     invariant freed > 0 or (freed == 0 and identical(kept, cell.results[..at]))
 
     if freed >= wanted or needed.has(at) {
@@ -178,9 +206,9 @@ fn drop_spares(edit cell: Cell, current: Size?, wanted: Int) -> Int {
 }
 
 // The positions of the results that aren't spare: the one that the cell shows, and the latest of
-// each version if several compete. A deleted cell shows none, but `trim` has already emptied it.
+// each version if several compete. A deleted cell shows none.
 fn needed_results(cell: Cell, current: Size?) -> List<Size> {
-  if cell.results.is_empty() { return [] }
+  if cell.results.is_empty() or cell.is_deleted() { return [] }
   shown = current else (cell.results.size - 1)
   if cell.has_conflict() { latest_of_each_version(cell) + [shown] } else { [shown] }
 }

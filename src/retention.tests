@@ -31,6 +31,12 @@ test "a deleted cell keeps none" {
   expect kept_after(stale_runs("b = a") + [delete("1", "b = a")]) == ""
 }
 
+test "a deleted cell's results are spare, even before it's trimmed" {
+  var cells = merged(notebook_of(["a = 1"]), [ran("0", "a = 1"), delete("0", "a = 1")])
+  expect make_room(edit cells, 0) == Set.of(["0"])
+  expect cells[0].results.is_empty()
+}
+
 test "with no room, a cell with one version keeps just the result that it shows" {
   a = ran("0", "a = 1")
   current = [a, ran("1", "b = a", [("a", a)], "current")]

@@ -31,10 +31,34 @@ spec fn keeps_current(kept: [SavedResult], seen: [SavedResult], current: Size?) 
 
 // If a competing version's latest result is among the cell's first `count`, it's the latest kept.
 spec fn keeps_latest(kept: [SavedResult], cell: Cell, count: Int) -> Bool {
-  cell.versions.size <= 1 or every at in 0..count {
+  cell.versions.size <= 1 or cell.is_deleted() or every at in 0..count {
     if is_latest_of_a_version(cell, at) {
       identical(latest_result(kept, cell.results[at].version), some(cell.results[at]))
     }
+  }
+}
+
+// The cell has no spare results, whichever is current. Unless versions compete, it has one at most.
+spec fn is_bare(cell: Cell) -> Bool {
+  if cell.is_deleted() { return cell.results.size == 0 }
+  if cell.versions.size <= 1 { return cell.results.size <= 1 }
+  every at in 0..cell.results.size - 1 { is_latest_of_a_version(cell, at) }
+}
+
+// `kept` has no spare result from among the cell's first `count`.
+spec fn keeps_only_needed(kept: [SavedResult], cell: Cell, current: Size?, count: Int) -> Bool {
+  if cell.is_deleted() { return kept.size == 0 }
+  shown = current else (cell.results.size - 1)
+  if cell.versions.size <= 1 {
+    return kept.size <= if shown < count { 1 } else { 0 }
+  }
+
+  count >= 0 and every at in 0..kept.size - (if shown < count { 1 } else { 0 }) {
+    any version in cell.versions { version.id == kept[at].version }
+      and every later in at + 1..kept.size { kept[later].version != kept[at].version }
+      and every later in count..cell.results.size {
+        cell.results[later].version != kept[at].version
+      }
   }
 }
 

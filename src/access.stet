@@ -4,7 +4,7 @@ import error
 import server/http { SignedIn }
 import server/private_rows { Private, Reader }
 import server/saved_state { Tx }
-import ./cells { Cell }
+import ./cells { Cell, have_distinct_ids }
 import ./receipts { Receipt }
 import ./state { Heading, Role, State }
 
@@ -60,6 +60,10 @@ pub fn Viewer.heading(self, state: State) -> Heading {
 
 // Returns the notebook's cells in order, including those that were deleted.
 pub fn Viewer.cells(self, state: State) -> List<Cell> {
+  claim if state.is_intact(@notebook_id()) {
+    state.holds(@notebook_id(), result) and have_distinct_ids(result)
+  }
+
   order = @open(state.orders.get(@notebook_id()) else return [])
   order.cell_ids.map(id => {
     @open(state.cells.get((@notebook_id(), id)) else panic("a cell is saved along with its place"))

@@ -4,7 +4,7 @@ import json { Json }
 import server/private_rows { Private }
 import server/saved_state { Tx }
 import server/store
-import ./cells { Cell }
+import ./cells { Cell, have_distinct_ids }
 import ./receipts { Receipt }
 
 const max_notebooks_owned = 100
@@ -53,11 +53,68 @@ fn State.is_editor(self, notebook_id: Str, member_id: Str) -> Bool {
   @role(notebook_id, member_id) is some(:owner | :editor)
 }
 
+// What a claim sees of a notebook's rows. Code has to go through access.stet.
+pub spec fn State.cell_ids(self, id: Str) -> [Text] {
+  row = @orders.row(id) else return []
+  order = row.read(private_rows.read_as(id)) else return []
+  order.cell_ids
+}
+
+pub spec fn State.cell(self, id: Str, cell_id: Text) -> Cell? {
+  row = @cells.row((id, cell_id)) else return none
+  row.read(private_rows.read_as(id))
+}
+
+// The stored notebook has just these cells, in this order.
+pub spec fn State.holds(self, id: Str, cells: [Cell]) -> Bool {
+  @cell_ids(id).size == cells.size and every at, cell in cells {
+    @cell_ids(id)[at] == cell.id and identical(@cell(id, cell.id), some(cell))
+  }
+}
+
+// Writing the cells in `changed` would be enough, since the rest are stored already.
+pub spec fn State.holds_all_but(self, id: Str, cells: [Cell], changed: Set<Text>) -> Bool {
+  have_distinct_ids(cells) and every cell in cells {
+    changed.has(cell.id) or identical(@cell(id, cell.id), some(cell))
+  }
+}
+
+// The notebook's order lists no cell twice, and each that it lists is stored under its id.
+pub spec fn State.is_intact(self, id: Str) -> Bool {
+  every at, cell_id in @cell_ids(id) {
+    @cell(id, cell_id) is some(cell)
+      and cell.id == cell_id
+      and every above in 0..at { @cell_ids(id)[above] != cell_id }
+  }
+}
+
+// Nothing has been written since `before` but this notebook's order and cells.
+pub spec fn State.changed_only_cells_of(self, before: State, id: Str) -> Bool {
+  identical(self, State { ..before, orders: @orders, cells: @cells })
+    and every key: Text {
+      identical(@orders.row(key), before.orders.row(key))
+        or (key == id and @orders.row(key)?.owner == id)
+    }
+    and every key: (Text, Text) {
+      identical(@cells.row(key), before.cells.row(key))
+        or (key.0 == id and @cells.row(key)?.owner == id)
+    }
+}
+
 // Saves the order of a notebook's cells, and those of them whose ids are in `changed`.
 pub fn State.save_cells(edit self, id: Str, cells: [Cell], changed: Set<Text>) {
+  claim @changed_only_cells_of(old self, id)
+  claim if (old self).holds_all_but(id, cells, changed) { @holds(id, cells) and @is_intact(id) }
+
   order = Private(id, Order { cell_ids: cells.map(cell => cell.id) })
   if @orders.get(id) != order { @orders.put(id, order) }
-  for cell in cells {
+  for at, cell in cells {
+    invariant if (old self).holds_all_but(id, cells, changed) {
+      every other, saved in cells {
+        if other < at or not changed.has(saved.id) { identical(@cell(id, saved.id), some(saved)) }
+      }
+    }
+
     if changed.has(cell.id) { @cells.put((id, cell.id), Private(id, cell)) }
   }
 }

@@ -29,6 +29,13 @@ pub fn merge(edit cells: List<Cell>, made: [Change], author: Str) {
   }
 }
 
+// `merge`, in a form that a claim can call.
+pub fn merged(cells: [Cell], made: [Change], author: Str) -> List<Cell> {
+  var after = copy cells
+  merge(edit after, made, author)
+  after
+}
+
 pub spec fn loses_no_edit(before: [Cell], after: [Cell], made: [Change], author: Str) -> Bool {
   keeps_unseen_versions(before, after, made) and has_new_versions(after, made, author)
 }

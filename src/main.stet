@@ -13,13 +13,17 @@ import server/saved_state
 import ./access
 import ./accounts
 import ./notebooks
-import ./state { database }
+import ./saving
+import ./state { database, State }
 import ./sync
 import ./team
 
 // A notebook's rows can only be read for someone on its team. That takes this claim, and the claims
 // on these two functions.
 claim never uses private_rows.read_as except [access.viewer_for, access.writer_for]
+
+// So that no later route can save cells without keeping what `save` claims.
+claim never uses State.save_cells except [saving.save]
 
 fn add_routes(edit router: http.Router<Text>) {
   accounts.add_routes(edit router)

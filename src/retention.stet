@@ -12,7 +12,7 @@ const recent_results = 4
 
 // The cell has the same code and shows the same result, which is current in both or in neither. A
 // deleted cell shows none.
-spec fn looks_the_same(before: Cell, after: Cell, was: Size?, now: Size?) -> Bool {
+pub spec fn looks_the_same(before: Cell, after: Cell, was: Size?, now: Size?) -> Bool {
   after.id == before.id and identical(after.versions, before.versions) and match (was, now) {
     (none, none) => before.is_deleted() or identical(after.results.last(), before.results.last())
     (some(from), some(to)) => identical(after.results.get(to), before.results.get(from))
@@ -21,7 +21,7 @@ spec fn looks_the_same(before: Cell, after: Cell, was: Size?, now: Size?) -> Boo
 }
 
 // If the cell's versions compete, each has the same latest result as it had.
-spec fn keeps_competing_results(before: Cell, after: Cell) -> Bool {
+pub spec fn keeps_competing_results(before: Cell, after: Cell) -> Bool {
   if before.versions.size > 1 and not before.is_deleted() {
     every version in before.versions {
       identical(latest_result(after.results, version.id), latest_result(before.results, version.id))

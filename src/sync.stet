@@ -8,14 +8,12 @@ import server/private_rows { Private }
 import server/rules
 import server/verbs { Verbs }
 import ./access
-import ./batches { merge }
 import ./cells { Cell }
 import ./changes { Change, Upload }
 import ./freshness
-import ./quotas
 import ./receipts { Receipt, Sequence }
-import ./retention
-import ./state { database, State }
+import ./saving
+import ./state { database }
 import ./versions { VersionId, VersionIds }
 import ./views { Verdict }
 
@@ -38,16 +36,15 @@ fn sync(caller: SignedIn<Text>, request: Request, id: Str, batch: Batch) -> Resp
   database.write(request, rules.caller(caller).ignore_idempotency_key(), (state, tx) => {
     viewer = access.writer_for(state, tx, id, :change)
     last = viewer.receipt(state, tx.user_id, batch.device)
-    var cells = viewer.cells(state)
     arrival = receipts.arrival(last, sent)
-    match arrival {
+    cells = match arrival {
       :next => {
         author = tx.members.get(tx.user_id) else panic("accounts are never removed")
-        merge(edit cells, batch.changes, author.name)
-        save(edit state, id, edit cells, Set.of(batch.changes.map(change => change.cell_id())))
+        saved = saving.save_batch(edit state, viewer, batch.changes, author.name)
         state.receipts.put((id, tx.user_id, batch.device), Private(id, sent))
+        saved
       }
-      :repeat => {}
+      :repeat => viewer.cells(state)
       :out_of_sequence => {
         expected = (last?.sequence else 0) + 1
         fail error.conflict(
@@ -72,29 +69,9 @@ fn choose(
 ) -> Response {
   database.write(request, caller, (state, tx) => {
     viewer = access.writer_for(state, tx, id, :change)
-    var cells = viewer.cells(state)
-    at = error.found(cells.find_where(each => each.id == cell))
-    if not cells[at].choose(choice.keep, choice.over) {
-      fail error.conflict("the cell no longer has that version", code: "version_gone")
-    }
-
-    save(edit state, id, edit cells, Set.of([cells[at].id]))
+    saving.save_choice(edit state, viewer, cell, choice.keep, choice.over)
     http.empty(204)
   })
-}
-
-// Every write of cells goes through here. `changed` has the ids of those that it named.
-fn save(
-  edit state: State,
-  id: Str,
-  edit cells: List<Cell>,
-  changed: Set<Text>,
-  byte_limit: Int = quotas.max_bytes,
-) {
-  retention.trim(edit cells, changed)
-  thinned = retention.make_room(edit cells, byte_limit)
-  quotas.check(cells, byte_limit)
-  state.save_cells(id, cells, changed.union(thinned))
 }
 
 data UploadOutcome is Json { cell: Text, id: Text, verdict: format.Flat<Verdict> }

@@ -2,11 +2,15 @@
 // notebook has to agree with the model in model.tests.
 import sim
 import server/saved_state
+import ./batches
 import ./changes { Deletion, Revision }
 import ./model
 import ./planning
+import ./quotas
 import ./results { Digest, Inputs, Run }
+import ./retention
 import ./samples
+import ./state { State }
 
 // With so few names and versions, steps often collide.
 const codes: List<versions.Code> = [
@@ -113,7 +117,7 @@ fn anchor(seen: [model.Cell], gap: Pick) -> cells.CellId? {
 
 fn World.sync(edit self, tablet: Size) {
   batch = @tablets[tablet].queue.map(queued => queued.1)
-  merge(edit @real, batch, "ann")
+  batches.merge(edit @real, batch, "ann")
   @batches.push(batch)
   for (deed, _) in @tablets[tablet].queue { perform(edit @expected, deed) }
   @tablets[tablet] = Tablet { notebook: @expected }
@@ -174,14 +178,15 @@ test "offline work merges and is judged as in the model" (steps: List<Step>) {
     == planning.Plan { ..plan, rerun: [] }
 }
 
-fn stored_cells(state: State) -> List<Cell> {
-  access.writer_for(state, saved_state.fake_tx("ann", Moment.epoch()), "n", :change).cells(state)
+fn ann(state: State) -> access.Viewer {
+  access.writer_for(state, saved_state.fake_tx("ann", Moment.epoch()), "n", :change)
 }
 
+fn stored_cells(state: State) -> List<Cell> { ann(state).cells(state) }
+
 fn save_batch(edit state: State, batch: [Change], byte_limit: Int) {
-  var cells = stored_cells(state)
-  merge(edit cells, batch, "ann")
-  save(edit state, "n", edit cells, Set.of(batch.map(change => change.cell_id())), byte_limit)
+  viewer = ann(state)
+  _ = saving.save_batch(edit state, viewer, batch, "ann", byte_limit)
 }
 
 fn stored_after(state: State, batch: [Change], byte_limit: Int) -> List<Cell> {

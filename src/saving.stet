@@ -1,0 +1,123 @@
+// Loads a notebook, changes it and stores it again. A claim can't see into a handler's write, so
+// the routes in sync.stet leave that work to these functions.
+import error
+import ./access { Viewer }
+import ./batches
+import ./cells { Cell }
+import ./changes { Change }
+import ./freshness
+import ./quotas
+import ./retention
+import ./state { State }
+
+// Returns the notebook's cells, as they're now stored.
+pub fn save_batch(
+  edit state: State,
+  viewer: Viewer,
+  made: [Change],
+  author: Str,
+  byte_limit: Int = quotas.max_bytes,
+) -> List<Cell> {
+  spec id = viewer.notebook_id()
+  claim if fails { identical(state, old state) }
+  claim state.changed_only_cells_of(old state, id)
+  claim if succeeds and (old state).is_intact(id) {
+    state.is_intact(id) and state.holds(id, result)
+  }
+
+  claim if succeeds and (old state).is_intact(id) and viewer.cells(old state) returns before {
+    batches.loses_no_edit(before, result, made, author)
+  }
+
+  // What's stored has the order, the code and the shown results that merging gave.
+  claim if succeeds
+      and batches.merged(viewer.cells(old state), made, author) returns merged
+      and freshness.judge(merged) returns was
+      and freshness.judge(result) returns now {
+    result.size == merged.size and every at in 0..merged.size {
+      retention.looks_the_same(merged[at], result[at], was.current[at], now.current[at])
+    }
+  }
+
+  // Those two say when they refuse.
+  claim if fails { batches.merge failed _ or save failed _ }
+
+  var cells = viewer.cells(state)
+  batches.merge(edit cells, made, author)
+  named = Set.of(made.map(change => change.cell_id()))
+  save(edit state, viewer.notebook_id(), edit cells, named, byte_limit)
+  cells
+}
+
+pub fn save_choice(edit state: State, viewer: Viewer, cell_id: Str, keep: Str, over: [Text]) {
+  spec id = viewer.notebook_id()
+  claim if fails { identical(state, old state) }
+  claim state.changed_only_cells_of(old state, id)
+  claim if (old state).is_intact(id) { state.is_intact(id) }
+  claim if succeeds
+      and (old state).is_intact(id)
+      and viewer.cells(old state) returns before
+      and viewer.cells(state) returns after {
+    is_chosen(before, after, cell_id, keep, over)
+  }
+
+  claim if fails and (old state).is_intact(id) and viewer.cells(old state) returns before {
+    save failed _ or not any cell in before { cell.id == cell_id and cell.has_version(keep) }
+  }
+
+  var cells = viewer.cells(state)
+  at = error.found(cells.find_where(cell => cell.id == cell_id))
+  if not cells[at].choose(keep, over) {
+    fail error.conflict("the cell no longer has that version", code: "version_gone")
+  }
+
+  save(edit state, viewer.notebook_id(), edit cells, Set.of([cells[at].id]), quotas.max_bytes)
+}
+
+// The cell has `keep`, and has lost just the other versions in `over`. No other code has changed.
+spec fn is_chosen(before: [Cell], after: [Cell], cell_id: Str, keep: Str, over: [Text]) -> Bool {
+  after.size == before.size and every at, cell in before {
+    after[at].id == cell.id
+      and if cell.id == cell_id {
+        cell.has_version(keep)
+          and after[at].versions
+            == cell.versions.filter(version => version.id == keep or not over.has(version.id))
+      } else {
+        after[at].versions == cell.versions
+      }
+  }
+}
+
+// Every write of cells goes through here. `changed` has the ids of those that it named.
+fn save(edit state: State, id: Str, edit cells: List<Cell>, changed: Set<Text>, byte_limit: Int) {
+  claim if fails { identical(state, old state) }
+  claim state.changed_only_cells_of(old state, id)
+  claim if succeeds and (old state).holds_all_but(id, old cells, changed) {
+    state.holds(id, cells) and state.is_intact(id)
+  }
+
+  // Whatever results it drops, nothing that's shown changes.
+  claim cells.size == (old cells).size
+  claim every at, cell in old cells {
+    cells[at].id == cell.id and identical(cells[at].versions, cell.versions)
+  }
+
+  claim every at, cell in cells { retention.keeps_competing_results((old cells)[at], cell) }
+  claim if freshness.judge(old cells) returns was and freshness.judge(cells) returns now {
+    every at in 0..cells.size {
+      retention.looks_the_same((old cells)[at], cells[at], was.current[at], now.current[at])
+    }
+  }
+
+  // Only a quota refuses it, and a notebook is full only if it has no spare results left.
+  claim succeeds
+    == (quotas.has_few_cells_and_versions(cells) and quotas.notebook_size(cells) <= byte_limit)
+  claim if quotas.notebook_size(cells) > byte_limit and freshness.judge(cells) returns now {
+    retention.has_no_spares(cells, now.current)
+  }
+
+  retention.trim(edit cells, changed)
+  thinned = retention.make_room(edit cells, byte_limit)
+  quotas.check(cells, byte_limit)
+  state.save_cells(id, cells, changed.union(thinned))
+}

@@ -88,6 +88,12 @@ pub spec fn State.is_intact(self, id: Str) -> Bool {
   }
 }
 
+spec fn State.is_valid(self) -> Bool {
+  every id: Text { @is_intact(id) }
+}
+
+pub proof fn new_state_is_valid() { claim State {}.is_valid() }
+
 // Nothing has been written since `before` but this notebook's order and cells.
 pub spec fn State.changed_only_cells_of(self, before: State, id: Str) -> Bool {
   identical(self, State { ..before, orders: @orders, cells: @cells })
@@ -197,5 +203,10 @@ pub State is saved_state.Stored {
       owned <= max_notebooks_owned,
       message: "You own too many notebooks.",
     )
+
+    // The claims in saving.stet start from an intact notebook. This is proved, and never runs.
+    if not tx.skips_proof {
+      proved require if before.is_valid() { after.is_valid() }
+    }
   }
 }

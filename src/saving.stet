@@ -1,14 +1,63 @@
 // Loads a notebook, changes it and stores it again. A claim can't see into a handler's write, so
 // the routes in sync.stet leave that work to these functions.
 import error
+import server/private_rows { Private }
 import ./access { Viewer }
 import ./batches
 import ./cells { Cell }
 import ./changes { Change }
 import ./freshness
 import ./quotas
+import ./receipts { Receipt }
 import ./retention
 import ./state { State }
+
+pub data Sender { member_id: Text, name: Text, device: Text }
+pub data Received { cells: List<Cell>, is_repeat: Bool }
+
+// Saves a batch along with its receipt, unless it has been saved already.
+pub fn receive(
+  edit state: State,
+  viewer: Viewer,
+  sender: Sender,
+  sent: Receipt,
+  made: [Change],
+) -> Received {
+  spec id = viewer.notebook_id()
+  spec last = (old state).receipt(id, sender.member_id, sender.device)
+
+  // Only a device's next batch changes anything, and it uses up its number.
+  claim if fails or result.is_repeat { identical(state, old state) }
+  claim if succeeds and not result.is_repeat { sent.sequence == (last?.sequence else 0) + 1 }
+  claim if succeeds { state.receipt(id, sender.member_id, sender.device) == sent }
+
+  // A batch that's acknowledged has been saved, and a retry is always acknowledged.
+  claim (succeeds and result.is_repeat) == (last == sent)
+  claim if succeeds and (old state).is_intact(id) { state.holds(id, result.cells) }
+  claim if succeeds
+      and not result.is_repeat
+      and (old state).is_intact(id)
+      and viewer.cells(old state) returns before {
+    batches.loses_no_edit(before, result.cells, made, sender.name)
+  }
+
+  claim if fails and sent.sequence == (last?.sequence else 0) + 1 { save_batch failed _ }
+
+  saved = viewer.receipt(state, sender.member_id, sender.device)
+  match receipts.arrival(saved, sent) {
+    :next => {
+      cells = save_batch(edit state, viewer, made, sender.name)
+      notebook_id = viewer.notebook_id()
+      state.receipts.put((notebook_id, sender.member_id, sender.device), Private(notebook_id, sent))
+      Received { cells, is_repeat: false }
+    }
+    :repeat => Received { cells: viewer.cells(state), is_repeat: true }
+    :out_of_sequence => {
+      expected = (saved?.sequence else 0) + 1
+      fail error.conflict("this device's next batch is number {expected}", code: "out_of_sequence")
+    }
+  }
+}
 
 // Returns the notebook's cells, as they're now stored.
 pub fn save_batch(

@@ -65,6 +65,20 @@ pub spec fn State.cell(self, id: Str, cell_id: Text) -> Cell? {
   row.read(private_rows.read_as(id))
 }
 
+pub spec fn State.receipt(self, id: Str, member_id: Text, device: Text) -> Receipt? {
+  row = @receipts.row((id, member_id, device)) else return none
+  row.read(private_rows.read_as(id))
+}
+
+// No device's number has gone back since `before`, unless its notebook has been deleted.
+spec fn State.keeps_used_numbers(self, before: State) -> Bool {
+  every key: (Text, Text, Text) {
+    if @notebooks.row(key.0) is not none and before.receipt(key.0, key.1, key.2) is some(was) {
+      @receipt(key.0, key.1, key.2) is some(now) and (now == was or now.sequence > was.sequence)
+    }
+  }
+}
+
 // The stored notebook has just these cells, in this order.
 pub spec fn State.holds(self, id: Str, cells: [Cell]) -> Bool {
   @cell_ids(id).size == cells.size and every at, cell in cells {
@@ -204,9 +218,10 @@ pub State is saved_state.Stored {
       message: "You own too many notebooks.",
     )
 
-    // The claims in saving.stet start from an intact notebook. This is proved, and never runs.
+    // These are proved for every change, and never run. The claims in saving.stet rest on them.
     if not tx.skips_proof {
       proved require if before.is_valid() { after.is_valid() }
+      proved require after.keeps_used_numbers(before)
     }
   }
 }

@@ -4,7 +4,6 @@ import error
 import format
 import json { Json }
 import server/http { Request, Response, SignedIn }
-import server/private_rows { Private }
 import server/rules
 import server/verbs { Verbs }
 import ./access
@@ -12,7 +11,7 @@ import ./cells { Cell }
 import ./changes { Change, Upload }
 import ./freshness
 import ./receipts { Receipt, Sequence }
-import ./saving
+import ./saving { Sender }
 import ./state { database }
 import ./versions { VersionId, VersionIds }
 import ./views { Verdict }
@@ -35,26 +34,10 @@ fn sync(caller: SignedIn<Text>, request: Request, id: Str, batch: Batch) -> Resp
   // Receipts do the job of idempotency keys here.
   database.write(request, rules.caller(caller).ignore_idempotency_key(), (state, tx) => {
     viewer = access.writer_for(state, tx, id, :change)
-    last = viewer.receipt(state, tx.user_id, batch.device)
-    arrival = receipts.arrival(last, sent)
-    cells = match arrival {
-      :next => {
-        author = tx.members.get(tx.user_id) else panic("accounts are never removed")
-        saved = saving.save_batch(edit state, viewer, batch.changes, author.name)
-        state.receipts.put((id, tx.user_id, batch.device), Private(id, sent))
-        saved
-      }
-      :repeat => viewer.cells(state)
-      :out_of_sequence => {
-        expected = (last?.sequence else 0) + 1
-        fail error.conflict(
-          "this device's next batch is number {expected}",
-          code: "out_of_sequence",
-        )
-      }
-    }
-
-    http.json_of(200, outcome(cells, batch.changes, arrival is :repeat))
+    author = tx.members.get(tx.user_id) else panic("accounts are never removed")
+    sender = Sender { member_id: tx.user_id, name: author.name, device: batch.device }
+    received = saving.receive(edit state, viewer, sender, sent, batch.changes)
+    http.json_of(200, outcome(received.cells, batch.changes, received.is_repeat))
   })
 }
 

@@ -37,6 +37,8 @@ None.
   cell's versions and leaves it where it is.
 - A change that names a cell that never existed gets 422 `unknown_cell`, for its whole batch. An
   upload that's stale refuses nothing, and is kept like any other.
+- A batch is the same one when it's sent again, even if its JSON objects list their members in
+  another order.
 - A choice whose `keep` is no longer one of the cell's versions gets 409 `version_gone`.
 - While there's room, a cell keeps its current result, the latest for each of its versions, and its
   four latest. One of those is current again as soon as it matches, as after an undo. A deleted cell

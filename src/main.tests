@@ -9,7 +9,7 @@ import ./cells { CellId }
 import ./changes { Change }
 import ./results { Stamp }
 import ./samples { add, delete, move, ran, result_id, rewrite, version_id, with_output }
-import ./versions { Code }
+import ./versions { Code, Name }
 
 fn with_server(scenario: fn()) { scenarios.run(main, scenario) }
 
@@ -185,6 +185,19 @@ test "a batch that's sent again weeks later doesn't undo what came between" with
     wait(14 * day)
     expect send_from(team.ed, team.path, "tablet", 1, batch).json_at("is_repeat") == "true"
     expect team.codes() == ["a = 3", "b = a", "c = b"]
+  })
+}
+
+test "a retry is known, though the tablet wrote a run's inputs in another order" with scenarios {
+  with_server(() => {
+    team = new_team()
+    inputs: List<(Name, Change)> = [("a", run_all("a = 1")[0]), ("b", run_all("a = 1")[1])]
+    first = send_from(team.ed, team.path, "tablet", 1, [ran("c", "c = a b", inputs)])
+    expect first.json_at("is_repeat") == "false"
+    retry = send_from(team.ed, team.path, "tablet", 1, [ran("c", "c = a b", inputs.reversed())])
+    expect retry.status() == 200 and retry.json_at("is_repeat") == "true"
+    other = send_from(team.ed, team.path, "tablet", 1, [ran("c", "c = a b", inputs[1..])])
+    expect other.status() == 409
   })
 }
 

@@ -27,6 +27,10 @@ pub fn Run.id(self, cell_id: Str) -> Text {
   versions.digest("{cell_id}\n{@version}\n{inputs}\n{@stamp}\n{@output}")
 }
 
+pub fn Run.with_sorted_inputs(self) -> Run {
+  Run { ..self, inputs: Map.of(@inputs.keys().sorted(), name => (name, @inputs[name])) }
+}
+
 pub fn Run.saved(self, cell_id: Str, author: Str) -> SavedResult {
   inputs = Map.of_pairs(@inputs.map((name, id) => (Text(name), Text(id))))
   SavedResult {

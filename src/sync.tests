@@ -250,3 +250,13 @@ test "whatever the limit, spare results give way to a batch, and nobody sees a d
     save_batch(edit state, batch, least + Sim.below(most - least + 1))
   }
 }
+
+test "a batch is known by a receipt that an earlier build stored" {
+  a = samples.ran("a", "a = 1")
+  made: List<Change> = [samples.ran("c", "c = a b", [("b", a), ("a", a)])]
+  stored = Receipt { sequence: 1, digest: versions.digest(json.encode(made)) }
+  batch = Batch { device: "tablet", sequence: 1, changes: made }
+  expect batch.receipt() != stored and batch.has_old_receipt(stored)
+  expect not Batch { ..batch, sequence: 2 }.has_old_receipt(stored)
+  expect not Batch { ..batch, changes: [a] }.has_old_receipt(stored)
+}

@@ -28,6 +28,12 @@ pub type VersionId = Text where is_digest(it) or it == deletion_id, "must be a v
 pub type VersionIds = List<VersionId> where 1 <= it.size <= max_competing
 
 pub fn written(source: Source, author: Str) -> Version {
+  // The claims about merging say that this version is kept, so it has to be what the editor wrote.
+  claim result.source is some(kept) and kept.code == source.code and every name: Name {
+    kept.reads.has(name) == source.reads.has(name)
+      and kept.defines.has(name) == source.defines.has(name)
+  }
+
   tidy = Source {
     code: source.code,
     reads: in_order(source.reads),

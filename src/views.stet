@@ -66,10 +66,39 @@ pub data CellView {
 
 pub CellView is Json { writes_null = true }
 
+spec fn listed_positions(cells: [Cell], count: Int) -> [Int] {
+  range_list(0, count).filter(at => cells.get(at) is some(cell) and not cell.is_deleted())
+}
+
+// The view has every version of the cell, and calls its result current just if it is.
+spec fn shows(view: CellView, cells: [Cell], current: [Size?], at: Int) -> Bool {
+  0 <= at < cells.size
+    and at < current.size
+    and view.id == cells[at].id
+    and view.versions.size == cells[at].versions.size
+    and every index, version in cells[at].versions {
+      view.versions[index].id == version.id and view.versions[index].source == version.source
+    }
+    and (view.result is some(shown) and shown.verdict.value.state is :current)
+      == (current[at] is not none)
+}
+
 pub fn cell_views(cells: [Cell]) -> List<CellView> {
+  // A reader is sent each cell that isn't deleted, in order.
+  spec listed = listed_positions(cells, cells.size)
+  claim result.size == listed.size
+  claim if freshness.judge(cells) returns judgment {
+    every index, view in result { shows(view, cells, judgment.current, listed[index]) }
+  }
+
   judged = freshness.judge(cells)
   var views = List<CellView>()
   for at, cell in cells {
+    invariant views.size == listed_positions(cells, at).size
+    invariant every index, view in views {
+      shows(view, cells, judged.current, listed_positions(cells, at)[index])
+    }
+
     if cell.is_deleted() { continue }
     versions = cell.versions.map(version => VersionView {
       id: version.id,
@@ -128,6 +157,13 @@ pub data PlanView { rerun: List<RerunView>, blocked: List<BlockedView> }
 pub PlanView is Json
 
 pub fn plan_view(cells: [Cell]) -> PlanView {
+  // An editor is sent the plan's cells, in its order.
+  claim if freshness.judge(cells) returns judgment
+      and planning.plan(cells, judgment) returns planned {
+    result.rerun.size == planned.rerun.size
+      and every step, at in planned.rerun { result.rerun[step].cell == cells[at].id }
+  }
+
   judged = freshness.judge(cells)
   plan = planning.plan(cells, judged)
   rerun = plan.rerun.map(at => RerunView {

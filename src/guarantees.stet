@@ -5,6 +5,7 @@ import ./cells { Cell, have_distinct_ids }
 import ./changes { Change }
 import ./freshness { Judgment }
 import ./names
+import ./planning
 
 // If a batch of moves changes no name's source, each cell has the same current result as before.
 // Sources may change partway through the batch.
@@ -152,5 +153,95 @@ pub proof fn all_code_behind_a_current_result_was_run(
 
   if step > 0 {
     all_code_behind_a_current_result_was_run(cells, judged, path, step - 1)
+  }
+}
+
+// Once the rerun list has been followed, each new result is current, and so is each that was
+// before.
+pub fn following_the_rerun_list_makes_it_current(before: [Cell], after: [Cell]) -> ProofOnly<Bool> {
+  claim result
+
+  (was, now) = (freshness.judge(before), freshness.judge(after))
+  rerun = planning.plan(before, was).rerun
+  proof first_reruns_are_current(before, after, was.current, now.current, rerun, before.size)
+  proof_only(
+    if is_rerun(before, after, was.current, rerun) {
+      are_up_to_date(after, was.current, now.current, rerun, before.size)
+    }
+  )
+}
+
+// The position of the result that a rerun reads from this cell: its new one, or else its current
+// one.
+spec fn result_to_read(after: [Cell], was: [Size?], rerun: [Size], at: Int) -> Int? {
+  if not (0 <= at < after.size and at < was.size) { return none }
+  if rerun.any(listed => listed == at) { after[at].results.size - 1 } else { was[at] }
+}
+
+// Each listed cell's latest result is now of its code, and read just its names from their sources.
+// Nothing else has changed.
+spec fn is_rerun(before: [Cell], after: [Cell], was: [Size?], rerun: [Size]) -> Bool {
+  opaque
+  after.size == before.size and every at, cell in before {
+    if rerun.any(listed => listed == at) {
+      identical(after[at].versions, cell.versions)
+        and after[at].results.last() is some(saved)
+        and cell.has_version(saved.version)
+        and every name, _ in saved.inputs { cell.reads().has(name) }
+        and every name in cell.reads() {
+          if names.nearest(before, at, name) is some(from)
+              and result_to_read(after, was, rerun, from) is some(upstream) {
+            saved.inputs.get(name) == after[from].results.get(upstream)?.id
+          }
+        }
+    } else {
+      identical(after[at], cell)
+    }
+  }
+}
+
+spec fn are_up_to_date(
+  after: [Cell],
+  was: [Size?],
+  now: [Size?],
+  rerun: [Size],
+  count: Int,
+) -> Bool {
+  count <= now.size and every at in 0..count {
+    if result_to_read(after, was, rerun, at) is some(wanted) {
+      now[at] is some(chosen) and chosen == wanted
+    }
+  }
+}
+
+proof fn first_reruns_are_current(
+  before: [Cell],
+  after: [Cell],
+  was: [Size?],
+  now: [Size?],
+  rerun: [Size],
+  count: Size,
+) {
+  require count <= before.size and was.size == before.size and now.size == after.size
+  require every at in 0..before.size { freshness.is_judged(before, was, at) }
+  require every at in 0..after.size { freshness.is_judged(after, now, at) }
+  require every at in rerun { planning.is_due(before, was, rerun, at) }
+  claim if is_rerun(before, after, was, rerun) { are_up_to_date(after, was, now, rerun, count) }
+  claim if is_rerun(before, after, was, rerun) {
+    every name: Text {
+      names.nearest(after, count, name) == names.nearest(before, count, name)
+    }
+  }
+
+  if count > 0 and is_rerun(before, after, was, rerun) {
+    last = count - 1
+    first_reruns_are_current(before, after, was, now, rerun, last)
+    if was[last] is not none {
+      prove every saved in before[last].results {
+        freshness.matches(before, was, last, saved) == freshness.matches(after, now, last, saved)
+      }
+    } else if rerun.has(last) {
+      prove after[last].results.last() is some(saved) and freshness.matches(after, now, last, saved)
+    }
   }
 }

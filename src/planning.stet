@@ -10,7 +10,7 @@ pub type Obstacle = conflict | undefined_name(Text) | input_blocked(Text)
 pub data Plan { rerun: List<Size>, blocked: Map<Size, Obstacle> }
 
 // A cell is due if it has no current result, and each of its inputs is current or is rerun first.
-spec fn is_due(cells: [Cell], current: [Size?], rerun: [Size], at: Size) -> Bool {
+pub spec fn is_due(cells: [Cell], current: [Size?], rerun: [Size], at: Size) -> Bool {
   at < cells.size
     and at < current.size
     and current[at] is none

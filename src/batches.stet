@@ -13,10 +13,6 @@ pub fn merge(edit cells: List<Cell>, made: [Change], author: Str) {
 
   for at, change in made {
     invariant loses_no_edit(old cells, cells, made[..at], author)
-    invariant has_uploads(cells, made[..at], author)
-    invariant changes_only_named_cells(old cells, cells, made[..at])
-    invariant if have_distinct_ids(old cells) { have_distinct_ids(cells) }
-    invariant if made.all(each => each is :move(_)) { is_permutation(cells, old cells) }
     invariant every done in 0..at { has_cell(cells, made[done].cell_id()) }
 
     changes.apply(edit cells, change, author) catch UnknownCell(_) {

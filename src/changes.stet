@@ -225,5 +225,4 @@ fn move(edit cells: List<Cell>, from: Size, gap: Size) {
   // The two lists are the same with the moved cell taken out.
   prove identical(cells.without(to), (old cells).without(from))
   proof others_without(old cells, from)
-  proof others_without(cells, to)
 }

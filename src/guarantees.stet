@@ -1,5 +1,5 @@
-// What follows from the rule in freshness.stet for a whole notebook. This module is only proofs.
-// They hold for any Judgment that `is_of` its cells, as the one from `judge` is proved to be.
+// What follows from the rule in freshness.stet for a whole notebook. This module is only proofs,
+// and nothing calls it. The Judgment from `judge` is proved to be one that `is_of` its cells.
 import ./batches
 import ./cells { Cell, have_distinct_ids }
 import ./changes { Change }

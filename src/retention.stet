@@ -128,8 +128,7 @@ pub fn make_room(edit cells: List<Cell>, byte_limit: Int) -> Set<Text> {
   claim every at, cell in cells { keeps_competing_results((old cells)[at], cell) }
   claim every at, cell in cells { result.has(cell.id) or identical(cell, (old cells)[at]) }
 
-  // It drops nothing from a notebook that fits, and leaves one too large only with no spare
-  // results.
+  // A notebook that fits loses nothing, and one that stays too large has no spare results left.
   claim if quotas.notebook_size(old cells) <= byte_limit { identical(cells, old cells) }
   claim if quotas.notebook_size(cells) > byte_limit and freshness.judge(cells) returns now {
     has_no_spares(cells, now.current)

@@ -88,7 +88,7 @@ pub fn save_batch(
     }
   }
 
-  // Those two say when they refuse.
+  // Only an unknown cell or a quota refuses a batch, as the claims on these two functions say.
   claim if fails { batches.merge failed _ or save failed _ }
 
   var cells = viewer.cells(state)

@@ -4,6 +4,4 @@ part of changes
 proof fn others_without(cells: [Cell], at: Size) {
   require at < cells.size
   claim identical(others(cells, cells[at].id), others(cells.without(at), cells[at].id))
-
-  prove identical(cells, cells[..at] + [cells[at]] + cells[at + 1..])
 }

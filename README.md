@@ -108,33 +108,55 @@ they go in, the limits on size, and the finer rules.
 
 ## What's proved, and what's tested
 
-These are proved for every notebook. They compare versions and results by id, so they rely on
-SHA-256, and on the client's word for what it ran. Working out the ids is only tested.
+These are proved for every notebook. The numbers are those of the rules in NOTES.md.
 
-- Each name resolves to the nearest earlier cell that defines it.
-- A cell shows a current result exactly when it has one version, and a result of that version that
-  read each of its names from the current result of that name's source, and read nothing else. So
-  every cell upstream of a current result has a current result too, of the code that it has now.
-- Reordering cells without changing any name's source leaves the same results current.
-- No change loses a cell, or a version of code that isn't in the change's `base`. A choice drops
-  only the versions that it lists. Where an added or moved cell lands is only tested.
-- Dropping spare results to make room changes no code, nor which result a cell shows, nor whether
-  that result is current.
-- The rerun list has exactly the cells that aren't current and can run, each after those that it
-  reads from. Every other cell that's neither current nor deleted is listed as blocked.
-- A notebook's title and cells are only read for someone on its team. Only its editors change its
-  cells, and only its owner deletes it or changes its team, apart from someone leaving. This trusts
-  the library's sign-in and store, and the rules on changes are also checked at each save.
+1. A cell shows a current result exactly when it has one version, and a result of that version that
+   read each of its names from the current result of that name's source, and read nothing else. So
+   every cell upstream of a current result has a current result too, of the code that it has now.
+   A reader is shown each cell that isn't deleted, in order, with all of its versions.
+2. Each name resolves to the nearest earlier cell that defines it. A moved or added cell lands just
+   after the one that the change names, or at the top, unless it's added under an id in use. The
+   other cells keep their order.
+3. A batch of moves that ends with each name's source as it was leaves the same results current.
+4. Once a batch is stored, the notebook has every cell that it had, and every version that no change
+   in the batch was based on. It has each version that the batch made, unless a later change in it
+   was based on that one. A choice drops just the versions that it lists, apart from the one it keeps.
+5. The rerun list has exactly the cells that aren't current and can run, each after those that it
+   reads from. If they're run in that order, each new result is current, and so is each that was
+   before. Every other cell that's neither current nor deleted is counted as blocked.
+6. A batch is stored whole, and only if it has its device's next number, which it then uses up. If a
+   device's latest batch comes again, it's acknowledged and changes nothing. A refused batch changes
+   nothing either. No route takes a device's number back while its notebook exists.
+7. A notebook's title and cells are only read for someone on its team. Only its editors change its
+   cells, and only its owner deletes it or changes its team, apart from someone leaving. Storing a
+   batch or a choice changes no other notebook's cells.
+8. An editor's next batch is refused only if it names an unknown cell or passes a quota. A notebook
+   is only too large if it still is with no spare result left.
+9. Dropping results, to make room or at any other write, changes no code, nor which result a cell
+   shows, nor whether that result is current. Each competing version keeps its latest result.
+
+Where those proofs stop:
+
+- They compare versions, results and batches by their hashes, so they rely on SHA-256, and on the
+  client's word for what it ran. Working out the hashes is only tested.
+- They start from a request that has been read and is within its limits, and end at the store's tables
+  and a reply's values. They trust the library's sign-in and store.
+- Those about stored cells and moves need a notebook's order to list each of its cells once. That's
+  proved of a new server, and to stay true under every route. Nothing checks it of older data.
+
+These are checked at each save: the limits on a team's size, a member's notebooks and an editor's
+devices, which aren't proved, and the rules on who may change what, which are.
 
 These are only tested:
 
-- The steps around those proofs: loading and saving cells, which results a cell keeps while there's
-  room, the reasons that are given, and the JSON.
-- Spare results never cause a refusal. They go in order, only until the notebook fits, and each
-  competing version keeps its latest result.
+- The JSON, and the few lines of each route that pass a request to the proved code. So are the
+  `sources`, `blocked` and reasons in replies, and the `conflicts` and `results` in a sync's.
+- Which spare results a cell keeps while there's room, the order that they go in, and that dropping
+  them stops as soon as the notebook fits.
 - Merging, staleness and the rerun list agree with a plain model, as two tablets edit and sync at
-  random. Following the list leaves nothing to rerun.
-- A batch is saved whole and only once, through retries, simultaneous syncs, crashes and disk faults.
-- Each route keeps teams and roles apart.
-- The quotas, which are checked at each save. test/largest.py runs the built server on the largest
-  notebooks, where each request takes about half a second or less.
+  random. Following the list leaves nothing to rerun, and blocks nothing new.
+- A batch is saved whole and only once through simultaneous syncs, crashes and disk faults.
+- Each route keeps teams and roles apart. No reply tells a stranger that a notebook exists, or a
+  former editor what has been done since, even if they guess its ids. Timing isn't compared.
+- test/largest.py runs the built server on the largest notebooks, where each request takes about half
+  a second or less.

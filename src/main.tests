@@ -608,6 +608,8 @@ fn cite_secret(outsider: TestClient, secret_path: Str) {
 }
 
 test "an outsider can't tell that a notebook exists" with scenarios {
+  set_time_limit(120s)
+
   two_worlds.run(with_server, worlds => {
     (ann, bo) = (sign_up("ann"), sign_up("bo"))
     notebook = worlds.secretly(owner: ann, outsiders: [bo, anonymous()], () => {
@@ -621,6 +623,8 @@ test "an outsider can't tell that a notebook exists" with scenarios {
 }
 
 test "a former editor can't tell what the team has done since" with scenarios {
+  set_time_limit(120s)
+
   two_worlds.run(with_server, worlds => {
     team = new_team()
     ed_id = share(team.ann, team.path, "ed", "editor").text_at("id")

@@ -440,6 +440,23 @@ test "while there's room, an undo makes an earlier run current again" with scena
   })
 }
 
+test "moving cells doesn't write their results to the disk again" with scenarios {
+  with_server(() => {
+    team = new_team()
+    expect send(team.ed, team.path, run_all("a = 1")).status() == 200
+    writes = scenarios.count_writes_containing("ran c = b")
+    expect writes > 0
+
+    made = [move("c", none), rewrite("a", "a = 1", "a = 2"), move("a", "b")]
+    expect send(team.ed, team.path, made).status() == 200
+    expect scenarios.count_writes_containing("ran c = b") == writes
+
+    power_loss()
+    start([])
+    expect team.codes() == ["c = b", "b = a", "a = 2"]
+  })
+}
+
 fn largest_run(cell: CellId, code: Code, stamp: Stamp = "first") -> Change {
   with_output(ran(cell, code, stamp: stamp), 1 << 20)
 }

@@ -34,6 +34,11 @@ pub fn Change.cell_id(self) -> Text {
   }
 }
 
+// Whether the change is to this cell's code or results, and not just to its place.
+pub spec fn Change.alters(self, cell_id: Text) -> Bool {
+  self is not :move(_) and @cell_id() == cell_id
+}
+
 // Whether the change was made by someone who had this version of this cell before them.
 pub spec fn Change.replaces(self, cell_id: Text, version_id: Text) -> Bool {
   match self {

@@ -88,6 +88,14 @@ pub fn save_batch(
     }
   }
 
+  // A cell can be many megabytes, so it's only written if the batch altered it, or to make room.
+  claim before State.save_cells(_, _, _, written) {
+    every cell_id in written {
+      any change in made { change.alters(cell_id) }
+        or any retention.make_room returned thinned { thinned.has(cell_id) }
+    }
+  }
+
   // Only an unknown cell or a quota refuses a batch, as the claims on these two functions say.
   claim if fails { batches.merge failed _ or save failed _ }
 

@@ -6,7 +6,7 @@ import ./changes { Change, UnknownCell, has_cell, has_result, has_version }
 pub fn merge(edit cells: List<Cell>, made: [Change], author: Str) {
   claim if succeeds { loses_no_edit(old cells, cells, made, author) }
   claim if succeeds { has_uploads(cells, made, author) }
-  claim if succeeds { changes_only_named_cells(old cells, cells, made) }
+  claim if succeeds { keeps_unaltered_cells(old cells, cells, made) }
   claim if have_distinct_ids(old cells) { have_distinct_ids(cells) }
   claim if made.all(change => change is :move(_)) { is_permutation(cells, old cells) }
   claim if fails { names_unknown_cell(old cells, made) }
@@ -30,6 +30,20 @@ pub fn merged(cells: [Cell], made: [Change], author: Str) -> List<Cell> {
   var after = copy cells
   merge(edit after, made, author)
   after
+}
+
+// The cells whose code or results a batch may change. A move only changes the notebook's order.
+pub fn altered_ids(made: [Change]) -> Set<Text> {
+  claim every id: Text {
+    result.has(id) == any change in made { change.alters(id) }
+  }
+
+  var ids = Set<Text>()
+  for change in made {
+    if change is not :move(_) { ids.add(change.cell_id()) }
+  }
+
+  ids
 }
 
 pub spec fn loses_no_edit(before: [Cell], after: [Cell], made: [Change], author: Str) -> Bool {
@@ -63,9 +77,9 @@ spec fn has_uploads(cells: [Cell], made: [Change], author: Str) -> Bool {
   }
 }
 
-spec fn changes_only_named_cells(before: [Cell], after: [Cell], made: [Change]) -> Bool {
+spec fn keeps_unaltered_cells(before: [Cell], after: [Cell], made: [Change]) -> Bool {
   every kept in after {
-    any change in made { change.cell_id() == kept.id }
+    any change in made { change.alters(kept.id) }
       or any earlier in before { identical(kept, earlier) }
   }
 }

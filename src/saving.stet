@@ -101,8 +101,7 @@ pub fn save_batch(
 
   var cells = viewer.cells(state)
   batches.merge(edit cells, made, author)
-  named = Set.of(made.map(change => change.cell_id()))
-  save(edit state, viewer.notebook_id(), edit cells, named, byte_limit)
+  save(edit state, viewer.notebook_id(), edit cells, batches.altered_ids(made), byte_limit)
   cells
 }
 
@@ -145,7 +144,7 @@ spec fn is_chosen(before: [Cell], after: [Cell], cell_id: Str, keep: Str, over: 
   }
 }
 
-// Every write of cells goes through here. `changed` has the ids of those that it named.
+// Every write of cells goes through here. `changed` has the ids of those that it altered.
 fn save(edit state: State, id: Str, edit cells: List<Cell>, changed: Set<Text>, byte_limit: Int) {
   claim if fails { identical(state, old state) }
   claim state.changed_only_cells_of(old state, id)

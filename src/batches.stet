@@ -11,7 +11,15 @@ pub fn merge(edit cells: List<Cell>, made: [Change], author: Str) {
   claim if made.all(change => change is :move(_)) { is_permutation(cells, old cells) }
   claim if fails { names_unknown_cell(old cells, made) }
 
+  // Each change is applied once, in its turn, so the claims on `apply` hold of every one.
+  claim before changes.apply(_, change, _) {
+    identical(made.get(changes.apply.calls.size), some(change))
+  }
+
+  claim if succeeds { changes.apply.calls.size == made.size }
+
   for at, change in made {
+    invariant changes.apply.calls.size == at
     invariant loses_no_edit(old cells, cells, made[..at], author)
     invariant every done in 0..at { has_cell(cells, made[done].cell_id()) }
 

@@ -41,6 +41,12 @@ pub fn receive(
     batches.loses_no_edit(before, result.cells, made, sender.name)
   }
 
+  // The whole batch is saved, with its moves and its uploads, and only `save_batch` refuses it.
+  claim before save_batch(_, _, passed, author, _) {
+    identical(passed, made) and author == sender.name
+  }
+
+  claim if succeeds and not result.is_repeat { save_batch returned _ }
   claim if fails and sent.sequence == (last?.sequence else 0) + 1 { save_batch failed _ }
 
   saved = viewer.receipt(state, sender.member_id, sender.device)

@@ -42,8 +42,8 @@ pub fn receive(
   }
 
   // The whole batch is saved, with its moves and its uploads, and only `save_batch` refuses it.
-  claim before save_batch(_, _, passed, author, _) {
-    identical(passed, made) and author == sender.name
+  claim before save_batch(_, _, passed, author, byte_limit) {
+    identical(passed, made) and author == sender.name and byte_limit == 16 << 20
   }
 
   claim if succeeds and not result.is_repeat { save_batch returned _ }
@@ -126,6 +126,8 @@ pub fn save_choice(edit state: State, viewer: Viewer, cell_id: Str, keep: Str, o
   claim if fails and (old state).is_intact(id) and viewer.cells(old state) returns before {
     save failed _ or not any cell in before { cell.id == cell_id and cell.has_version(keep) }
   }
+
+  claim before save(_, _, _, _, byte_limit) { byte_limit == 16 << 20 }
 
   var cells = viewer.cells(state)
   at = error.found(cells.find_where(cell => cell.id == cell_id))

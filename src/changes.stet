@@ -131,6 +131,25 @@ pub fn apply(edit cells: List<Cell>, change: Change, author: Str) {
     }
   }
 
+  // An `add` replaces a deletion only if no code competes with it.
+  claim if change is :add(_) {
+    every earlier in old cells {
+      earlier.is_deleted()
+        or every version in earlier.versions { has_version(cells, earlier.id, version.id) }
+    }
+  }
+
+  // What an edit or a deletion was based on is gone, unless it's a choice made offline.
+  claim if succeeds
+      and change is :revise(_) | :delete(_)
+      and change.new_version(author) is some(made)
+      and not change.replaces(change.cell_id(), made.id) {
+    any cell in cells {
+      cell.id == change.cell_id()
+        and every version in cell.versions { not change.replaces(cell.id, version.id) }
+    }
+  }
+
   // The new version is kept, and the new result is its cell's latest.
   claim if succeeds and change.new_version(author) is some(version) {
     has_version(cells, change.cell_id(), version.id)

@@ -32,6 +32,13 @@ pub fn Run.with_sorted_inputs(self) -> Run {
 }
 
 pub fn Run.saved(self, cell_id: Str, author: Str) -> SavedResult {
+  // Freshness is judged on what's saved, so that has to be the run that was uploaded.
+  claim result.version == @version and result.stamp == @stamp and result.output == @output
+  claim every name, id in @inputs { result.inputs.get(name) is some(cited) and cited == id }
+  claim every name, _ in result.inputs {
+    any sent, _ in @inputs { sent == name }
+  }
+
   inputs = Map.of_pairs(@inputs.map((name, id) => (Text(name), Text(id))))
   SavedResult {
     id: @id(cell_id),

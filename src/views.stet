@@ -70,7 +70,19 @@ spec fn listed_positions(cells: [Cell], count: Int) -> [Int] {
   range_list(0, count).filter(at => cells.get(at) is some(cell) and not cell.is_deleted())
 }
 
-// The view has every version of the cell, and calls its result current just if it is.
+// The view is of the cell's current result, or else its latest, and says which of those it is.
+spec fn shows_result(view: ResultView?, cell: Cell, current: Size?) -> Bool {
+  saved = cell.results.get(current else (cell.results.size - 1)) else return view is none
+  view is some(shown)
+    and shown.id == saved.id
+    and shown.version == saved.version
+    and identical(shown.inputs, saved.inputs)
+    and shown.output == saved.output
+    and shown.verdict.value.state
+      == if current is none { ResultState.stale } else { ResultState.current }
+}
+
+// The view has every version of the cell, and the result that it should show.
 spec fn shows(view: CellView, cells: [Cell], current: [Size?], at: Int) -> Bool {
   0 <= at < cells.size
     and at < current.size
@@ -79,8 +91,7 @@ spec fn shows(view: CellView, cells: [Cell], current: [Size?], at: Int) -> Bool 
     and every index, version in cells[at].versions {
       view.versions[index].id == version.id and view.versions[index].source == version.source
     }
-    and (view.result is some(shown) and shown.verdict.value.state is :current)
-      == (current[at] is not none)
+    and shows_result(view.result, cells[at], current[at])
 }
 
 pub fn cell_views(cells: [Cell]) -> List<CellView> {
@@ -128,14 +139,7 @@ fn sources(cells: [Cell], judged: Judgment, at: Size) -> Map<Text, Text?> {
 fn result_view(cells: [Cell], judged: Judgment, at: Size) -> ResultView? {
   proved require judged.is_of(cells) and at < cells.size
   claim (result is none) == cells[at].results.is_empty()
-  claim if result is some(shown) {
-    shown.verdict.value.state
-      == if judged.current[at] is none { ResultState.stale } else { ResultState.current }
-  }
-
-  claim if result is some(shown) and judged.current[at] is some(chosen) {
-    shown.id == cells[at].results[chosen].id and shown.output == cells[at].results[chosen].output
-  }
+  claim shows_result(result, cells[at], judged.current[at])
 
   saved = judged.current_result(cells, at) else try cells[at].results.last()
   SavedResult { id, version, inputs, stamp, output, author } = saved
@@ -157,11 +161,12 @@ pub data PlanView { rerun: List<RerunView>, blocked: List<BlockedView> }
 pub PlanView is Json
 
 pub fn plan_view(cells: [Cell]) -> PlanView {
-  // An editor is sent the plan's cells, in its order.
+  // An editor is sent the plan's cells, in its order, each with the version to run.
   claim if freshness.judge(cells) returns judgment
       and planning.plan(cells, judgment) returns planned {
-    result.rerun.size == planned.rerun.size
-      and every step, at in planned.rerun { result.rerun[step].cell == cells[at].id }
+    result.rerun.size == planned.rerun.size and every step, at in planned.rerun {
+      result.rerun[step].cell == cells[at].id and cells[at].has_version(result.rerun[step].version)
+    }
   }
 
   judged = freshness.judge(cells)

@@ -34,8 +34,10 @@ pub RoleIndexes is store.Indexes<(Text, Text), Role> {
 pub type State {
   pub notebooks: store.Table<Text, Private<Heading>> = store.Table(),
   pub roles: store.Table<(Text, Text), Role, store.InMemory, RoleIndexes> = store.Table(),
-  pub orders: store.Table<Text, Private<Order>> = store.Table(),
-  pub cells: store.Table<(Text, Text), Private<Cell>> = store.Table(),
+
+  // Other modules change these two through `save_cells`, which only saving.stet may call.
+  pub readonly orders: store.Table<Text, Private<Order>> = store.Table(),
+  pub readonly cells: store.Table<(Text, Text), Private<Cell>> = store.Table(),
 
   // By notebook, member and device. These outlast a role, in case the member is let back in.
   pub receipts: store.Table<(Text, Text, Text), Private<Receipt>> = store.Table(),
@@ -44,6 +46,8 @@ pub type State {
 pub State is store.Tables
 
 pub const database = saved_state.Database<State>.new()
+
+pub fn State.new() -> State { State {} }
 
 pub fn State.role(self, notebook_id: Str, member_id: Str) -> Role? {
   @roles.get((notebook_id, member_id))

@@ -227,7 +227,7 @@ test "whatever the limit, spare results give way to a batch, and nobody sees a d
 ) {
   set_time_limit(120s)
 
-  var state = State {}
+  var state = State.new()
   state.roles.insert(("n", "ann"), :owner)
   for batch in world_after(steps).batches {
     roomy = stored_after(state, batch, quotas.max_bytes)

@@ -1,7 +1,30 @@
 # Notes
 
 ## Open questions
-None.
+SPEC.md is silent on these. Each says what the service does today, and what it could do instead.
+
+1. **Has an editor "seen" a teammate's edit if they only typed the same code?** Today they have. Ann
+   changes `n = 100` to `n = 200`. Ed, offline, tries 200, goes on to 300 and syncs both edits. Ann's
+   version is gone with no conflict, though the two would compete if Ed had synced first. If Ed
+   deletes a cell and undoes that, he likewise undoes Ann's deletion of it. The alternative is to put
+   a version's base in its id, which changes how every tablet works out ids. Until then, a tablet
+   avoids this by sending only its net change to each cell.
+2. **Who may sign up, and how much may one account cost?** Today anyone who can reach the server may
+   store 1.6 GB, all in memory, with no limit on their rate of syncs. One account can fill a 1 GB
+   server, after which anyone's write can get 507. An edit or an upload also writes its whole cell
+   to the disk, which can be 16 MB. The alternatives are invitations, a quota and a rate for each
+   account, and giving results their own table on disk.
+3. **Should `add` withdraw a deletion that's competing with an edit?** Today it doesn't. If Ed deletes
+   a cell and adds it again while Ann edits it, three versions compete, including his deletion. The
+   alternative is that an `add` replaces its own author's deletion.
+4. **What should a retry say of an upload that has since been dropped, but matches?** Today it's
+   `superseded`, even if the cell has no result left. The alternative is a new state, which tells the
+   tablet to upload it again.
+5. **Is a retry the same batch if its `reads`, `defines` or `base` are in another order?** Today it
+   isn't, and gets 409 `out_of_sequence`. The alternative is to compare those as sets.
+6. **Should deleted cells count toward the 10,000 for good?** Today they do, so a notebook that looks
+   empty can refuse a new cell. The alternative is to forget old ones, and refuse a late batch that
+   names one.
 
 ## Rules that must always hold
 1. A result is shown as current only if its code, and every input upstream of it, match what was run.
@@ -48,7 +71,10 @@ None.
   write didn't name, and results that it uploaded, whose ids and states are still in the reply.
 - A write gets 409 `notebook_full` only if the notebook wouldn't fit with every spare result gone.
   It then saves nothing and drops nothing.
+- A result that's uploaded again becomes its cell's latest, and is credited to whoever sent it last.
 - A cell that reads a name that it also defines gets it from an earlier cell.
+- A session ends 30 days after login. A tablet that has been away longer logs in again, and then
+  syncs as usual.
 - Sharing needs no acceptance. A notebook's owner can't be changed, and accounts can't be deleted.
 - A batch has up to 1,000 changes and 8 MiB. Code has up to 256 KiB, and an output 1 MiB. A cell
   reads up to 1,000 names and defines as many, each of up to 200 bytes with no spaces.

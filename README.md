@@ -29,6 +29,9 @@ api /notebooks/$id          # "load" has a current result
 api /notebooks/$id/rerun    # "show" is left to run
 ```
 
+Every notebook is kept in memory. Once three quarters of the machine's, or of STET_MEMORY, is in use,
+a write that adds data gets 507. Anyone who can reach the server can sign up.
+
 ## Routes
 
 | Route | Who | What it does |
@@ -113,32 +116,41 @@ These are proved for every notebook. The numbers are those of the rules in NOTES
 1. A cell shows a current result exactly when it has one version, and a result of that version that
    read each of its names from the current result of that name's source, and read nothing else. So
    every cell upstream of a current result has a current result too, of the code that it has now.
-   A reader is shown each cell that isn't deleted, in order, with all of its versions.
+   A reader is shown each cell that isn't deleted, in order, with all of its versions, and its
+   current result or else its latest. A result has the version, inputs and output that were uploaded.
 2. Each name resolves to the nearest earlier cell that defines it. A moved or added cell lands just
    after the one that the change names, or at the top, unless it's added under an id in use. The
-   other cells keep their order.
+   other cells keep their order. That's proved of each change, and only tested of a batch's outcome.
 3. A batch of moves that ends with each name's source as it was leaves the same results current.
 4. Once a batch is stored, the notebook has every cell that it had, and every version that no change
    in the batch was based on. It has each version that the batch made, unless a later change in it
    was based on that one. A choice drops just the versions that it lists, apart from the one it keeps.
+   An edit or a deletion replaces all of its base, unless it's a choice made offline. An `add` counts
+   as based on its cell's deletion, but replaces that only if no code competes with it.
 5. The rerun list has exactly the cells that aren't current and can run, each after those that it
    reads from. If they're run in that order, each new result is current, and so is each that was
    before. Every other cell that's neither current nor deleted is counted as blocked.
-6. A batch is stored whole, and only if it has its device's next number, which it then uses up. If a
-   device's latest batch comes again, it's acknowledged and changes nothing. A refused batch changes
-   nothing either. No route takes a device's number back while its notebook exists.
+6. A batch is stored whole, with each change applied once and in its turn, and only if it has its
+   device's next number, which it then uses up. If a device's latest batch comes again, it's
+   acknowledged and changes nothing. A refused batch changes nothing either. No route takes a device's
+   number back while its notebook exists.
 7. A notebook's title and cells are only read for someone on its team. Only its editors change its
    cells, and only its owner deletes it or changes its team, apart from someone leaving. Storing a
    batch or a choice changes no other notebook's cells.
 8. An editor's next batch is refused only if it names an unknown cell or passes a quota. A notebook
-   is only too large if it still is with no spare result left.
+   is only too large if it's over 16 MiB with no spare result left.
 9. Dropping results, to make room or at any other write, changes no code, nor which result a cell
    shows, nor whether that result is current. Each competing version keeps its latest result.
+
+A batch also writes a cell to the store only if it has a change to that cell other than a move, or
+to make room.
 
 Where those proofs stop:
 
 - They compare versions, results and batches by their hashes, so they rely on SHA-256, and on the
   client's word for what it ran. Working out the hashes is only tested.
+- A change is "based on" a version if it lists that code's hash. That doesn't show that its author
+  saw a teammate's edit, as the first question in NOTES.md explains.
 - They start from a request that has been read and is within its limits, and end at the store's tables
   and a reply's values. They trust the library's sign-in and store.
 - Those about stored cells and moves need a notebook's order to list each of its cells once. That's

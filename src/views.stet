@@ -7,7 +7,8 @@ import ./planning
 import ./results { SavedResult }
 import ./versions { Source }
 
-// A result is superseded if it matches, but another that does was uploaded after it.
+// A result is superseded if it matches but isn't the one shown. Either a later upload matches too,
+// or this is a retry, and the result has been dropped since.
 type ResultState = current | stale | superseded
 
 // `reason` says why a result is stale, and `name` which name is at fault, if one is.

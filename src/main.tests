@@ -116,11 +116,14 @@ data Team { ann: TestClient, ed: TestClient, rea: TestClient, path: Text }
 
 // The notebook starts with cells "a", "b" and "c", each of which reads from the one above.
 fn new_team() -> Team {
+  team_with([add("a", none, "a = 1"), add("b", "a", "b = a"), add("c", "b", "c = b")])
+}
+
+fn team_with(cells: List<Change>) -> Team {
   (ann, ed, rea) = (sign_up("ann"), sign_up("ed"), sign_up("rea"))
   path = new_notebook(ann)
   expect share(ann, path, "ed", "editor").status() == 200
   expect share(ann, path, "rea", "reader").status() == 200
-  cells = [add("a", none, "a = 1"), add("b", "a", "b = a"), add("c", "b", "c = b")]
   expect send(ann, path, cells).status() == 200
   Team { ann, ed, rea, path }
 }
@@ -350,6 +353,88 @@ test "the results of whichever version is chosen are current, with no rerun" wit
     expect choose(team.ann, team.path, "a", keep, over).status() == 204
     expect team.states() == ["current", "current", "current"]
     expect team.rea.get(team.path).text_at("cells.0.result.output") == "ran {keep}"
+  })
+}
+
+// The notebook has the cells "top" and "c", which is `n = 100`. Ann then syncs `anns`.
+fn team_after(anns: List<Change>) -> Team {
+  team = team_with([add("top", none, "# top"), add("c", "top", "n = 100")])
+  expect send(team.ann, team.path, anns).status() == 200
+  team
+}
+
+fn edit_n(from: Int, to: Int) -> Change { rewrite("c", "n = {from}", "n = {to}") }
+
+// Syncs a batch of Ed's, and returns the reply's `conflicts`.
+fn Team.sync_ed(self, made: List<Change>) -> Text { send(@ed, @path, made).json_at("conflicts") }
+
+// Returns who is credited with each version of the cell at this position.
+fn Team.authors(self, cell: Int) -> List<Text> {
+  (notebook, listed) = (@rea.get(@path), "cells.{cell}.versions")
+  List.filled_by(notebook.int_at("{listed}.size"), at => notebook.text_at("{listed}.{at}.author"))
+}
+
+test "a draft that an editor went past leaves a teammate's version and its result" with scenarios {
+  with_server(() => {
+    team = team_after([edit_n(100, 200), ran("c", "n = 200")])
+    expect team.sync_ed([edit_n(100, 200), edit_n(200, 300)]) == `["c"]`
+    expect team.codes() == ["# top", "n = 200 | n = 300"] and team.authors(1) == ["ann", "ed"]
+
+    expect choose(team.ed, team.path, "c", "n = 200", "n = 300").status() == 204
+    expect team.states() == ["none", "current"]
+    expect team.rea.get(team.path).text_at("cells.1.result.author") == "ann"
+  })
+}
+
+test "undoing a draft doesn't undo a teammate's edit" with scenarios {
+  with_server(() => {
+    team = team_after([edit_n(100, 200)])
+    expect team.sync_ed([edit_n(100, 200), edit_n(200, 100)]) == `["c"]`
+    expect team.codes() == ["# top", "n = 200 | n = 100"] and team.authors(1) == ["ann", "ed"]
+  })
+}
+
+test "undoing a deletion doesn't undo a teammate's, or move the cell" with scenarios {
+  with_server(() => {
+    team = team_after([delete("c", "n = 100")])
+    undo = each(samples.undelete("c", "n = 100"), add("c", none, "n = 100"))
+    expect team.sync_ed([delete("c", "n = 100"), undo]) == `["c"]`
+    expect team.codes() == ["# top", "deleted | n = 100"] and team.authors(1) == ["ann", "ed"]
+  })
+}
+
+test "two editors who end on the same code make one version, credited to the first" with scenarios {
+  with_server(() => {
+    team = team_after([edit_n(100, 200)])
+    expect team.sync_ed([edit_n(100, 200), edit_n(200, 300), edit_n(300, 200)]) == "[]"
+    expect team.codes() == ["# top", "n = 200"] and team.authors(1) == ["ann"]
+  })
+}
+
+test "a version that a batch has seen stays seen, though the batch writes it too" with scenarios {
+  with_server(() => {
+    team = team_after([edit_n(100, 200)])
+    expect team.sync_ed([edit_n(200, 300), edit_n(300, 200), edit_n(200, 400)]) == "[]"
+    expect team.codes() == ["# top", "n = 400"] and team.authors(1) == ["ed"]
+  })
+}
+
+test "an editor can settle a conflict offline, and go on editing" with scenarios {
+  with_server(() => {
+    team = team_after([edit_n(100, 200)])
+    expect team.sync_ed([edit_n(100, 300)]) == `["c"]`
+    choice = samples.settle("c", "n = 200", "n = 300", to: "n = 200")
+    expect team.sync_ed([choice, edit_n(200, 400)]) == "[]"
+    expect team.codes() == ["# top", "n = 400"] and team.authors(1) == ["ed"]
+  })
+}
+
+test "a later batch's base is taken at its word" with scenarios {
+  with_server(() => {
+    team = team_after([edit_n(100, 200)])
+    expect send_from(team.ed, team.path, "tablet", 1, [edit_n(100, 200)]).status() == 200
+    expect send_from(team.ed, team.path, "tablet", 2, [edit_n(200, 300)]).status() == 200
+    expect team.codes() == ["# top", "n = 300"] and team.authors(1) == ["ed"]
   })
 }
 

@@ -27,6 +27,15 @@ pub fn rewrite(cell: CellId, from: versions.Code, to: versions.Code) -> Change {
   :revise(Revision { cell, base: [version_id(from)], source: source(to) })
 }
 
+// An edit by someone who had two competing versions before them.
+pub fn settle(cell: CellId, one: versions.Code, other: versions.Code, to: versions.Code) -> Change {
+  :revise(Revision { cell, base: [version_id(one), version_id(other)], source: source(to) })
+}
+
+pub fn undelete(cell: CellId, code: versions.Code) -> Change {
+  :revise(Revision { cell, base: [versions.deletion_id], source: source(code) })
+}
+
 pub fn delete(cell: CellId, seen: versions.Code) -> Change {
   :delete(Deletion { cell, base: [version_id(seen)] })
 }

@@ -55,16 +55,36 @@ pub fn altered_ids(made: [Change]) -> Set<Text> {
 }
 
 pub spec fn loses_no_edit(before: [Cell], after: [Cell], made: [Change], author: Str) -> Bool {
-  keeps_unseen_versions(before, after, made) and has_new_versions(after, made, author)
+  keeps_unseen_versions(before, after, made, author) and has_new_versions(after, made, author)
 }
 
-// Every cell is still there, with each of its versions that no change was based on.
-spec fn keeps_unseen_versions(before: [Cell], after: [Cell], made: [Change]) -> Bool {
+// Every cell is still there, with each of its versions that the batch hadn't seen, and its author.
+spec fn keeps_unseen_versions(before: [Cell], after: [Cell], made: [Change], author: Str) -> Bool {
   every earlier in before {
     any kept in after {
       kept.id == earlier.id and every version in earlier.versions {
-        kept.versions.has(version) or any change in made { change.replaces(earlier.id, version.id) }
+        kept.versions.has(version)
+          or has_seen(made, earlier.id, version.id, author)
+          or starts_again(made, earlier)
       }
+    }
+  }
+}
+
+// Listing a version shows nothing once the batch has written it, since the id may be its own
+// draft's.
+spec fn has_seen(made: [Change], cell_id: Text, version_id: Text, author: Str) -> Bool {
+  any at in 0..made.size {
+    made[at].lists(cell_id, version_id)
+      and every earlier in 0..at { not made[earlier].writes(cell_id, version_id, author) }
+  }
+}
+
+// The cell was deleted, and the batch's first change to its code is an `add`.
+spec fn starts_again(made: [Change], cell: Cell) -> Bool {
+  cell.is_deleted() and any at in 0..made.size {
+    made[at] is :add(_) and made[at].cell_id() == cell.id and every earlier in 0..at {
+      made[earlier].cell_id() != cell.id or made[earlier] is :move(_) | :upload(_)
     }
   }
 }
@@ -74,7 +94,7 @@ spec fn has_new_versions(cells: [Cell], made: [Change], author: Str) -> Bool {
   every at, change in made {
     if change.new_version(author) is some(version) {
       has_version(cells, change.cell_id(), version.id)
-        or any later in at + 1..made.size { made[later].replaces(change.cell_id(), version.id) }
+        or any later in at + 1..made.size { made[later].is_based_on(change.cell_id(), version.id) }
     }
   }
 }

@@ -39,14 +39,23 @@ pub spec fn Change.alters(self, cell_id: Text) -> Bool {
   self is not :move(_) and @cell_id() == cell_id
 }
 
-// Whether the change was made by someone who had this version of this cell before them.
-pub spec fn Change.replaces(self, cell_id: Text, version_id: Text) -> Bool {
+// Whether the change has this version of this cell in its `base`.
+pub spec fn Change.lists(self, cell_id: Text, version_id: Text) -> Bool {
   match self {
     :revise(Revision { cell, base, .. }) | :delete(Deletion { cell, base }) =>
-      cell == cell_id and base.any(seen => seen == version_id)
-    :add(Addition { cell, .. }) => cell == cell_id and version_id == versions.deletion_id
-    :move(_) | :upload(_) => false
+      cell == cell_id and base.any(listed => listed == version_id)
+    :add(_) | :move(_) | :upload(_) => false
   }
+}
+
+// No change may replace a version that it isn't based on.
+pub spec fn Change.is_based_on(self, cell_id: Text, version_id: Text) -> Bool {
+  @lists(cell_id, version_id)
+    or (self is :add(_) and @cell_id() == cell_id and version_id == versions.deletion_id)
+}
+
+pub spec fn Change.writes(self, cell_id: Text, version_id: Text, author: Str) -> Bool {
+  @cell_id() == cell_id and @new_version(author) is some(version) and version.id == version_id
 }
 
 // What a change should leave in its cell. These two are for claims, so `apply` doesn't use them.
@@ -126,7 +135,7 @@ pub fn apply(edit cells: List<Cell>, change: Change, author: Str) {
   claim every earlier in old cells {
     any kept in cells {
       kept.id == earlier.id and every version in earlier.versions {
-        kept.versions.has(version) or change.replaces(earlier.id, version.id)
+        kept.versions.has(version) or change.is_based_on(earlier.id, version.id)
       }
     }
   }
@@ -143,10 +152,10 @@ pub fn apply(edit cells: List<Cell>, change: Change, author: Str) {
   claim if succeeds
       and change is :revise(_) | :delete(_)
       and change.new_version(author) is some(made)
-      and not change.replaces(change.cell_id(), made.id) {
+      and not change.is_based_on(change.cell_id(), made.id) {
     any cell in cells {
       cell.id == change.cell_id()
-        and every version in cell.versions { not change.replaces(cell.id, version.id) }
+        and every version in cell.versions { not change.is_based_on(cell.id, version.id) }
     }
   }
 

@@ -4,8 +4,22 @@
 pub const deleted = "(deleted)"
 
 pub data Run { code: Text, story: Text, input_stories: List<Text> }
-pub data Cell { id: Text, codes: List<Text>, runs: List<Run> = [] }
+pub data Cell { id: Text, codes: List<Text>, authors: Map<Text, Text>, runs: List<Run> = [] }
 pub data Notebook { cells: List<Cell> = [] }
+
+// A change as the model sees it. Each begins with its cell's id.
+pub type Deed =
+  | add(Text, Text?, Text)
+  | rewrite(Text, List<Text>, Text)
+  | move(Text, Text?)
+  | ran(Text, Run)
+
+// What a batch has done so far. Each item is a cell's id and some code.
+data History {
+  seen: List<(Text, Text)> = [],
+  written: List<(Text, Text)> = [],
+  brought: List<(Text, Text)> = [],
+}
 
 // Code is as in "c = a b", which defines c and reads a and b.
 pub fn reads(code: Str) -> List<Text> {
@@ -14,22 +28,67 @@ pub fn reads(code: Str) -> List<Text> {
 
 fn defines(code: Str, name: Str) -> Bool { code != deleted and code.cut('=').0.contains(name) }
 
-pub fn Notebook.find(self, id: Str) -> Size {
+fn Notebook.find(self, id: Str) -> Size {
   @cells.find_where(cell => cell.id == id) else panic("no such cell")
 }
 
-pub fn Notebook.put(edit self, take cell: Cell, after: Text?) {
+pub fn Notebook.merge(edit self, batch: [Deed], author: Text) {
+  var history = History {}
+  for deed in batch {
+    match deed {
+      :add(id, after, code) => @add(edit history, id, after, code, author)
+      :rewrite(id, base, code) => @rewrite(edit history, id, base, code, author)
+      :move(id, after) => @put(@cells[@find(id)], after)
+      :ran(id, run) => @cells[@find(id)].runs.push(run)
+    }
+  }
+}
+
+fn Notebook.put(edit self, take cell: Cell, after: Text?) {
   @cells.retain(other => other.id != cell.id)
   @cells.insert(if after is some(id) { @find(id) + 1 } else { 0 }, cell)
 }
 
-pub fn Notebook.rewrite(edit self, id: Str, seen: [Text], code: Text) {
-  edit cell = @cells[@find(id)]
-  if cell.codes.has(code) or not seen.has(code) {
-    cell.codes.retain(other => other == code or not seen.has(other))
+fn Notebook.add(
+  edit self,
+  edit history: History,
+  id: Text,
+  after: Text?,
+  code: Text,
+  author: Text,
+) {
+  if not @cells.any(cell => cell.id == id) { @put(Cell { id, codes: [], authors: Map() }, after) }
+  was_deleted = @cells[@find(id)].codes == [deleted]
+  @rewrite(edit history, id, if was_deleted { [deleted] } else { [] }, code, author)
+  if was_deleted and @cells[@find(id)].codes == [code] { @put(@cells[@find(id)], after) }
+}
+
+fn Notebook.rewrite(
+  edit self,
+  edit history: History,
+  id: Text,
+  base: [Text],
+  code: Text,
+  author: Text,
+) {
+  for listed in base {
+    if not history.written.has((id, listed)) { history.seen.push((id, listed)) }
   }
 
-  cell.codes.push_unique(code)
+  edit cell = @cells[@find(id)]
+  if cell.codes.has(code) or not base.has(code) {
+    cell.codes.retain(other => {
+      may_replace = history.seen.has((id, other)) or history.brought.has((id, other))
+      other == code or not (base.has(other) and may_replace)
+    })
+  }
+
+  history.written.push((id, code))
+  if not cell.codes.has(code) {
+    cell.codes.push(code)
+    cell.authors[code] = author
+    history.brought.push((id, code))
+  }
 }
 
 pub fn Notebook.source(self, at: Size, name: Str) -> Size? {

@@ -4,7 +4,7 @@ import sim
 import server/saved_state
 import ./batches
 import ./changes { Deletion, Revision }
-import ./model
+import ./model { Deed }
 import ./planning
 import ./quotas
 import ./results { Digest, Inputs, Run }
@@ -17,10 +17,13 @@ const codes: List<versions.Code> = [
   "a = 1", "a = 2", "a b = 1", "a = a", "b = a", "b = a 1", "c = a b", "c = c",
 ]
 
+const editors: List<Text> = ["ann", "ed"]
+
 type Pick = Int where 0 <= it < 8
 
 type Action =
   | add(Pick, Pick)
+  | add_again(Pick, Pick, Pick)
   | rewrite(Pick, Pick)
   | delete(Pick)
   | move(Pick, Pick)
@@ -29,22 +32,6 @@ type Action =
   | sync
 
 data Step { is_first_tablet: Bool, action: Action, is_other_stamp: Bool }
-
-// A change as the model sees it.
-type Deed =
-  | put(model.Cell, Text?)
-  | rewrite(Text, List<Text>, Text)
-  | move(Text, Text?)
-  | ran(Text, model.Run)
-
-fn perform(edit notebook: model.Notebook, deed: Deed) {
-  match deed {
-    :put(cell, after) => notebook.put(cell, after)
-    :rewrite(id, seen, code) => notebook.rewrite(id, seen, code)
-    :move(id, after) => notebook.put(notebook.cells[notebook.find(id)], after)
-    :ran(id, run) => notebook.cells[notebook.find(id)].runs.push(run)
-  }
-}
 
 data Tablet { notebook: model.Notebook = model.Notebook {}, queue: List<(Deed, Change)> = [] }
 
@@ -62,7 +49,7 @@ fn id_of(code: Text) -> VersionId {
 }
 
 fn World.queue(edit self, tablet: Size, deed: Deed, change: Change) {
-  perform(edit @tablets[tablet].notebook, deed)
+  @tablets[tablet].notebook.merge([deed], editors[tablet])
   @tablets[tablet].queue.push((deed, change))
 }
 
@@ -83,8 +70,13 @@ fn World.act(edit self, tablet: Size, action: Action, stamp: results.Stamp) {
     :add(gap, pick) => {
       @cells_made += 1
       (id, after) = ("{@cells_made}", anchor(seen, gap))
-      cell = model.Cell { id, codes: [codes[pick]] }
-      @queue(tablet, :put(cell, after), samples.add(id, after, codes[pick]))
+      @queue(tablet, :add(id, after, codes[pick]), samples.add(id, after, codes[pick]))
+    }
+    :add_again(at, gap, pick) => {
+      (id, after) = (seen[at % seen.size].id, anchor(seen, gap))
+      if after != id {
+        @queue(tablet, :add(id, after, codes[pick]), samples.add(id, after, codes[pick]))
+      }
     }
     :rewrite(at, pick) => {
       cell = seen[at % seen.size]
@@ -117,15 +109,18 @@ fn anchor(seen: [model.Cell], gap: Pick) -> cells.CellId? {
 
 fn World.sync(edit self, tablet: Size) {
   batch = @tablets[tablet].queue.map(queued => queued.1)
-  batches.merge(edit @real, batch, "ann")
+  batches.merge(edit @real, batch, editors[tablet])
   @batches.push(batch)
-  for (deed, _) in @tablets[tablet].queue { perform(edit @expected, deed) }
+  @expected.merge(@tablets[tablet].queue.map(queued => queued.0), editors[tablet])
   @tablets[tablet] = Tablet { notebook: @expected }
 
   expect @real.map(cell => cell.id) == @expected.cells.map(cell => cell.id)
   for at, cell in @real {
+    expected = @expected.cells[at]
     expect cell.versions.map(version => Text(version.source?.code else model.deleted))
-      == @expected.cells[at].codes
+      == expected.codes
+    expect cell.versions.map(version => version.author)
+      == expected.codes.map(code => expected.authors[code])
   }
 
   current =
@@ -176,6 +171,27 @@ test "offline work merges and is judged as in the model" (steps: List<Step>) {
   world.sync(1)
   expect planning.plan(world.real, freshness.judge(world.real))
     == planning.Plan { ..plan, rerun: [] }
+}
+
+// These all change the first cell, and leave it first.
+const drafts: List<Action> = [
+  :rewrite(0, 0),
+  :rewrite(0, 1),
+  :rewrite(0, 2),
+  :delete(0),
+  :add_again(0, 0, 1),
+]
+
+type Draft = Int where 0 <= it < 5
+
+// Random steps seldom take two tablets through the same versions of one cell, so these do little
+// else.
+test "drafts that collide merge as in the model" (steps: List<(Bool, Draft?)>) {
+  _ = world_after(steps.map(((is_first_tablet, draft)) => Step {
+    is_first_tablet,
+    action: draft.map(at => drafts[at]) else :sync,
+    is_other_stamp: false,
+  }))
 }
 
 fn ann(state: State) -> access.Viewer {

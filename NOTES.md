@@ -3,26 +3,20 @@
 ## Open questions
 SPEC.md is silent on these. Each says what the service does today, and what it could do instead.
 
-1. **Has an editor "seen" a teammate's edit if they only typed the same code?** Today they have. Ann
-   changes `n = 100` to `n = 200`. Ed, offline, tries 200, goes on to 300 and syncs both edits. Ann's
-   version is gone with no conflict, though the two would compete if Ed had synced first. If Ed
-   deletes a cell and undoes that, he likewise undoes Ann's deletion of it. The alternative is to put
-   a version's base in its id, which changes how every tablet works out ids. Until then, a tablet
-   avoids this by sending only its net change to each cell.
-2. **Who may sign up, and how much may one account cost?** Today anyone who can reach the server may
+1. **Who may sign up, and how much may one account cost?** Today anyone who can reach the server may
    store 1.6 GB, all in memory, with no limit on their rate of syncs. One account can fill a 1 GB
    server, after which anyone's write can get 507. An edit or an upload also writes its whole cell
    to the disk, which can be 16 MB. The alternatives are invitations, a quota and a rate for each
    account, and giving results their own table on disk.
-3. **Should `add` withdraw a deletion that's competing with an edit?** Today it doesn't. If Ed deletes
+2. **Should `add` withdraw a deletion that's competing with an edit?** Today it doesn't. If Ed deletes
    a cell and adds it again while Ann edits it, three versions compete, including his deletion. The
    alternative is that an `add` replaces its own author's deletion.
-4. **What should a retry say of an upload that has since been dropped, but matches?** Today it's
+3. **What should a retry say of an upload that has since been dropped, but matches?** Today it's
    `superseded`, even if the cell has no result left. The alternative is a new state, which tells the
    tablet to upload it again.
-5. **Is a retry the same batch if its `reads`, `defines` or `base` are in another order?** Today it
+4. **Is a retry the same batch if its `reads`, `defines` or `base` are in another order?** Today it
    isn't, and gets 409 `out_of_sequence`. The alternative is to compare those as sets.
-6. **Should deleted cells count toward the 10,000 for good?** Today they do, so a notebook that looks
+5. **Should deleted cells count toward the 10,000 for good?** Today they do, so a notebook that looks
    empty can refuse a new cell. The alternative is to forget old ones, and refuse a late batch that
    names one.
 
@@ -31,7 +25,9 @@ SPEC.md is silent on these. Each says what the service does today, and what it c
 2. Each name comes from the nearest earlier cell that defines it.
 3. Moving a cell without changing any name's source makes nothing stale.
 4. Nobody's edit is lost. A version of a cell stays until an editor who has seen it replaces it, or
-   chooses another.
+   chooses another. No batch removes a teammate's version just because one of its own drafts had the
+   same content, or was a deletion too. An editor who has seen a version can replace it, and can
+   settle a conflict offline.
 5. Running the rerun list from top to bottom brings everything that can run up to date, and reruns
    nothing that's current.
 6. A sync is saved whole or not at all, and only once, however often the tablet sends it.
@@ -50,8 +46,8 @@ SPEC.md is silent on these. Each says what the service does today, and what it c
 - While a cell's versions compete, neither its result nor any that depends on it is current. It
   counts as defining every name that any of its versions defines.
 - Whoever made a notebook owns it, and names its editors and readers.
-- A version is its content. The same edit by two editors is one version, credited to the first, and
-  an editor who has seen that code counts as having seen that version.
+- A version is its content. Two editors who end on the same code make one version, credited to the
+  first.
 - An edit whose source is one of its own `base` versions is a choice made offline. If that version
   has since been dropped, it comes back and competes, and replaces nothing.
 - A deleted cell keeps its place, so offline changes that name it still apply. An edit brings it

@@ -74,10 +74,21 @@ its number. After a sync, get the notebook to see the team's changes.
   `inputs` maps each name that it read to the id of the result that defined it. `stamp` is a digest
   of the values that the run defined, or a random word if you can't make one.
 
-An edit or a deletion replaces just the versions in its `base`. Any other stays and competes with
-it, until an editor chooses one or makes an edit based on them all. A competing deletion is shown as
-a version whose id is `deleted` and whose source is null. The reply lists such cells in `conflicts`,
-and has the id and state of each upload in `results`.
+An edit or a deletion replaces the versions in its `base` that the batch has seen, or brought into
+the cell itself. Any other stays, with its author and its place, and competes with it, until an editor
+chooses one or makes an edit based on them all. A competing deletion is shown as a version whose id
+is `deleted` and whose source is null. The reply lists such cells in `conflicts`, and has the id and
+state of each upload in `results`.
+
+A batch has *seen* a version only if one of its changes lists it in `base`, and no earlier change in
+the batch wrote the same version of that cell. It then stays seen for the rest of the batch. So if you
+try `n = 200` and go on to `n = 300`, a teammate's `n = 200` stays. A deletion is a version like the
+others.
+
+**Send all of your offline changes to a cell in one batch, or else only their net change.** The
+service can't tell what an editor saw between two batches, so a later batch's `base` is taken at its
+word. If you send `n = 200` in one batch and `n = 300` in the next, the second replaces a teammate's
+`n = 200`.
 
 **Ids are hashes,** so a tablet can cite its own edits and results while it's offline. Each is the
 lower-case hex SHA-256 of these parts in UTF-8, joined by `\n`. Names are sorted by their bytes,
@@ -149,8 +160,8 @@ Where those proofs stop:
 
 - They compare versions, results and batches by their hashes, so they rely on SHA-256, and on the
   client's word for what it ran. Working out the hashes is only tested.
-- A change is "based on" a version if it lists that code's hash. That doesn't show that its author
-  saw a teammate's edit, as the first question in NOTES.md explains.
+- "Seen" is judged within one batch, as Syncing explains. Nothing shows that an editor really saw a
+  version that their batch lists before writing it.
 - They start from a request that has been read and is within its limits, and end at the store's tables
   and a reply's values. They trust the library's sign-in and store.
 - Those about stored cells and moves need a notebook's order to list each of its cells once. That's

@@ -2,6 +2,7 @@
 import error
 import ./cells { Cell, have_distinct_ids }
 import ./changes { Change, UnknownCell, has_cell, has_result, has_version }
+import ./history { History }
 
 pub fn merge(edit cells: List<Cell>, made: [Change], author: Str) {
   claim if succeeds { loses_no_edit(old cells, cells, made, author) }
@@ -12,18 +13,19 @@ pub fn merge(edit cells: List<Cell>, made: [Change], author: Str) {
   claim if fails { names_unknown_cell(old cells, made) }
 
   // Each change is applied once, in its turn, so the claims on `apply` hold of every one.
-  claim before changes.apply(_, change, _) {
+  claim before changes.apply(_, change, _, _) {
     identical(made.get(changes.apply.calls.size), some(change))
   }
 
   claim if succeeds { changes.apply.calls.size == made.size }
 
+  var history = History(cells, altered_ids(made))
   for at, change in made {
     invariant changes.apply.calls.size == at
     invariant loses_no_edit(old cells, cells, made[..at], author)
     invariant every done in 0..at { has_cell(cells, made[done].cell_id()) }
 
-    changes.apply(edit cells, change, author) catch UnknownCell(_) {
+    changes.apply(edit cells, change, author, edit history) catch UnknownCell(_) {
       fail error.new(
         422,
         "change {at} names a cell that the notebook never had",

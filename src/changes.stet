@@ -4,6 +4,7 @@ part proofs/changes
 
 import json { Json }
 import ./cells { Cell, CellId, have_distinct_ids }
+import ./history { History }
 import ./results { Run, SavedResult }
 import ./versions { Source, Version, VersionIds }
 
@@ -126,7 +127,8 @@ spec fn is_added(before: [Cell], after: [Cell], addition: Addition) -> Bool {
 
 spec fn others(cells: [Cell], id: Text) -> [Cell] { cells.filter(cell => cell.id != id) }
 
-pub fn apply(edit cells: List<Cell>, change: Change, author: Str) {
+// `history` is that of the batch that the change is part of.
+pub fn apply(edit cells: List<Cell>, change: Change, author: Str, edit history: History) {
   // A change is refused only if it names a cell that the notebook never had.
   claim if fails UnknownCell { id } { change.needs(id) and not has_cell(old cells, id) }
   claim if fails { identical(cells, old cells) }
@@ -194,14 +196,14 @@ pub fn apply(edit cells: List<Cell>, change: Change, author: Str) {
   claim if have_distinct_ids(old cells) { have_distinct_ids(cells) }
 
   match change {
-    :add(addition) => add(edit cells, addition, author)
+    :add(addition) => add(edit cells, addition, author, edit history)
     :revise(revision) => {
       at = position(cells, revision.cell)
-      cells[at].revise(revision.base, versions.written(revision.source, author))
+      history.revise(edit cells[at], revision.base, versions.written(revision.source, author))
     }
     :delete(deletion) => {
       at = position(cells, deletion.cell)
-      cells[at].revise(deletion.base, versions.deletion(author))
+      history.revise(edit cells[at], deletion.base, versions.deletion(author))
     }
     :move(Move { cell, after }) => move(edit cells, position(cells, cell), gap_after(cells, after))
     :upload(Upload { cell, run }) => {
@@ -224,19 +226,22 @@ fn gap_after(cells: [Cell], after: CellId?) -> Size {
 
 // Two editors may pick the same id for a new cell. Their versions then compete, where the first put
 // it.
-fn add(edit cells: List<Cell>, addition: Addition, author: Str) {
+fn add(edit cells: List<Cell>, addition: Addition, author: Str, edit history: History) {
   claim identical(others(cells, addition.cell), others(old cells, addition.cell))
   claim if succeeds { is_added(old cells, cells, addition) }
 
   gap = gap_after(cells, addition.after)
   version = versions.written(addition.source, author)
   match cells.find_where(cell => cell.id == addition.cell) {
-    none => cells.insert(gap, Cell { id: addition.cell, versions: [version] })
-    some(at) if cells[at].is_deleted() => {
-      cells[at].revise([versions.deletion_id], version)
-      move(edit cells, at, gap)
+    none => {
+      history.written.add((addition.cell, version.id))
+      cells.insert(gap, Cell { id: addition.cell, versions: [version] })
     }
-    some(at) => cells[at].revise([], version)
+    some(at) if cells[at].is_deleted() => {
+      history.revise(edit cells[at], [versions.deletion_id], version)
+      if not cells[at].has_conflict() { move(edit cells, at, gap) }
+    }
+    some(at) => history.revise(edit cells[at], [], version)
   }
 }
 

@@ -1,6 +1,7 @@
 // Short ways to write changes, for the other tests.
 import ./cells { Cell, CellId }
 import ./changes { Addition, Change, Deletion, Move, Revision, Upload }
+import ./history { History }
 import ./results { Digest, Run, Stamp }
 import ./versions { Name, Source, VersionId }
 
@@ -67,9 +68,14 @@ pub fn result_id(change: Change) -> Digest {
   upload.run.id(upload.cell)
 }
 
+// Each change is a batch of its own, as if from different editors.
 pub fn merged(cells: [Cell], made: [Change]) -> List<Cell> {
   var after = copy cells
-  for change in made { changes.apply(edit after, change, "ann") }
+  for change in made {
+    var history = History(after, Set.of([change.cell_id()]))
+    changes.apply(edit after, change, "ann", edit history)
+  }
+
   after
 }
 

@@ -403,6 +403,22 @@ test "undoing a deletion doesn't undo a teammate's, or move the cell" with scena
   })
 }
 
+test "adding a cell again withdraws the batch's own deletion of it" with scenarios {
+  with_server(() => {
+    team = team_after([edit_n(100, 200)])
+    expect team.sync_ed([delete("c", "n = 100"), add("c", none, "n = 300")]) == `["c"]`
+    expect team.codes() == ["# top", "n = 200 | n = 300"] and team.authors(1) == ["ann", "ed"]
+  })
+}
+
+test "a cell that's deleted and added again moves, if nobody else has changed it" with scenarios {
+  with_server(() => {
+    team = team_after([])
+    expect team.sync_ed([delete("c", "n = 100"), add("c", none, "n = 300")]) == "[]"
+    expect team.codes() == ["n = 300", "# top"]
+  })
+}
+
 test "two editors who end on the same code make one version, credited to the first" with scenarios {
   with_server(() => {
     team = team_after([edit_n(100, 200)])

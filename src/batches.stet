@@ -6,6 +6,10 @@ import ./history { History }
 
 pub fn merge(edit cells: List<Cell>, made: [Change], author: Str) {
   claim if succeeds { loses_no_edit(old cells, cells, made, author) }
+  claim if succeeds and have_distinct_ids(old cells) {
+    drops_what_it_went_past(old cells, cells, made, author)
+  }
+
   claim if succeeds { has_uploads(cells, made, author) }
   claim if succeeds { keeps_unaltered_cells(old cells, cells, made) }
   claim if have_distinct_ids(old cells) { have_distinct_ids(cells) }
@@ -99,6 +103,37 @@ spec fn has_new_versions(cells: [Cell], made: [Change], author: Str) -> Bool {
         or any later in at + 1..made.size { made[later].is_based_on(change.cell_id(), version.id) }
     }
   }
+}
+
+// A version that a change went past is gone, unless a later change wrote it again, or it's one that
+// the cell had and the batch hadn't seen.
+spec fn drops_what_it_went_past(
+  before: [Cell],
+  after: [Cell],
+  made: [Change],
+  author: Str,
+) -> Bool {
+  every at, change in made {
+    every id: Text {
+      if goes_past(made, at, id, author) and has_version(after, change.cell_id(), id) {
+        any later in at + 1..made.size { made[later].writes(change.cell_id(), id, author) }
+          or (has_version(before, change.cell_id(), id)
+            and not has_seen(made[..=at], change.cell_id(), id, author))
+      }
+    }
+  }
+}
+
+// A change goes past its base, unless it's a choice made offline. An `add` goes past a deletion of
+// its cell earlier in the batch.
+spec fn goes_past(made: [Change], at: Int, id: Text, author: Str) -> Bool {
+  change = made.get(at) else return false
+  cell_id = change.cell_id()
+  change.is_based_on(cell_id, id)
+    and change.new_version(author) is some(version)
+    and not change.is_based_on(cell_id, version.id)
+    and (change is not :add(_)
+      or any earlier in 0..at { made[earlier].writes(cell_id, id, author) })
 }
 
 spec fn has_uploads(cells: [Cell], made: [Change], author: Str) -> Bool {

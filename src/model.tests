@@ -59,7 +59,8 @@ fn Notebook.add(
 ) {
   if not @cells.any(cell => cell.id == id) { @put(Cell { id, codes: [], authors: Map() }, after) }
   was_deleted = @cells[@find(id)].codes == [deleted]
-  @rewrite(edit history, id, if was_deleted { [deleted] } else { [] }, code, author)
+  is_undo = was_deleted or history.written.has((id, deleted))
+  @rewrite(edit history, id, if is_undo { [deleted] } else { [] }, code, author)
   if was_deleted and @cells[@find(id)].codes == [code] { @put(@cells[@find(id)], after) }
 }
 

@@ -8,15 +8,12 @@ SPEC.md is silent on these. Each says what the service does today, and what it c
    server, after which anyone's write can get 507. An edit or an upload also writes its whole cell
    to the disk, which can be 16 MB. The alternatives are invitations, a quota and a rate for each
    account, and giving results their own table on disk.
-2. **Should `add` withdraw a deletion that's competing with an edit?** Today it doesn't. If Ed deletes
-   a cell and adds it again while Ann edits it, three versions compete, including his deletion. The
-   alternative is that an `add` replaces its own author's deletion.
-3. **What should a retry say of an upload that has since been dropped, but matches?** Today it's
+2. **What should a retry say of an upload that has since been dropped, but matches?** Today it's
    `superseded`, even if the cell has no result left. The alternative is a new state, which tells the
    tablet to upload it again.
-4. **Is a retry the same batch if its `reads`, `defines` or `base` are in another order?** Today it
+3. **Is a retry the same batch if its `reads`, `defines` or `base` are in another order?** Today it
    isn't, and gets 409 `out_of_sequence`. The alternative is to compare those as sets.
-5. **Should deleted cells count toward the 10,000 for good?** Today they do, so a notebook that looks
+4. **Should deleted cells count toward the 10,000 for good?** Today they do, so a notebook that looks
    empty can refuse a new cell. The alternative is to forget old ones, and refuse a late batch that
    names one.
 
@@ -52,8 +49,9 @@ SPEC.md is silent on these. Each says what the service does today, and what it c
   has since been dropped, it comes back and competes, and replaces nothing.
 - A deleted cell keeps its place, so offline changes that name it still apply. An edit brings it
   back as a conflict, and a move doesn't bring it back.
-- `add` under a deleted cell's id starts that cell again. Under an id in use, it competes with that
-  cell's versions and leaves it where it is.
+- An `add` that doesn't follow a deletion of its cell in the same batch starts a deleted cell again,
+  whoever deleted it. Under an id in use, it competes with that cell's versions, including any
+  deletion, and leaves it where it is.
 - A change that names a cell that never existed gets 422 `unknown_cell`, for its whole batch. An
   upload that's stale refuses nothing, and is kept like any other.
 - A batch is the same one when it's sent again, even if its JSON objects list their members in

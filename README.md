@@ -85,6 +85,10 @@ the batch wrote the same version of that cell. It then stays seen for the rest o
 try `n = 200` and go on to `n = 300`, a teammate's `n = 200` stays. A deletion is a version like the
 others.
 
+An `add` that follows a deletion of that cell in the same batch counts as an edit based on `deleted`.
+So it withdraws the batch's own deletion, and leaves a teammate's unseen one to compete. It moves the
+cell to `after` only if it replaces a deletion that was the cell's only version.
+
 **Send all of your offline changes to a cell in one batch, or else only their net change.** The
 service can't tell what an editor saw between two batches, so a later batch's `base` is taken at its
 word. If you send `n = 200` in one batch and `n = 300` in the next, the second replaces a teammate's

@@ -225,7 +225,7 @@ fn gap_after(cells: [Cell], after: CellId?) -> Size {
 }
 
 // Two editors may pick the same id for a new cell. Their versions then compete, where the first put
-// it.
+// it. After a deletion of the cell in the same batch, an `add` is an edit based on that deletion.
 fn add(edit cells: List<Cell>, addition: Addition, author: Str, edit history: History) {
   claim identical(others(cells, addition.cell), others(old cells, addition.cell))
   claim if succeeds { is_added(old cells, cells, addition) }
@@ -237,11 +237,12 @@ fn add(edit cells: List<Cell>, addition: Addition, author: Str, edit history: Hi
       history.written.add((addition.cell, version.id))
       cells.insert(gap, Cell { id: addition.cell, versions: [version] })
     }
-    some(at) if cells[at].is_deleted() => {
-      history.revise(edit cells[at], [versions.deletion_id], version)
-      if not cells[at].has_conflict() { move(edit cells, at, gap) }
+    some(at) => {
+      was_deleted = cells[at].is_deleted()
+      is_undo = was_deleted or history.written.has((addition.cell, versions.deletion_id))
+      history.revise(edit cells[at], if is_undo { [versions.deletion_id] } else { [] }, version)
+      if was_deleted and not cells[at].has_conflict() { move(edit cells, at, gap) }
     }
-    some(at) => history.revise(edit cells[at], [], version)
   }
 }
 

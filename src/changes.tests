@@ -48,7 +48,7 @@ test "adding under an id in use competes, and under a deleted one starts again" 
   expect again[0].versions.map(version => version.id) == [version_id("x = 1")]
 }
 
-test "adding under an id whose deletion is contested settles nothing" {
+test "adding under an id whose deletion in an earlier batch is contested settles nothing" {
   made = [rewrite("1", "b = 1", "b = 2"), delete("1", "b = 1"), samples.add("1", none, "x = 1")]
   expect merged(three_cells(), made)[1].versions.map(version => version.id)
     == [version_id("b = 2"), versions.deletion_id, version_id("x = 1")]

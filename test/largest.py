@@ -127,6 +127,21 @@ def most_spare_results():
     assert notebook.states() == ["current"] * 10_000
 
 
+def most_drafts():
+    """Every change lists 100 versions, in cells where a teammate's 99 have the same code as its drafts."""
+    notebook = Notebook()
+    cells = [f"{at:064}" for at in range(10)]
+    sources = [{"code": f"n = {n}", "reads": [], "defines": []} for n in range(100)]
+    ids = [digest("", "", source["code"]) for source in sources]
+    notebook.sync([{"type": "add", "cell": cell, "source": source} for cell in cells for source in sources[:99]])
+    unknown = (digest(str(n)) for n in range(100_000))
+    notebook.sync([
+        {"type": "edit", "cell": cell, "base": ids[:at] + [next(unknown) for _ in range(100 - at)], "source": source}
+        for cell in cells for at, source in enumerate(sources)])
+    for cell in call("GET", notebook.path)["cells"]:
+        assert [version["id"] for version in cell["versions"]] == ids
+
+
 server = start()
 try:
     token = call("POST", "/join", {"name": "ann", "password": "a long password"})["token"]
@@ -134,6 +149,7 @@ try:
     most_names()
     most_text()
     most_spare_results()
+    most_drafts()
 
     saved = call("GET", chain.path)
     server.kill()

@@ -134,14 +134,18 @@ These are proved for every notebook. The numbers are those of the rules in NOTES
    A reader is shown each cell that isn't deleted, in order, with all of its versions, and its
    current result or else its latest. A result has the version, inputs and output that were uploaded.
 2. Each name resolves to the nearest earlier cell that defines it. A moved or added cell lands just
-   after the one that the change names, or at the top, unless it's added under an id in use. The
-   other cells keep their order. That's proved of each change, and only tested of a batch's outcome.
+   after the one that the change names, or at the top, unless it's added under an id in use, or
+   leaves an unseen deletion to compete. The other cells keep their order. That's proved of each
+   change, and only tested of a batch's outcome.
 3. A batch of moves that ends with each name's source as it was leaves the same results current.
-4. Once a batch is stored, the notebook has every cell that it had, and every version that no change
-   in the batch was based on. It has each version that the batch made, unless a later change in it
-   was based on that one. A choice drops just the versions that it lists, apart from the one it keeps.
-   An edit or a deletion replaces all of its base, unless it's a choice made offline. An `add` counts
-   as based on its cell's deletion, but replaces that only if no code competes with it.
+4. Once a batch is stored, the notebook has every cell that it had, and every version that the batch
+   hadn't seen, with its author. The one exception is a deletion that no code competes with, which an
+   `add` replaces unless it follows the batch's own deletion of that cell. The notebook has each
+   version that the batch made, unless a later change in it was based on that one.
+   An edit or a deletion replaces all of its base that the batch has seen or brought in. So does a
+   choice made offline, if the chosen version is still there. An `add` withdraws a deletion that the
+   batch brought in. The `choice` route drops just the versions that it lists, apart from the one it
+   keeps.
 5. The rerun list has exactly the cells that aren't current and can run, each after those that it
    reads from. If they're run in that order, each new result is current, and so is each that was
    before. Every other cell that's neither current nor deleted is counted as blocked.
@@ -180,6 +184,7 @@ These are only tested:
   `sources`, `blocked` and reasons in replies, and the `conflicts` and `results` in a sync's.
 - Which spare results a cell keeps while there's room, the order that they go in, and that dropping
   them stops as soon as the notebook fits.
+- The order of a cell's versions after a sync, and that code which two editors end on is listed once.
 - Merging, staleness and the rerun list agree with a plain model, as two tablets edit and sync at
   random. Following the list leaves nothing to rerun, and blocks nothing new.
 - A batch is saved whole and only once through simultaneous syncs, crashes and disk faults.

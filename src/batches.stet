@@ -1,8 +1,11 @@
 // Merges a whole batch of changes, and says what that keeps.
+part proofs/batches
+
 import error
 import ./cells { Cell, have_distinct_ids }
 import ./changes { Change, UnknownCell, has_cell, has_result, has_version }
 import ./history { History }
+import ./versions
 
 pub fn merge(edit cells: List<Cell>, made: [Change], author: Str) {
   claim if succeeds { loses_no_edit(old cells, cells, made, author) }
@@ -28,7 +31,12 @@ pub fn merge(edit cells: List<Cell>, made: [Change], author: Str) {
     invariant changes.apply.calls.size == at
     invariant loses_no_edit(old cells, cells, made[..at], author)
     invariant every done in 0..at { has_cell(cells, made[done].cell_id()) }
+    invariant is_history(history, old cells, made, at, author)
+    invariant if have_distinct_ids(old cells) {
+      have_distinct_ids(cells) and drops_what_it_went_past(old cells, cells, made[..at], author)
+    }
 
+    spec (was, before) = (history, cells)
     changes.apply(edit cells, change, author, edit history) catch UnknownCell(_) {
       fail error.new(
         422,
@@ -36,6 +44,11 @@ pub fn merge(edit cells: List<Cell>, made: [Change], author: Str) {
         code: "unknown_cell",
       )
     }
+
+    proof history_follows(was, history, old cells, before, made, at, author)
+    proof unseen_versions_stay(history, old cells, before, cells, made, at, author)
+    proof new_versions_stay(history, before, cells, made, at, author)
+    proof past_versions_go(was, history, old cells, before, cells, made, at, author)
   }
 }
 
@@ -71,7 +84,7 @@ spec fn keeps_unseen_versions(before: [Cell], after: [Cell], made: [Change], aut
       kept.id == earlier.id and every version in earlier.versions {
         kept.versions.has(version)
           or has_seen(made, earlier.id, version.id, author)
-          or starts_again(made, earlier)
+          or (version.id == versions.deletion_id and may_start_again(made, earlier.id, author))
       }
     }
   }
@@ -86,11 +99,12 @@ spec fn has_seen(made: [Change], cell_id: Text, version_id: Text, author: Str) -
   }
 }
 
-// The cell was deleted, and the batch's first change to its code is an `add`.
-spec fn starts_again(made: [Change], cell: Cell) -> Bool {
-  cell.is_deleted() and any at in 0..made.size {
-    made[at] is :add(_) and made[at].cell_id() == cell.id and every earlier in 0..at {
-      made[earlier].cell_id() != cell.id or made[earlier] is :move(_) | :upload(_)
+// An `add` that follows no deletion of its cell starts a deleted cell again, whoever deleted it.
+// The claims on `apply` say that it does nothing to a deletion that code competes with.
+spec fn may_start_again(made: [Change], cell_id: Text, author: Str) -> Bool {
+  any at in 0..made.size {
+    made[at] is :add(_) and made[at].cell_id() == cell_id and every earlier in 0..at {
+      not made[earlier].writes(cell_id, versions.deletion_id, author)
     }
   }
 }

@@ -50,10 +50,11 @@ pub fn Cell.revise(edit self, base: [Text], take version: Version) {
   claim @has_version((old version).id)
   claim every earlier in old @versions { base.has(earlier.id) or @versions.has(earlier) }
 
-  // Nothing is made up, and an ordinary edit replaces what it was based on.
+  // Nothing is made up, and an edit replaces what it was based on. So does a choice made offline,
+  // if the chosen version is still there.
   claim every kept in @versions { (old @versions).has(kept) or kept == old version }
-  claim if not base.has((old version).id) {
-    every kept in @versions { not base.has(kept.id) }
+  claim if not base.has((old version).id) or (old self).has_version((old version).id) {
+    every kept in @versions { kept.id == (old version).id or not base.has(kept.id) }
   }
 
   is_new = not @has_version(version.id)

@@ -115,13 +115,89 @@ spec fn have_same_order(before: [Cell], after: [Cell]) -> Bool {
   after.size == before.size and every at in 0..before.size { after[at].id == before[at].id }
 }
 
-// A cell that's added under an id in use stays where it is.
-spec fn is_added(before: [Cell], after: [Cell], addition: Addition) -> Bool {
+// A cell that's added under an id in use stays where it is, as does one whose deletion is left to
+// compete.
+spec fn is_added(before: [Cell], after: [Cell], addition: Addition, history: History) -> Bool {
   if before.find_where(cell => cell.id == addition.cell) is some(at)
-      and not before[at].is_deleted() {
+      and (not before[at].is_deleted()
+        or history.unseen.has((addition.cell, versions.deletion_id))) {
     have_same_order(before, after)
   } else {
     is_placed(after, addition.cell, addition.after)
+  }
+}
+
+// The history gains what the change wrote. The change shows that a version was seen by listing it,
+// or by starting a deleted cell again, but only if the batch hadn't written that version.
+pub spec fn is_noted(
+  was: History,
+  now: History,
+  before: [Cell],
+  change: Change,
+  author: Str,
+) -> Bool {
+  every cell_id: Text {
+    every id: Text {
+      key = (cell_id, id)
+      now.written.has(key) == (was.written.has(key) or change.writes(cell_id, id, author))
+        and now.unseen.has(key)
+          == (was.unseen.has(key)
+            and (was.written.has(key) or not shows(before, change, cell_id, id)))
+    }
+  }
+}
+
+spec fn shows(cells: [Cell], change: Change, cell_id: Text, id: Text) -> Bool {
+  change.is_based_on(cell_id, id)
+    and (change is not :add(_)
+      or (cells.find_where(cell => cell.id == cell_id) is some(at) and cells[at].is_deleted()))
+}
+
+// No cell is lost, and a version only if the change is based on it and it isn't unseen.
+pub spec fn keeps_unseen(before: [Cell], after: [Cell], change: Change, now: History) -> Bool {
+  every earlier in before {
+    any kept in after {
+      kept.id == earlier.id and every version in earlier.versions {
+        kept.versions.has(version)
+          or (change.is_based_on(earlier.id, version.id)
+            and not now.unseen.has((earlier.id, version.id)))
+      }
+    }
+  }
+}
+
+// The rest of what an edit or a deletion was based on is gone, unless it's a choice made offline of
+// a version that has since been dropped. So is a deletion that the batch made before an `add`.
+pub spec fn replaces_seen(
+  before: [Cell],
+  after: [Cell],
+  change: Change,
+  author: Str,
+  was: History,
+  now: History,
+) -> Bool {
+  cell_id = change.cell_id()
+  made = change.new_version(author) else return true
+  earlier = before.first_where(cell => cell.id == cell_id) else return true
+  if (change is not :add(_)
+        or earlier.is_deleted()
+        or was.written.has((cell_id, versions.deletion_id)))
+      and (not change.is_based_on(cell_id, made.id) or earlier.has_version(made.id)) {
+    any cell in after {
+      cell.id == cell_id and every version in cell.versions {
+        version.id == made.id
+          or not change.is_based_on(cell_id, version.id)
+          or now.unseen.has((cell_id, version.id))
+      }
+    }
+  }
+}
+
+pub spec fn makes_nothing_up(before: [Cell], after: [Cell], change: Change, author: Str) -> Bool {
+  every cell in after {
+    every version in cell.versions {
+      has_version(before, cell.id, version.id) or change.writes(cell.id, version.id, author)
+    }
   }
 }
 
@@ -133,31 +209,21 @@ pub fn apply(edit cells: List<Cell>, change: Change, author: Str, edit history: 
   claim if fails UnknownCell { id } { change.needs(id) and not has_cell(old cells, id) }
   claim if fails { identical(cells, old cells) }
 
-  // No cell is lost, and nor is any version that the change's author hadn't seen.
-  claim every earlier in old cells {
-    any kept in cells {
-      kept.id == earlier.id and every version in earlier.versions {
-        kept.versions.has(version) or change.is_based_on(earlier.id, version.id)
-      }
-    }
+  claim if succeeds { is_noted(old history, history, old cells, change, author) }
+  claim if succeeds { keeps_unseen(old cells, cells, change, history) }
+  claim if succeeds {
+    replaces_seen(old cells, cells, change, author, old history, history)
   }
 
-  // An `add` replaces a deletion only if no code competes with it.
+  claim if succeeds { makes_nothing_up(old cells, cells, change, author) }
+
+  // Unless it follows the batch's own deletion, an `add` replaces one only if no code competes with
+  // it.
   claim if change is :add(_) {
     every earlier in old cells {
       earlier.is_deleted()
+        or (old history).written.has((earlier.id, versions.deletion_id))
         or every version in earlier.versions { has_version(cells, earlier.id, version.id) }
-    }
-  }
-
-  // What an edit or a deletion was based on is gone, unless it's a choice made offline.
-  claim if succeeds
-      and change is :revise(_) | :delete(_)
-      and change.new_version(author) is some(made)
-      and not change.is_based_on(change.cell_id(), made.id) {
-    any cell in cells {
-      cell.id == change.cell_id()
-        and every version in cell.versions { not change.is_based_on(cell.id, version.id) }
     }
   }
 
@@ -181,7 +247,7 @@ pub fn apply(edit cells: List<Cell>, change: Change, author: Str, edit history: 
     match change {
       :move(Move { cell, after }) =>
         is_placed(cells, cell, after) and is_permutation(cells, old cells)
-      :add(addition) => is_added(old cells, cells, addition)
+      :add(addition) => is_added(old cells, cells, addition, history)
       :revise(_) | :delete(_) | :upload(_) => have_same_order(old cells, cells)
     }
   }
@@ -228,7 +294,7 @@ fn gap_after(cells: [Cell], after: CellId?) -> Size {
 // it. After a deletion of the cell in the same batch, an `add` is an edit based on that deletion.
 fn add(edit cells: List<Cell>, addition: Addition, author: Str, edit history: History) {
   claim identical(others(cells, addition.cell), others(old cells, addition.cell))
-  claim if succeeds { is_added(old cells, cells, addition) }
+  claim if succeeds { is_added(old cells, cells, addition, history) }
 
   gap = gap_after(cells, addition.after)
   version = versions.written(addition.source, author)
@@ -238,10 +304,11 @@ fn add(edit cells: List<Cell>, addition: Addition, author: Str, edit history: Hi
       cells.insert(gap, Cell { id: addition.cell, versions: [version] })
     }
     some(at) => {
+      deletion: (Text, Text) = (addition.cell, versions.deletion_id)
       was_deleted = cells[at].is_deleted()
-      is_undo = was_deleted or history.written.has((addition.cell, versions.deletion_id))
+      is_undo = was_deleted or history.written.has(deletion)
       history.revise(edit cells[at], if is_undo { [versions.deletion_id] } else { [] }, version)
-      if was_deleted and not cells[at].has_conflict() { move(edit cells, at, gap) }
+      if was_deleted and not history.unseen.has(deletion) { move(edit cells, at, gap) }
     }
   }
 }

@@ -1,6 +1,7 @@
 // What a batch has seen and written so far. A version's id is a hash of its content, so an id in a
 // change's `base` may mean the batch's own draft, and not a teammate's version with the same code.
 import ./cells { Cell }
+import ./changes
 import ./versions { Version }
 
 // Each item is a cell's id and a version's. The versions in `unseen` were there before the batch.
@@ -8,10 +9,20 @@ pub data History { unseen: Set<(Text, Text)>, written: Set<(Text, Text)> = Set()
 
 // The history of a batch that's about to change the cells whose ids are in `altered`.
 pub fn History.new(cells: [Cell], altered: Set<Text>) -> History {
+  claim result.written.is_empty()
+  claim every key: (Text, Text) {
+    result.unseen.has(key) == (altered.has(key.0) and changes.has_version(cells, key.0, key.1))
+  }
+
   var unseen = Set<(Text, Text)>()
-  for cell in cells {
-    if not altered.has(cell.id) { continue }
-    for version in cell.versions { unseen.add((cell.id, version.id)) }
+  for at, cell in cells {
+    invariant every key: (Text, Text) {
+      unseen.has(key) == (altered.has(key.0) and changes.has_version(cells[..at], key.0, key.1))
+    }
+
+    if altered.has(cell.id) {
+      unseen.extend(cell.versions.map(version => (cell.id, version.id)))
+    }
   }
 
   History { unseen }
@@ -19,8 +30,43 @@ pub fn History.new(cells: [Cell], altered: Set<Text>) -> History {
 
 // Merges the batch's next edit, which leaves alone any version that the batch hasn't seen.
 pub fn History.revise(edit self, edit cell: Cell, base: [Text], take version: Version) {
+  spec made = old version
+  claim cell.id == (old cell).id and identical(cell.results, (old cell).results)
+  claim every key: (Text, Text) {
+    @written.has(key) == ((old @written).has(key) or key == (cell.id, made.id))
+  }
+
+  // Listing a version shows that it was seen, unless the batch had already written it.
+  claim every key: (Text, Text) {
+    @unseen.has(key)
+      == ((old @unseen).has(key)
+        and (key.0 != cell.id or not base.has(key.1) or (old @written).has(key)))
+  }
+
+  claim cell.has_version(made.id)
+  claim every kept in cell.versions { (old cell).versions.has(kept) or kept == made }
+  claim every earlier in (old cell).versions {
+    cell.versions.has(earlier) or (base.has(earlier.id) and not @unseen.has((cell.id, earlier.id)))
+  }
+
+  claim if not base.has(made.id) or (old cell).has_version(made.id) {
+    every kept in cell.versions {
+      kept.id == made.id or not base.has(kept.id) or @unseen.has((cell.id, kept.id))
+    }
+  }
+
   var replaced = List<Text>()
-  for id in base {
+  for at, id in base {
+    invariant every key: (Text, Text) {
+      @unseen.has(key)
+        == ((old @unseen).has(key)
+          and (key.0 != cell.id or not base[..at].has(key.1) or @written.has(key)))
+    }
+
+    invariant every listed: Text {
+      replaced.has(listed) == (base[..at].has(listed) and not @unseen.has((cell.id, listed)))
+    }
+
     key = (cell.id, id)
     if not @written.has(key) { @unseen.swap_remove(key) }
     if not @unseen.has(key) { replaced.push(id) }

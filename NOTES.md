@@ -1,21 +1,7 @@
 # Notes
 
 ## Open questions
-SPEC.md is silent on these. Each says what the service does today, and what it could do instead.
-
-1. **Who may sign up, and how much may one account cost?** Today anyone who can reach the server may
-   store 1.6 GB, all in memory, with no limit on their rate of syncs. One account can fill a 1 GB
-   server, after which anyone's write can get 507. An edit or an upload also writes its whole cell
-   to the disk, which can be 16 MB. The alternatives are invitations, a quota and a rate for each
-   account, and giving results their own table on disk.
-2. **What should a retry say of an upload that has since been dropped, but matches?** Today it's
-   `superseded`, even if the cell has no result left. The alternative is a new state, which tells the
-   tablet to upload it again.
-3. **Is a retry the same batch if its `reads`, `defines` or `base` are in another order?** Today it
-   isn't, and gets 409 `out_of_sequence`. The alternative is to compare those as sets.
-4. **Should deleted cells count toward the 10,000 for good?** Today they do, so a notebook that looks
-   empty can refuse a new cell. The alternative is to forget old ones, and refuse a late batch that
-   names one.
+None.
 
 ## Rules that must always hold
 1. A result is shown as current only if its code, and every input upstream of it, match what was run.
@@ -24,7 +10,7 @@ SPEC.md is silent on these. Each says what the service does today, and what it c
 4. Nobody's edit is lost. A version of a cell stays until an editor who has seen it replaces it, or
    chooses another. No batch removes a teammate's version just because one of its own drafts had the
    same content, or was a deletion too. An editor who has seen a version can replace it, and can
-   settle a conflict offline.
+   settle a conflict offline. README.md says when a batch counts as having seen one.
 5. Running the rerun list from top to bottom brings everything that can run up to date, and reruns
    nothing that's current.
 6. A sync is saved whole or not at all, and only once, however often the tablet sends it.
@@ -54,8 +40,8 @@ SPEC.md is silent on these. Each says what the service does today, and what it c
   deletion, and leaves it where it is.
 - A change that names a cell that never existed gets 422 `unknown_cell`, for its whole batch. An
   upload that's stale refuses nothing, and is kept like any other.
-- A batch is the same one when it's sent again, even if its JSON objects list their members in
-  another order.
+- A retry calls an upload `superseded` if it matches but has since been dropped, even if its cell has
+  no result left.
 - A choice whose `keep` is no longer one of the cell's versions gets 409 `version_gone`.
 - While there's room, a cell keeps its current result, the latest for each of its versions, and its
   four latest. One of those is current again as soon as it matches, as after an undo. A deleted cell
@@ -74,7 +60,8 @@ SPEC.md is silent on these. Each says what the service does today, and what it c
   reads up to 1,000 names and defines as many, each of up to 200 bytes with no spaces.
 - A cell's id is 1 to 64 letters, digits, `-` or `_`. A device's name has up to 64 bytes, a stamp
   one line of 200 bytes, and a title 200 characters.
-- A notebook has up to 10,000 cells, counting deleted ones, and 100 competing versions of each. It
-  holds 16 MiB, counting 256 bytes more for each version or result and 128 for each name.
+- A notebook has up to 10,000 cells, counting deleted ones for good, and 100 competing versions of
+  each. It holds 16 MiB, counting 256 bytes more for each version or result and 128 for each name.
 - A member owns up to 100 notebooks, and syncs each notebook from up to 1,000 devices. A team has up
-  to 500 members. A write that would pass one of these quotas, or a notebook's, gets 409.
+  to 500 members. A write that would pass one of these quotas, or a notebook's, gets 409. An account has
+  no other quota, and no limit on its rate of syncs.

@@ -30,7 +30,10 @@ api /notebooks/$id/rerun    # "show" is left to run
 ```
 
 Every notebook is kept in memory. Once three quarters of the machine's, or of STET_MEMORY, is in use,
-a write that adds data gets 507. Anyone who can reach the server can sign up.
+a write that adds data gets 507.
+
+**The service is meant for a network whose users are trusted.** Anyone who can reach the server can
+sign up, and one account may store 1.6 GB, which can fill a small server for everyone.
 
 ## Routes
 
@@ -59,6 +62,9 @@ A batch is `{"device", "sequence", "changes"}`. Each device numbers its batches 
 from 1. If no reply comes, send the same batch again, however much later: it is saved once. Any other
 number than the next gets 409 `out_of_sequence`. A refused batch saves nothing, and doesn't use up
 its number. After a sync, get the notebook to see the team's changes.
+
+A retry must keep each list in the same order: `changes`, `base`, `reads` and `defines`. Otherwise
+it's another batch, and gets that 409. The members of a JSON object may come in any order.
 
 | A change's `type` | Its other fields |
 |-|-|

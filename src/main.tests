@@ -6,10 +6,10 @@ import server/request_search
 import server/scenarios { Reply, TestClient, anonymous, as_user, day, power_loss, start, wait }
 import server/two_worlds
 import ./cells { CellId }
-import ./changes { Change }
+import ./changes { Change, Revision }
 import ./results { Stamp }
 import ./samples { add, delete, move, ran, result_id, rewrite, version_id, with_output }
-import ./versions { Code, Name }
+import ./versions { Code, Name, Source }
 
 fn with_server(scenario: fn()) { scenarios.run(main, scenario) }
 
@@ -201,6 +201,40 @@ test "a retry is known, though the tablet wrote a run's inputs in another order"
     expect retry.status() == 200 and retry.json_at("is_repeat") == "true"
     other = send_from(team.ed, team.path, "tablet", 1, [ran("c", "c = a b", inputs[1..])])
     expect other.status() == 409
+  })
+}
+
+test "a retry has to keep each list in the same order" with scenarios {
+  with_server(() => {
+    team = new_team()
+    source = samples.source("c d = a b")
+    sent = Revision { cell: "c", base: [version_id("c = b"), version_id("c = 1")], source }
+    expect send_from(team.ed, team.path, "tablet", 1, [:revise(sent)]).status() == 200
+
+    reordered = [
+      Revision { ..sent, base: sent.base.reversed() },
+      Revision { ..sent, source: Source { ..source, reads: source.reads.reversed() } },
+      Revision { ..sent, source: Source { ..source, defines: source.defines.reversed() } },
+    ]
+
+    for revision in reordered {
+      retry = send_from(team.ed, team.path, "tablet", 1, [:revise(revision)])
+      expect retry.status() == 409 and retry.text_at("error") == "out_of_sequence"
+    }
+  })
+}
+
+test "a retry calls an upload superseded if it matches, but has been dropped" with scenarios {
+  with_server(() => {
+    team = new_team()
+    batch = [ran("a", "a = 1")]
+    expect send_from(team.ed, team.path, "tablet", 1, batch).text_at("results.0.state") == "current"
+    for change in [delete("a", "a = 1"), samples.undelete("a", "a = 1")] {
+      expect send(team.ann, team.path, [change]).status() == 200
+    }
+
+    retry = send_from(team.ed, team.path, "tablet", 1, batch)
+    expect retry.text_at("results.0.state") == "superseded" and team.states()[0] == "none"
   })
 }
 

@@ -1,4 +1,4 @@
-import ./samples { merged, notebook_of, ran, rewrite }
+import ./samples { delete, merged, notebook_of, ran, rewrite }
 
 fn refusal(cells: [Cell]) -> Text? {
   check(cells) catch e { return e.code }
@@ -9,6 +9,11 @@ test "a notebook has up to 10,000 cells" {
   cell = notebook_of([""])[0]
   expect refusal(List.filled(10_000, cell)) is none
   expect refusal(List.filled(10_001, cell)) == "too_many_cells"
+}
+
+test "deleted cells count toward the 10,000" {
+  deleted = merged(notebook_of([""]), [delete("0", "")])[0]
+  expect refusal(notebook_of([""]) + List.filled(10_000, deleted)) == "too_many_cells"
 }
 
 test "a cell has up to 100 competing versions" {

@@ -19,6 +19,11 @@ None.
    batch or choice is applied, its cell shows it, or it's the latest of one of several competing
    versions.
 9. Making room never changes any code, which result a cell shows, or whether that result is current.
+10. A copy of the cells at any revision, with the changes since then applied and the deferred outputs
+    filled in, is exactly what the whole notebook shows at the reply's revision. So a tablet that has
+    caught up never calls a stale result current.
+11. Catching up sends no part that hasn't changed, and no output of a result that the cell has shown
+    all along.
 
 ## Other rules
 - The service can't see values, so it goes by the `stamp` that the client gives each result. A rerun
@@ -53,6 +58,15 @@ None.
   It then saves nothing and drops nothing.
 - A result that's uploaded again becomes its cell's latest, and is credited to whoever sent it last.
 - A cell that reads a name that it also defines gets it from an earlier cell.
+- Every earlier revision can be caught up from, for good. What's stored for that doesn't grow with the
+  number of revisions, count toward the 16 MiB, or keep any result.
+- A notebook from before there were revisions starts at 1, even if it was never synced. If it showed
+  no cells then, its order hasn't changed since 0.
+- The order of the names in `sources` or in a result's `inputs` means nothing, so it's never a change.
+- `since` and `max_output` are written in digits alone, however many. An empty one gets 400. Someone
+  who isn't on the team gets 404, whatever they pass.
+- A choice that's sent again is saved again and adds a revision, unless it repeats an
+  `idempotency-key`.
 - A session ends 30 days after login. A tablet that has been away longer logs in again, and then
   syncs as usual.
 - Sharing needs no acceptance. A notebook's owner can't be changed, and accounts can't be deleted.

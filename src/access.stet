@@ -70,6 +70,10 @@ pub fn Viewer.cells(self, state: State) -> List<Cell> {
   })
 }
 
+pub fn Viewer.cell(self, state: State, cell_id: Str) -> Cell? {
+  @open(try state.cells.get((@notebook_id(), cell_id)))
+}
+
 pub fn Viewer.receipt(self, state: State, member_id: Str, device: Str) -> Receipt? {
   @open(try state.receipts.get((@notebook_id(), member_id, device)))
 }

@@ -13,6 +13,7 @@ import server/saved_state
 import ./access
 import ./accounts
 import ./notebooks
+import ./outputs
 import ./saving
 import ./state { database, State }
 import ./sync
@@ -26,6 +27,12 @@ claim never uses private_rows.read_as except [access.viewer_for, access.writer_f
 claim never uses State.save_cells except [saving.save]
 
 fn add_routes(edit router: http.Router<Text>) {
+  outputs.add_route(edit router)
+  add_other_routes(edit router)
+}
+
+// Add new routes here, so that the tests of what outsiders can tell try them too.
+fn add_other_routes(edit router: http.Router<Text>) {
   accounts.add_routes(edit router)
   notebooks.add_routes(edit router)
   team.add_routes(edit router)

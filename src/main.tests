@@ -2,12 +2,14 @@
 import json
 import tasks
 import server/access_test { Customer }
+import server/http { Request, SignedIn }
 import server/request_search
 import server/scenarios { Reply, TestClient, anonymous, as_user, day, power_loss, start, wait }
 import server/two_worlds
+import server/verbs { Verbs }
 import ./cells { CellId }
-import ./changes { Change, Revision }
-import ./results { Stamp }
+import ./changes { Change, Revision, Upload }
+import ./results { Run, Stamp }
 import ./samples { add, delete, move, ran, result_id, rewrite, version_id, with_output }
 import ./versions { Code, Name, Source }
 
@@ -664,6 +666,59 @@ test "a notebook is full once the results that it shows don't fit" with scenario
   })
 }
 
+fn load_run() -> Change {
+  :upload(upload) = ran("load", "x = 1") else panic("not an upload")
+  :upload(Upload { ..upload, run: Run { ..upload.run, output: "é" } })
+}
+
+fn plot_run(size: Size = 150_000) -> Change {
+  with_output(ran("plot", "= x", [("x", load_run())]), size)
+}
+
+fn plot_batch() -> List<Change> {
+  cells = [add("load", none, "x = 1"), add("plot", "load", "= x"), add("note", "plot", "# note")]
+  cells + [load_run(), plot_run()]
+}
+
+// The notebook has "load", which defines x, "plot", which reads it, and "note", which has no
+// result.
+fn plot_team() -> Team { team_with(plot_batch()) }
+
+fn Team.sync_ann(self, made: List<Change>) { expect send(@ann, @path, made).status() == 200 }
+
+fn Team.output_path(self, cell: Str, upload: Change) -> Text {
+  "{@path}/cells/{cell}/results/{result_id(upload)}"
+}
+
+test "the team can fetch the output of any result that a cell keeps, shown or not" with scenarios {
+  with_server(() => {
+    (team, stranger) = (plot_team(), sign_up("stranger"))
+    team.sync_ann([plot_run(200_000)])
+    for size in [150_000, 200_000] {
+      path = team.output_path("plot", plot_run(size))
+      expect team.rea.get(path).body == json.object().put("output", "x".repeat(size)).finish()
+      expect stranger.get(path).status() == 404
+      for cell in ["load", "nowhere", "x".repeat(3900)] {
+        expect team.rea.get(team.output_path(cell, plot_run(size))).status() == 404
+      }
+    }
+
+    team.sync_ann([delete("plot", "= x")])
+    for size in [150_000, 200_000] {
+      expect team.rea.get(team.output_path("plot", plot_run(size))).status() == 404
+    }
+  })
+}
+
+test "the output of a result that has been dropped is gone" with scenarios {
+  with_server(() => {
+    team = plot_team()
+    team.sync_ann(List.filled_by(4, size => plot_run(size)))
+    expect team.rea.get(team.output_path("plot", plot_run())).status() == 404
+    expect team.rea.get(team.output_path("plot", plot_run(0))).body == `{"output":""}`
+  })
+}
+
 fn long_id(seed: Str) -> CellId { versions.digest(seed) }
 
 // One team, which has used every route. Its texts have its name in them, so that a leak shows.
@@ -754,15 +809,54 @@ fn cite_secret(outsider: TestClient, secret_path: Str) {
       // The team's device has the first of these names too.
       _ = send_from(outsider, path, "tablet {at}", 1, [guess])
       for cell in ["mine", "secret"] { _ = choose(outsider, path, cell, "s = 42", "s = 0") }
-      for page in [path, "{path}/rerun"] { _ = outsider.get(page) }
+      for page in ["", "/rerun", "/cells/secret/results/{result_id(secret_run())}"] {
+        _ = outsider.get("{path}{page}")
+      }
     }
   }
+}
+
+fn show_secret_output(
+  caller: SignedIn<Text>,
+  request: Request,
+  id: Str,
+  result: Str,
+) -> outputs.OutputView {
+  outputs.show(caller, request, id, "secret", result)
+}
+
+// `two_worlds` tries every combination of a scene's words in a path. With three inputs, that's over
+// 200,000 requests, which is more than a test can make. So here the cell is always the secret one.
+fn add_secret_routes(edit router: http.Router<Text>) {
+  router.read("GET /notebooks/:id/cells/secret/results/:result", show_secret_output)
+  add_other_routes(edit router)
+}
+
+fn serve_secret_routes() {
+  with saved_state.Store = database.open() {
+    http.serve(
+      "127.0.0.1",
+      8090,
+      http.Config {},
+      sign_in,
+      http.coded_errors,
+      add_secret_routes,
+      store: database.upkeep(),
+    )
+  }
+}
+
+fn with_secret_routes(scenario: fn()) {
+  scenarios.run(() => {
+    serve_secret_routes() catch _ { return 1 }
+    0
+  }, scenario)
 }
 
 test "an outsider can't tell that a notebook exists" with scenarios {
   set_time_limit(120s)
 
-  two_worlds.run(with_server, worlds => {
+  two_worlds.run(with_secret_routes, worlds => {
     (ann, bo) = (sign_up("ann"), sign_up("bo"))
     notebook = worlds.secretly(owner: ann, outsiders: [bo, anonymous()], () => {
       path = new_notebook(ann)
@@ -777,7 +871,7 @@ test "an outsider can't tell that a notebook exists" with scenarios {
 test "a former editor can't tell what the team has done since" with scenarios {
   set_time_limit(120s)
 
-  two_worlds.run(with_server, worlds => {
+  two_worlds.run(with_secret_routes, worlds => {
     team = new_team()
     ed_id = share(team.ann, team.path, "ed", "editor").text_at("id")
     expect team.ann.delete("{team.path}/members/{ed_id}").status() == 204

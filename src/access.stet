@@ -6,7 +6,9 @@ import server/private_rows { Private, Reader }
 import server/saved_state { Tx }
 import ./cells { Cell, have_distinct_ids }
 import ./receipts { Receipt }
+import ./revisions { CellRevisions, NotebookRevisions, Revisions }
 import ./state { Heading, Role, State }
+import ./views { CellView }
 
 pub type Action = see | leave | change | manage
 
@@ -72,6 +74,24 @@ pub fn Viewer.cells(self, state: State) -> List<Cell> {
 
 pub fn Viewer.cell(self, state: State, cell_id: Str) -> Cell? {
   @open(try state.cells.get((@notebook_id(), cell_id)))
+}
+
+// `shown` is what a reader is shown of the stored cells.
+pub fn Viewer.revisions(self, state: State, shown: [CellView]) -> Revisions {
+  Revisions {
+    notebook: @notebook_revisions(state, shown),
+    cells: shown.map(cell => @cell_revisions(state, cell.id)),
+  }
+}
+
+// A notebook has no row if it was last written by a build that didn't count revisions.
+pub fn Viewer.notebook_revisions(self, state: State, shown: [CellView]) -> NotebookRevisions {
+  @open(state.notebook_revisions.get(@notebook_id()) else return revisions.after_one_batch(shown))
+}
+
+// Nor have that notebook's cells.
+fn Viewer.cell_revisions(self, state: State, cell_id: Str) -> CellRevisions {
+  @open(state.cell_revisions.get((@notebook_id(), cell_id)) else return revisions.appeared_at(1))
 }
 
 pub fn Viewer.receipt(self, state: State, member_id: Str, device: Str) -> Receipt? {

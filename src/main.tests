@@ -662,7 +662,7 @@ test "a notebook is full once the results that it shows don't fit" with scenario
     reply = send(ann, path, [late])
     expect reply.text_at("results.0.id") == result_id(late)
     expect reply.text_at("results.0.state") == "stale"
-    expect ann.get(path).body == before
+    expect ann.get(path).body == before.replace(`"revision":31,`, `"revision":33,`)
   })
 }
 
@@ -716,6 +716,31 @@ test "the output of a result that has been dropped is gone" with scenarios {
     team.sync_ann(List.filled_by(4, size => plot_run(size)))
     expect team.rea.get(team.output_path("plot", plot_run())).status() == 404
     expect team.rea.get(team.output_path("plot", plot_run(0))).body == `{"output":""}`
+  })
+}
+
+fn Team.revision(self) -> Int { @rea.get(@path).int_at("revision") }
+
+test "each batch or choice that's saved adds a revision, and nothing else does" with scenarios {
+  with_server(() => {
+    team = new_team()
+    expect team.ann.get(new_notebook(team.ann)).int_at("revision") == 0
+    expect team.revision() == 1
+    for _ in 0..2 {
+      expect send_from(team.ed, team.path, "tablet", 1, []).status() == 200
+    }
+
+    expect team.revision() == 2
+    expect choose(team.ed, team.path, "a", "a = 1", "a = 2").status() == 204
+    expect team.revision() == 3
+
+    expect choose(team.ed, team.path, "a", "a = 2", "a = 1").status() == 409
+    expect send(team.ed, team.path, [move("nowhere", none)]).status() == 422
+    expect send_from(team.ed, team.path, "tablet", 3, []).status() == 409
+    expect share(team.ann, team.path, "ed", "reader").status() == 200
+    power_loss()
+    start([])
+    expect team.revision() == 3
   })
 }
 

@@ -1,10 +1,9 @@
 // The routes that make, list, show and delete notebooks.
 import json { Json }
 import server/http { Created, Reply, Request, Response, SignedIn }
-import server/private_rows { Private }
 import server/verbs { Verbs }
 import ./access
-import ./state { database, Heading, Role, Title }
+import ./state { database, Role, Title }
 import ./views { CellView, PlanView }
 
 pub fn add_routes(edit router: http.Router<Text>) {
@@ -21,8 +20,7 @@ data Summary is Json { id: Text, title: Text, role: Role }
 fn create(caller: SignedIn<Text>, request: Request, new: NewNotebook) -> Response {
   database.write(request, caller, (state, tx) => {
     id = tx.new_id()
-    state.notebooks.insert(id, Private(id, Heading { title: new.title }))
-    state.roles.insert((id, tx.user_id), :owner)
+    state.add_notebook(id, new.title, tx.user_id)
     Created(Summary { id, title: new.title, role: :owner }).respond()
   })
 }
@@ -45,7 +43,13 @@ fn list(caller: SignedIn<Text>, request: Request, wanted: WantedPage) -> Summary
   })
 }
 
-data NotebookView is Json { id: Text, title: Text, role: Role, cells: List<CellView> }
+data NotebookView is Json {
+  id: Text,
+  title: Text,
+  role: Role,
+  revision: Int,
+  cells: List<CellView>,
+}
 
 // The JSON can be large, so it's written inside the read, where other requests get their turns.
 fn show(caller: SignedIn<Text>, request: Request, id: Str) -> Response {
@@ -56,6 +60,7 @@ fn show(caller: SignedIn<Text>, request: Request, id: Str) -> Response {
       id,
       title: viewer.heading(state).title,
       role: viewer.role,
+      revision: viewer.notebook_revisions(state, cells).latest,
       cells,
     })
   })

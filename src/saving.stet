@@ -11,6 +11,7 @@ import ./quotas
 import ./receipts { Receipt }
 import ./retention
 import ./state { State }
+import ./views { CellView }
 
 pub data Sender { member_id: Text, name: Text, device: Text }
 pub data Received { cells: List<Cell>, is_repeat: Bool }
@@ -106,8 +107,10 @@ pub fn save_batch(
   claim if fails { batches.merge failed _ or save failed _ }
 
   var cells = viewer.cells(state)
+  shown = views.cell_views(cells)
   batches.merge(edit cells, made, author)
   save(edit state, viewer.notebook_id(), edit cells, batches.altered_ids(made), byte_limit)
+  add_revision(edit state, viewer, shown, views.cell_views(cells))
   cells
 }
 
@@ -130,12 +133,14 @@ pub fn save_choice(edit state: State, viewer: Viewer, cell_id: Str, keep: Str, o
   claim before save(_, _, _, _, byte_limit) { byte_limit == 16 << 20 }
 
   var cells = viewer.cells(state)
+  shown = views.cell_views(cells)
   at = error.found(cells.find_where(cell => cell.id == cell_id))
   if not cells[at].choose(keep, over) {
     fail error.conflict("the cell no longer has that version", code: "version_gone")
   }
 
   save(edit state, viewer.notebook_id(), edit cells, Set.of([cells[at].id]), quotas.max_bytes)
+  add_revision(edit state, viewer, shown, views.cell_views(cells))
 }
 
 // The cell has `keep`, and has lost just the other versions in `over`. No other code has changed.
@@ -184,4 +189,10 @@ fn save(edit state: State, id: Str, edit cells: List<Cell>, changed: Set<Text>, 
   thinned = retention.make_room(edit cells, byte_limit)
   quotas.check(cells, byte_limit)
   state.save_cells(id, cells, changed.union(thinned))
+}
+
+// Follows each `save`. A reader was shown `before` until then, and is now shown `after`.
+fn add_revision(edit state: State, viewer: Viewer, before: [CellView], after: [CellView]) {
+  noted = viewer.revisions(state, before).next(before, after)
+  state.save_revisions(viewer.notebook_id(), views.ids(after), noted)
 }

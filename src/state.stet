@@ -6,6 +6,7 @@ import server/saved_state { Tx }
 import server/store
 import ./cells { Cell, have_distinct_ids }
 import ./receipts { Receipt }
+import ./revisions { CellRevisions, NotebookRevisions, Revisions }
 
 const max_notebooks_owned = 100
 const max_team_size = 500
@@ -38,6 +39,11 @@ pub type State {
   // Other modules change these two through `save_cells`, which only saving.stet may call.
   pub readonly orders: store.Table<Text, Private<Order>> = store.Table(),
   pub readonly cells: store.Table<(Text, Text), Private<Cell>> = store.Table(),
+
+  // These are apart from the cells, so that going stale doesn't write a cell's output again.
+  // They're changed through `save_revisions`, and `Viewer.revisions` says what a missing row means.
+  pub readonly notebook_revisions: store.Table<Text, Private<NotebookRevisions>> = store.Table(),
+  pub readonly cell_revisions: store.Table<(Text, Text), Private<CellRevisions>> = store.Table(),
 
   // By notebook, member and device. These outlast a role, in case the member is let back in.
   pub receipts: store.Table<(Text, Text, Text), Private<Receipt>> = store.Table(),
@@ -143,13 +149,39 @@ pub fn State.save_cells(edit self, id: Str, cells: [Cell], changed: Set<Text>) {
   }
 }
 
+// `cell_ids` are those of the cells that are now shown. Only the rows that differ are written.
+pub fn State.save_revisions(edit self, id: Str, cell_ids: [Text], noted: Revisions) {
+  @notebook_revisions.put(id, Private(id, noted.notebook))
+  for at, cell_id in cell_ids {
+    row = Private(id, noted.cells[at])
+    if @cell_revisions.get((id, cell_id)) != row { @cell_revisions.put((id, cell_id), row) }
+  }
+}
+
+pub fn State.add_notebook(edit self, id: Str, title: Title, owner_id: Str) {
+  @notebooks.insert(id, Private(id, Heading { title }))
+  @roles.insert((id, owner_id), :owner)
+  @notebook_revisions.insert(id, Private(id, revisions.of_new_notebook))
+}
+
 pub fn State.remove_notebook(edit self, id: Str) {
   // A new table won't compile until it's listed here.
-  State { notebooks: _, roles: _, orders: _, cells: _, receipts: _ } = self
+  State {
+    notebooks: _,
+    roles: _,
+    orders: _,
+    cells: _,
+    notebook_revisions: _,
+    cell_revisions: _,
+    receipts: _,
+  } = self
+
   @notebooks.remove(id)
   @orders.remove(id)
+  @notebook_revisions.remove(id)
   _ = @roles.remove_range(:under(id))
   _ = @cells.remove_range(:under(id))
+  _ = @cell_revisions.remove_range(:under(id))
   _ = @receipts.remove_range(:under(id))
 }
 
@@ -159,18 +191,30 @@ pub State is saved_state.Stored {
   // This runs after every change, whichever route made it. If a rule is broken, nothing is saved.
   fn rules(before: State, after: State, edit tx: Tx) {
     // A new table won't compile until it's listed here.
-    State { notebooks, roles, orders, cells, receipts } = after
+    State { notebooks, roles, orders, cells, notebook_revisions, cell_revisions, receipts } = after
     user = tx.user_id
 
     is_filed = notebooks.all_changes(before.notebooks, (id, _, row) => (row?.owner else id) == id)
       and orders.all_changes(before.orders, (id, _, row) => (row?.owner else id) == id)
       and cells.all_changes(before.cells, ((id, _), _, row) => (row?.owner else id) == id)
+      and notebook_revisions.all_changes(before.notebook_revisions, (id, _, row) => {
+        (row?.owner else id) == id
+      })
+      and cell_revisions.all_changes(before.cell_revisions, ((id, _), _, row) => {
+        (row?.owner else id) == id
+      })
       and receipts.all_changes(before.receipts, ((id, _, _), _, row) => (row?.owner else id) == id)
     kept_is_filed = tx.keeps_rule("a row belongs to the notebook in its key", is_filed)
     proved require kept_is_filed
 
     by_editor = orders.all_changes(before.orders, (id, _, _) => before.is_editor(id, user))
       and cells.all_changes(before.cells, ((id, _), _, _) => before.is_editor(id, user))
+      and notebook_revisions.all_changes(before.notebook_revisions, (id, _, _) => {
+        before.is_editor(id, user) or (not before.notebooks.has(id) and after.is_editor(id, user))
+      })
+      and cell_revisions.all_changes(before.cell_revisions, ((id, _), _, _) => {
+        before.is_editor(id, user)
+      })
 
     kept_by_editor = tx.keeps_rule("only its editors change a notebook's cells", by_editor)
     proved require kept_by_editor

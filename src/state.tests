@@ -2,9 +2,11 @@
 // would notice if a rule were weakened or removed.
 import ./samples
 
-fn add_notebook(edit state: State, id: Str, owner: Str) {
-  state.notebooks.insert(id, Private(id, Heading { title: "Sales" }))
-  state.roles.insert((id, owner), :owner)
+fn add_notebook(edit state: State, id: Str, owner: Str) { state.add_notebook(id, "Sales", owner) }
+
+fn add_revision(edit state: State) {
+  notebook = NotebookRevisions { latest: 1, order: 1 }
+  state.save_revisions("n", ["0"], Revisions { notebook, cells: [revisions.appeared_at(1)] })
 }
 
 // Ann owns notebook "n", which Ed edits and Rea reads.
@@ -32,6 +34,10 @@ test "a row belongs to the notebook in its key" {
   expect not is_allowed("ann", state => state.orders.put("n", order))
   cell = Private("other", samples.notebook_of(["a = 1"])[0])
   expect not is_allowed("ann", state => state.cells.put(("n", "0"), cell))
+  of_notebook = Private("other", revisions.of_new_notebook)
+  expect not is_allowed("ann", state => state.notebook_revisions.put("n", of_notebook))
+  of_cell = Private("other", revisions.appeared_at(1))
+  expect not is_allowed("ann", state => state.cell_revisions.put(("n", "0"), of_cell))
 }
 
 test "only its editors change a notebook's cells" {
@@ -40,6 +46,10 @@ test "only its editors change a notebook's cells" {
   edited = samples.notebook_of(["a = 2", "b = a"])
   expect is_allowed(user, state => state.save_cells("n", edited, Set.of(["0"]))) == is_editor
   expect is_allowed(user, state => state.save_cells("n", edited.reversed(), Set())) == is_editor
+  of_notebook = Private("n", NotebookRevisions { latest: 1, order: 0 })
+  expect is_allowed(user, state => state.notebook_revisions.put("n", of_notebook)) == is_editor
+  of_cell = Private("n", revisions.appeared_at(1))
+  expect is_allowed(user, state => state.cell_revisions.put(("n", "0"), of_cell)) == is_editor
 }
 
 test "only its owner makes or deletes a notebook" {
@@ -82,7 +92,9 @@ test "a deleted notebook leaves no rows, and takes no other's with it" {
   var state = team_state()
   add_notebook(edit state, "n2", "ed")
   add_devices(edit state, 1)
+  add_revision(edit state)
   state.remove_notebook("n")
   expect state.notebooks.all().keys() == ["n2"] and state.roles.all().keys() == [("n2", "ed")]
   expect state.orders.size() == 0 and state.cells.size() == 0 and state.receipts.size() == 0
+  expect state.notebook_revisions.all().keys() == ["n2"] and state.cell_revisions.size() == 0
 }

@@ -42,10 +42,10 @@ fn in_words(why: Staleness) -> (Literal, Text?) {
   }
 }
 
-data VersionView { id: Text, author: Text, source: Source? }
+pub data VersionView { id: Text, author: Text, source: Source? }
 VersionView is Json { writes_null = true }
 
-data ResultView {
+pub data ResultView {
   id: Text,
   verdict: format.Flat<Verdict>,
   version: Text,
@@ -128,6 +128,8 @@ pub fn cell_views(cells: [Cell]) -> List<CellView> {
 
   views
 }
+
+pub fn ids(shown: [CellView]) -> List<Text> { shown.map(cell => cell.id) }
 
 fn sources(cells: [Cell], judged: Judgment, at: Size) -> Map<Text, Text?> {
   Map.of(

@@ -744,6 +744,167 @@ test "each batch or choice that's saved adds a revision, and nothing else does" 
   })
 }
 
+fn Team.changes(self, query: Str) -> Reply { @rea.get("{@path}/changes?{query}") }
+
+// Returns a line for a reply's revision, one for any order, and one for each entry, with its parts.
+fn outline(reply: Reply) -> List<Text> {
+  body = json.parse(reply.body)
+  var lines: List<Text> = ["revision {body.at("revision").int()}"]
+  if body.root().get("order") is not none {
+    lines.push("order {body.at("order").decode<List<Text>>().join(" ")}")
+  }
+
+  for entry in body.at("cells").items() {
+    var words: List<Text> = ["{entry.at("id").text()}:"]
+    for name in ["versions", "sources"] {
+      if entry.get(name) is not none { words.push(name) }
+    }
+
+    shown = entry.at("result")
+    if entry.get("result") is not none and not shown.has_value() { words.push("null") }
+    for name in ["state", "reason", "name"] { words.push(shown.at(name).as_text() else continue) }
+    for name in ["output", "output_bytes"] {
+      if shown.get(name) is not none { words.push(name) }
+    }
+
+    lines.push(words.join(" "))
+  }
+
+  lines
+}
+
+fn Team.since(self, revision: Int) -> List<Text> { outline(@changes("since={revision}")) }
+
+test "catching up from 0 gives everything, and from the latest revision nothing" with scenarios {
+  with_server(() => {
+    team = plot_team()
+    expect team.since(0) == [
+      "revision 1",
+      "order load plot note",
+      "load: versions sources current output",
+      "plot: versions sources current output",
+      "note: versions sources null",
+    ]
+
+    expect team.changes("since=0").json_at("cells") == team.rea.get(team.path).json_at("cells")
+    expect team.changes("since=1").body == `{"revision":1,"cells":[]}`
+  })
+}
+
+test "repeats, refusals and new members leave nothing to catch up on" with scenarios {
+  with_server(() => {
+    (ann, rea) = (sign_up("ann"), sign_up("rea"))
+    path = new_notebook(ann)
+    for _ in 0..2 {
+      expect send_from(ann, path, "tablet", 1, plot_batch()).status() == 200
+    }
+
+    refused = [rewrite("load", "x = 1", "x = 2"), move("nowhere", none)]
+    expect send(ann, path, refused).text_at("error") == "unknown_cell"
+    expect share(ann, path, "rea", "reader").status() == 200
+    expect rea.get("{path}/changes?since=1").body == `{"revision":1,"cells":[]}`
+    expect send(ann, path, []).status() == 200
+    expect rea.get("{path}/changes?since=1").body == `{"revision":2,"cells":[]}`
+  })
+}
+
+test "catching up needs a place on the team, and a revision that there has been" with scenarios {
+  with_server(() => {
+    (team, stranger) = (plot_team(), sign_up("stranger"))
+    for query in ["since=2", "since={"9".repeat(30)}"] {
+      refusal = team.changes(query)
+      expect refusal.status() == 409 and refusal.text_at("error") == "unknown_revision"
+    }
+
+    for query in ["", "since=", "since=-1", "since=x", "since=0.5"] {
+      expect team.changes(query).status() == 400
+    }
+
+    for query in ["since=1", "since=3", "since=x"] {
+      expect stranger.get("{team.path}/changes?{query}").status() == 404
+    }
+  })
+}
+
+test "a result that goes stale, or is current again, is sent without its output" with scenarios {
+  with_server(() => {
+    team = plot_team()
+    team.sync_ann([rewrite("load", "x = 1", "x = 2")])
+    expect team.since(1)
+      == ["revision 2", "load: versions stale code_changed", "plot: stale input_stale x"]
+    expect team.changes("since=1").body.size < 2000
+
+    team.sync_ann([rewrite("load", "x = 2", "x = 1")])
+    for since in [1, 2] {
+      expect team.since(since) == ["revision 3", "load: versions current", "plot: current"]
+    }
+  })
+}
+
+test "after a move, a tablet is sent the order, and any sources that changed" with scenarios {
+  with_server(() => {
+    team = plot_team()
+    team.sync_ann([move("plot", none), move("plot", "load")])
+    expect team.changes("since=1").body == `{"revision":2,"cells":[]}`
+    team.sync_ann([move("note", none)])
+    expect team.since(2) == ["revision 3", "order note load plot"]
+    team.sync_ann([move("plot", none)])
+    expect team.since(3)
+      == ["revision 4", "order plot note load", "plot: sources stale undefined_name x"]
+    expect team.changes("since=3").json_at("cells.0.sources") == `{"x":null}`
+  })
+}
+
+test "a deleted cell leaves the order, and is sent whole if it comes back" with scenarios {
+  with_server(() => {
+    team = plot_team()
+    team.sync_ann([delete("load", "x = 1")])
+    expect team.since(1)
+      == ["revision 2", "order plot note", "plot: sources stale undefined_name x"]
+
+    expect team.sync_ed([rewrite("load", "x = 1", "x = 3")]) == `["load"]`
+    expect team.changes("since=2").int_at("cells.0.versions.size") == 2
+    for since in [1, 2] {
+      expect team.since(since) == [
+        "revision 3",
+        "order load plot note",
+        "load: versions sources null",
+        "plot: sources stale input_stale x",
+      ]
+    }
+
+    choice = json.object().put("keep", version_id("x = 3")).put("over", ["deleted"]).finish()
+    expect team.ann.post("{team.path}/cells/load/choice", choice).status() == 204
+    expect team.since(3) == ["revision 4", "load: versions"]
+  })
+}
+
+test "once every cell is deleted, the order is sent empty" with scenarios {
+  with_server(() => {
+    team = team_with([add("a", none, "a = 1")])
+    team.sync_ann([delete("a", "a = 1")])
+    expect team.changes("since={each(0, 1)}").body == `{"revision":2,"order":[],"cells":[]}`
+  })
+}
+
+test "a result that's shown again after another is sent with its output" with scenarios {
+  with_server(() => {
+    team = plot_team()
+    load = ran("load", "x = 2")
+    team.sync_ann([rewrite("load", "x = 1", "x = 2"), load, ran("plot", "= x", [("x", load)])])
+    team.sync_ann([rewrite("load", "x = 2", "x = 1")])
+    reply = team.changes("since=2")
+    expect outline(reply) == ["revision 3", "load: versions current output", "plot: current output"]
+    expect reply.text_at("cells.0.result.output") == "é"
+    expect reply.text_at("cells.1.result.id") == result_id(plot_run())
+    expect team.changes("since=1").body == reply.body
+
+    power_loss()
+    start([])
+    for since in [1, 2] { expect team.changes("since={since}").body == reply.body }
+  })
+}
+
 fn long_id(seed: Str) -> CellId { versions.digest(seed) }
 
 // One team, which has used every route. Its texts have its name in them, so that a leak shows.
@@ -777,6 +938,9 @@ fn set_up_team(name: Str) -> Customer {
 
   expect send_from(owner, path, "{name}'s laptop", 1, made).status() == 200
   expect choose(editor, path, a, second, third).status() == 204
+  for page in ["changes?since=0", "cells/{a}/results/{result_id(ran(a, first))}"] {
+    expect reader.get("{path}/{page}").status() == 200
+  }
 
   Customer {
     people: [owner, editor, reader],
@@ -834,7 +998,13 @@ fn cite_secret(outsider: TestClient, secret_path: Str) {
       // The team's device has the first of these names too.
       _ = send_from(outsider, path, "tablet {at}", 1, [guess])
       for cell in ["mine", "secret"] { _ = choose(outsider, path, cell, "s = 42", "s = 0") }
-      for page in ["", "/rerun", "/cells/secret/results/{result_id(secret_run())}"] {
+      for page in [
+        "",
+        "/rerun",
+        "/changes?since=0",
+        "/changes?since=2",
+        "/cells/secret/results/{result_id(secret_run())}",
+      ] {
         _ = outsider.get("{path}{page}")
       }
     }

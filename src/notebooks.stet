@@ -1,8 +1,10 @@
 // The routes that make, list, show and delete notebooks.
+import error
 import json { Json }
 import server/http { Created, Reply, Request, Response, SignedIn }
 import server/verbs { Verbs }
 import ./access
+import ./catching_up
 import ./state { database, Role, Title }
 import ./views { CellView, PlanView }
 
@@ -10,6 +12,7 @@ pub fn add_routes(edit router: http.Router<Text>) {
   router.write("POST /notebooks", create)
   router.read("GET /notebooks", list)
   router.read("GET /notebooks/:id", show)
+  router.read("GET /notebooks/:id/changes", show_changes)
   router.read("GET /notebooks/:id/rerun", show_plan)
   router.write("DELETE /notebooks/:id", delete)
 }
@@ -63,6 +66,38 @@ fn show(caller: SignedIn<Text>, request: Request, id: Str) -> Response {
       revision: viewer.notebook_revisions(state, cells).latest,
       cells,
     })
+  })
+}
+
+type WholeNumber = Text
+  where not it.is_empty() and it.bytes.all(byte => byte.is_digit()),
+    "must be a whole number from 0 up"
+
+// A number that's too large for an Int is beyond every revision and size, as the largest Int is.
+fn value_of(number: WholeNumber) -> Int { number.to_int() else Int.max_value() }
+
+data WantedChanges is http.Query { since: WholeNumber }
+
+fn show_changes(
+  caller: SignedIn<Text>,
+  request: Request,
+  id: Str,
+  query: http.Later<WantedChanges>,
+) -> Response {
+  database.read(request, state => {
+    viewer = access.viewer_for(state, caller, id, :see)
+    wanted = query.read()
+    since = value_of(wanted.since)
+    shown = views.cell_views(viewer.cells(state))
+    noted = viewer.revisions(state, shown)
+    if since > noted.notebook.latest {
+      fail error.conflict(
+        "the notebook is at revision {noted.notebook.latest}",
+        code: "unknown_revision",
+      )
+    }
+
+    http.json_of(200, catching_up.update(shown, noted, since))
   })
 }
 

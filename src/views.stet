@@ -43,7 +43,7 @@ fn in_words(why: Staleness) -> (Literal, Text?) {
 }
 
 pub data VersionView { id: Text, author: Text, source: Source? }
-VersionView is Json { writes_null = true }
+pub VersionView is Json { writes_null = true }
 
 pub data ResultView {
   id: Text,
@@ -51,11 +51,11 @@ pub data ResultView {
   version: Text,
   inputs: Map<Text, Text>,
   stamp: Text,
-  output: Text,
+  output: Text?,  // Only catching up leaves this out.
   author: Text,
 }
 
-ResultView is Json
+pub ResultView is Json
 
 // `sources` has the cell that each name is read from, or null if no earlier cell defines it.
 pub data CellView {

@@ -16,10 +16,10 @@ pub CellUpdate is Json
 pub data Update { revision: Int, order: List<Text>?, cells: List<CellUpdate> }
 pub Update is Json
 
-pub fn update(shown: [CellView], noted: Revisions, since: Int) -> Update {
+pub fn update(shown: [CellView], noted: Revisions, since: Int, max_output: Int?) -> Update {
   var cells = List<CellUpdate>()
   for at, cell in shown {
-    if cell_update(cell, noted.cells[at], since) is some(entry) { cells.push(entry) }
+    if cell_update(cell, noted.cells[at], since, max_output) is some(entry) { cells.push(entry) }
   }
 
   Update {
@@ -29,7 +29,12 @@ pub fn update(shown: [CellView], noted: Revisions, since: Int) -> Update {
   }
 }
 
-fn cell_update(cell: CellView, changed: CellRevisions, since: Int) -> CellUpdate? {
+fn cell_update(
+  cell: CellView,
+  changed: CellRevisions,
+  since: Int,
+  max_output: Int?,
+) -> CellUpdate? {
   if changed.versions <= since and changed.sources <= since and changed.result <= since {
     return none
   }
@@ -39,14 +44,18 @@ fn cell_update(cell: CellView, changed: CellRevisions, since: Int) -> CellUpdate
     versions: if changed.versions > since { cell.versions } else { none },
     sources: if changed.sources > since { cell.sources } else { none },
     result: if changed.result > since {
-      some(cell.result.map(shown => result_update(shown, changed.result_id > since)))
+      some(cell.result.map(shown => result_update(shown, changed.result_id > since, max_output)))
     } else {
       none
     },
   }
 }
 
-fn result_update(shown: ResultView, is_new: Bool) -> ResultView {
+fn result_update(shown: ResultView, is_new: Bool, max_output: Int?) -> ResultView {
   if not is_new { return ResultView { ..shown, output: none } }
+  if max_output is some(limit) and shown.output is some(output) and output.size > limit {
+    return ResultView { ..shown, output: none, output_bytes: output.size }
+  }
+
   shown
 }

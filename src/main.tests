@@ -905,6 +905,32 @@ test "a result that's shown again after another is sent with its output" with sc
   })
 }
 
+test "an output that's over max_output is replaced by its size in bytes" with scenarios {
+  with_server(() => {
+    team = plot_team()
+    team.sync_ann([plot_run(200_000)])
+    for limit in ["", "&max_output=200000", "&max_output={"9".repeat(30)}"] {
+      reply = team.changes("since=1{limit}")
+      expect outline(reply) == ["revision 2", "plot: current output"]
+      expect reply.text_at("cells.0.result.output").size == 200_000
+    }
+
+    deferred = team.changes("since=1&max_output=199999")
+    expect outline(deferred) == ["revision 2", "plot: current output_bytes"]
+    expect deferred.int_at("cells.0.result.output_bytes") == 200_000
+    expect team.changes("since=0&max_output=1").int_at("cells.0.result.output_bytes") == 2
+
+    expect team.sync_ed([plot_run(200_000)]) == "[]"
+    credited = team.changes("since=2&max_output=0")
+    expect outline(credited) == ["revision 3", "plot: current"]
+    expect credited.text_at("cells.0.result.author") == "ed"
+
+    for limit in ["", "-1", "x", "0.5"] {
+      expect team.changes("since=1&max_output={limit}").status() == 400
+    }
+  })
+}
+
 fn long_id(seed: Str) -> CellId { versions.digest(seed) }
 
 // One team, which has used every route. Its texts have its name in them, so that a leak shows.

@@ -76,7 +76,8 @@ type WholeNumber = Text
 // A number that's too large for an Int is beyond every revision and size, as the largest Int is.
 fn value_of(number: WholeNumber) -> Int { number.to_int() else Int.max_value() }
 
-data WantedChanges is http.Query { since: WholeNumber }
+data WantedChanges { since: WholeNumber, max_output: WholeNumber? }
+WantedChanges is http.Query { null_is_none = false }
 
 fn show_changes(
   caller: SignedIn<Text>,
@@ -97,7 +98,7 @@ fn show_changes(
       )
     }
 
-    http.json_of(200, catching_up.update(shown, noted, since))
+    http.json_of(200, catching_up.update(shown, noted, since, wanted.max_output.map(value_of)))
   })
 }
 

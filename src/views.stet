@@ -45,13 +45,15 @@ fn in_words(why: Staleness) -> (Literal, Text?) {
 pub data VersionView { id: Text, author: Text, source: Source? }
 pub VersionView is Json { writes_null = true }
 
+// Only catching up leaves out `output`, or sends its size in its place.
 pub data ResultView {
   id: Text,
   verdict: format.Flat<Verdict>,
   version: Text,
   inputs: Map<Text, Text>,
   stamp: Text,
-  output: Text?,  // Only catching up leaves this out.
+  output: Text?,
+  output_bytes: Size? = none,
   author: Text,
 }
 

@@ -11,6 +11,7 @@ import ./cells { CellId }
 import ./changes { Change, Revision, Upload }
 import ./results { Run, Stamp }
 import ./samples { add, delete, move, ran, result_id, rewrite, version_id, with_output }
+import ./copies
 import ./versions { Code, Name, Source }
 
 fn with_server(scenario: fn()) { scenarios.run(main, scenario) }
@@ -927,6 +928,40 @@ test "an output that's over max_output is replaced by its size in bytes" with sc
 
     for limit in ["", "-1", "x", "0.5"] {
       expect team.changes("since=1&max_output={limit}").status() == 400
+    }
+  })
+}
+
+fn Team.shown(self) -> copies.Shown { copies.read_cells(@rea.get(@path).json_at("cells")) }
+
+test "tablets that sync and catch up at once each get one revision's notebook" with scenarios {
+  with_server(() => {
+    team = new_team()
+    replies = simulate(only: [], () => tasks.map_index(3, i => {
+      expect team.edit_from_tablet(i).status() == 200
+      team.changes("since=1")
+    }))
+
+    // Each batch has added one competing version, and one revision.
+    expect team.revision() == 4
+    for i, reply in replies {
+      expect reply.int_at("cells.0.versions.size") == reply.int_at("revision") - 1
+      expect reply.int_at("cells.size") == 1 and reply.contains("a = {i} 1")
+    }
+  })
+}
+
+test "whatever fails, a batch is saved with its revision, and a tablet catches up" with scenarios {
+  with_server(() => {
+    team = new_team()
+    var history: List<copies.Shown> = [[], team.shown()]
+    team.sync_ann(run_all("a = 1"))
+    history.push(team.shown())
+
+    _ = simulate(() => team.edit_from_tablet(0))
+    if team.codes()[0] != "a = 1" { history.push(team.shown()) }
+    for since in 0..history.size {
+      copies.expect_catches_up(history, since, none, team.changes("since={since}").body)
     }
   })
 }

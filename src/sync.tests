@@ -3,6 +3,7 @@
 import sim
 import server/saved_state
 import ./batches
+import ./catching_up
 import ./changes { Deletion, Revision }
 import ./model { Deed }
 import ./planning
@@ -11,6 +12,7 @@ import ./results { Digest, Inputs, Run }
 import ./retention
 import ./samples
 import ./state { State }
+import ./copies
 
 // With so few names and versions, steps often collide.
 const codes: List<versions.Code> = [
@@ -59,7 +61,7 @@ fn World.run_cell(edit self, tablet: Size, at: Size, stamp: results.Stamp) {
   var inputs = Map<versions.Name, Digest>()
   for i, name in model.reads(run.code) { inputs[name] = @result_ids[run.input_stories[i]] }
   upload: Change =
-    :upload(Upload { cell, run: Run { version: id_of(run.code), inputs, stamp, output: "" } })
+    :upload(Upload { cell, run: Run { version: id_of(run.code), inputs, stamp, output: run.code } })
   @result_ids[run.story] = samples.result_id(upload)
   @queue(tablet, :ran(cell, run), upload)
 }
@@ -264,6 +266,52 @@ test "whatever the limit, spare results give way to a batch, and nobody sees a d
     expect stored_cells(state) == before
 
     save_batch(edit state, batch, least + Sim.below(most - least + 1))
+  }
+}
+
+// Adds the stored notebook to its history, and catches up from each revision in that.
+fn expect_catching_up(state: State, edit history: List<copies.Shown>) {
+  shown = views.cell_views(stored_cells(state))
+  history.push(copies.read_cells(json.encode(shown)))
+  noted = ann(state).revisions(state, shown)
+  for since in 0..history.size {
+    max_output = sim.one_of<Int?>([none, 0, 5, 8])
+    reply = json.encode(catching_up.update(shown, noted, since, max_output))
+    copies.expect_catches_up(history, since, max_output, reply)
+  }
+}
+
+// Each revision is compared with all those before it, so a long history is slow.
+type FewSteps = List<Step> where it.size <= 40
+
+test "a tablet catches up from every revision, as in the model" (steps: FewSteps, is_old: Bool) {
+  set_time_limit(120s)
+
+  var state = State.new(), history: List<copies.Shown> = [[]]
+  synced = world_after(steps).batches
+
+  // Earlier builds stored the same cells, and no revisions.
+  old_count = if is_old { Sim.below(synced.size) } else { 0 }
+  if is_old {
+    var cells = List<Cell>()
+    for batch in synced[..old_count] { batches.merge(edit cells, batch, "ann") }
+    state.roles.insert(("n", "ann"), :owner)
+    state.save_cells("n", cells, Set.of(cells.map(cell => cell.id)))
+    expect_catching_up(state, edit history)
+  } else {
+    state.add_notebook("n", "Sales", "ann")
+  }
+
+  viewer = ann(state)
+  for batch in synced[old_count..] {
+    cells = saving.save_batch(edit state, viewer, batch, sim.one_of(editors))
+    expect_catching_up(state, edit history)
+
+    if cells.first_where(cell => cell.has_conflict()) is some(cell) and Sim.below(2) == 0 {
+      ids = cell.versions.map(version => version.id)
+      saving.save_choice(edit state, viewer, cell.id, sim.one_of(ids), ids)
+      expect_catching_up(state, edit history)
+    }
   }
 }
 

@@ -1,82 +1,6 @@
 #!/usr/bin/env python3
-"""Runs the built server on the largest notebooks that its limits allow, and kills it once.
-
-Ids are worked out here as README.md describes, as a tablet would.
-"""
-import hashlib
-import json
-import os
-import subprocess
-import time
-import urllib.error
-import urllib.request
-
-token = ""
-
-
-def start():
-    server = subprocess.Popen([os.environ["PROGRAM"]], stdout=subprocess.PIPE)
-    assert server.stdout.readline(), "the server didn't start"
-    return server
-
-
-def call(method, path, body=None):
-    headers = {"content-type": "application/json"}
-    if token:
-        headers["authorization"] = "Bearer " + token
-    data = None if body is None else json.dumps(body, separators=(",", ":")).encode()
-    request = urllib.request.Request(os.environ["URL"] + path, data, headers, method=method)
-    opener = urllib.request.build_opener(urllib.request.ProxyHandler({}))
-    began = time.time()
-    try:
-        reply = opener.open(request, timeout=60)
-    except urllib.error.HTTPError as refusal:
-        reply = refusal
-    text = reply.read()
-    print(f"{time.time() - began:.2f}s {reply.status} {method} {path.split('/')[-1][:9]}: {len(data or '')} up, {len(text)} down")
-    assert reply.status < 500, text
-    return json.loads(text) if text else None
-
-
-def digest(*lines):
-    return hashlib.sha256("\n".join(lines).encode()).hexdigest()
-
-
-class Notebook:
-    def __init__(self):
-        self.path = "/notebooks/" + call("POST", "/notebooks", {"title": "Large"})["id"]
-        self.sequence = 1
-        self.last_cell = None
-        self.latest_result = {}  # by the name that it defines
-
-    def add_and_run(self, cell, reads, defines, code="", output=""):
-        """Returns the two changes that add a cell at the end, and upload its result."""
-        source = {"code": code, "reads": reads, "defines": defines}
-        version = digest(" ".join(sorted(reads)), " ".join(sorted(defines)), code)
-        inputs = {name: self.latest_result[name] for name in reads}
-        cited = " ".join(f"{name} {inputs[name]}" for name in sorted(inputs))
-        self.latest_result.update({name: digest(cell, version, cited, "1", output) for name in defines})
-        after, self.last_cell = self.last_cell, cell
-        run = {"version": version, "inputs": inputs, "stamp": "1", "output": output}
-        return [{"type": "add", "cell": cell, "after": after, "source": source},
-                {"type": "result", "cell": cell, "run": run}]
-
-    def sync(self, changes, refusal=None):
-        batch = {"device": "tablet", "sequence": self.sequence, "changes": changes}
-        reply = call("POST", self.path + "/sync", batch)
-        assert reply.get("error") == refusal, reply
-        self.sequence += refusal is None
-
-    def states(self):
-        return [cell["result"]["state"] for cell in call("GET", self.path)["cells"]]
-
-    def expect_all_depend_on_first(self, count):
-        assert self.states() == ["current"] * count
-        first = call("GET", self.path)["cells"][0]
-        source = {**first["versions"][0]["source"], "code": "#"}
-        self.sync([{"type": "edit", "cell": first["id"], "base": [first["versions"][0]["id"]], "source": source}])
-        assert self.states() == ["stale"] * count
-        assert len(call("GET", self.path + "/rerun")["rerun"]) == count
+"""Runs the built server on the largest notebooks that its limits allow, and kills it once."""
+from client import Notebook, call, digest, sign_in, start
 
 
 def longest_chain():
@@ -88,6 +12,18 @@ def longest_chain():
     notebook.sync(notebook.add_and_run("extra", [], []), "too_many_cells")
     notebook.sync([{"type": "move", "cell": ids[-1], "after": after} for after in [None, ids[-2]] * 500])
     notebook.expect_all_depend_on_first(10_000)
+
+    notebook.edit(0, "")
+    assert len(notebook.since(notebook.edit(-1, "#"))["cells"]) == 1
+    entries = notebook.since(notebook.edit(0, "#"))["cells"]
+    assert [list(entry) for entry in entries] == [["id", "versions", "result"]] + [["id", "result"]] * 9_998
+    assert not any("output" in entry["result"] for entry in entries)
+
+    # The most moves that a batch can have, and they change nearly every result.
+    before = notebook.edit(0, "") + 1
+    moves = [{"type": "move", "cell": ids[-1], "after": after} for after in [None, ids[-2]] * 499 + [None]]
+    notebook.sync(moves + [{"type": "move", "cell": ids[0], "after": ids[-2]}])
+    assert len(notebook.since(before)["cells"]) == 9_999
     return notebook
 
 
@@ -102,6 +38,17 @@ def most_names():
     notebook.expect_all_depend_on_first(43)
 
 
+def most_sources():
+    """One move changes the source of as many names as a notebook can read."""
+    notebook = Notebook()
+    names = [f"n{at}" for at in range(1000)]
+    ids = [f"{at:064}" for at in range(126)]
+    adds = [notebook.add_and_run(cell, [], names)[0] for cell in ids[:2]]
+    notebook.sync(adds + [notebook.add_and_run(cell, names, [])[0] for cell in ids[2:]])
+    notebook.sync([{"type": "move", "cell": ids[1]}])
+    assert notebook.since(1)["cells"] == [{"id": cell, "sources": dict.fromkeys(names, ids[0])} for cell in ids[2:]]
+
+
 def most_text():
     """Each byte here takes six in JSON."""
     notebook = Notebook()
@@ -110,6 +57,9 @@ def most_text():
         notebook.sync(notebook.add_and_run(f"c{at}", ["x"] if at else [], ["x"], code, output))
     notebook.sync(notebook.add_and_run("extra", [], [], code, output), "notebook_full")
     notebook.expect_all_depend_on_first(12)
+    deferred = notebook.since(0, "&max_output=0")["cells"][-1]["result"]
+    assert deferred["output_bytes"] == 1 << 20
+    assert call("GET", f"{notebook.path}/cells/c11/results/{deferred['id']}") == {"output": output}
 
 
 def most_spare_results():
@@ -144,18 +94,19 @@ def most_drafts():
 
 server = start()
 try:
-    token = call("POST", "/join", {"name": "ann", "password": "a long password"})["token"]
+    sign_in("/join")
     chain = longest_chain()
     most_names()
+    most_sources()
     most_text()
     most_spare_results()
     most_drafts()
 
-    saved = call("GET", chain.path)
+    saved = call("GET", chain.path), chain.since(20)
     server.kill()
     server.wait()
     server = start()
-    assert call("GET", chain.path) == saved
+    assert (call("GET", chain.path), chain.since(20)) == saved
     call("DELETE", chain.path)
     assert call("GET", chain.path)["error"] == "not_found"
 

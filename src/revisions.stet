@@ -23,8 +23,54 @@ pub fn appeared_at(revision: Int) -> CellRevisions {
   CellRevisions { versions: revision, sources: revision, result: revision, result_id: revision }
 }
 
+pub type Part = versions | sources | result | result_id
+
+pub spec fn CellRevisions.of(self, part: Part) -> Int {
+  match part {
+    :versions => @versions
+    :sources => @sources
+    :result => @result
+    :result_id => @result_id
+  }
+}
+
+pub spec fn is_alike(part: Part, was: CellView, now: CellView) -> Bool {
+  was.id == now.id and match part {
+    :versions => was.versions == now.versions
+    :sources => was.sources == now.sources
+    :result => was.result == now.result
+    :result_id => was.result?.id == now.result?.id
+  }
+}
+
+// There's one more revision than in `last`, and just what differs from `before` changed at it.
+pub spec fn Revisions.follows(
+  self,
+  last: Revisions,
+  before: [CellView],
+  after: [CellView],
+) -> Bool {
+  latest = @notebook.latest
+  latest == last.notebook.latest + 1
+    and @notebook.order
+      == (if views.ids(before) == views.ids(after) { last.notebook.order } else { latest })
+    and last.cells.size == before.size
+    and @cells.size == after.size
+    and every at, cell in after {
+      every part: Part {
+        @cells[at].of(part) == match before.find_last_where(was => was.id == cell.id) {
+          some(from) if is_alike(part, before[from], cell) => last.cells[from].of(part)
+          else => latest
+        }
+      }
+    }
+}
+
 // Adds a revision, in which a reader goes from being shown `before` to being shown `after`.
 pub fn Revisions.next(self, before: [CellView], after: [CellView]) -> Revisions {
+  require @cells.size == before.size
+  claim result.follows(self, before, after)
+
   latest = @notebook.latest + 1
   is_same_order = views.ids(before) == views.ids(after)
   positions = positions_by_id(before)
@@ -54,6 +100,10 @@ fn CellRevisions.next(self, was: CellView, now: CellView, latest: Int) -> CellRe
 }
 
 fn positions_by_id(shown: [CellView]) -> Map<Text, Size> {
+  claim every id: Text {
+    result.get(id) == shown.find_last_where(cell => cell.id == id)
+  }
+
   var positions = Map<Text, Size>()
   for at, cell in shown { positions[cell.id] = at }
   positions

@@ -95,6 +95,16 @@ pub fn save_batch(
     }
   }
 
+  // It makes one revision, at which just what a reader is shown differently has changed.
+  claim if succeeds
+      and (old state).is_intact(id)
+      and views.cell_views(viewer.cells(old state)) returns before
+      and views.cell_views(result) returns after
+      and viewer.revisions(old state, before) returns last
+      and viewer.revisions(state, after) returns noted {
+    noted.follows(last, before, after)
+  }
+
   // A cell can be many megabytes, so it's only written if the batch altered it, or to make room.
   claim before State.save_cells(_, _, _, written) {
     every cell_id in written {
@@ -130,6 +140,15 @@ pub fn save_choice(edit state: State, viewer: Viewer, cell_id: Str, keep: Str, o
     save failed _ or not any cell in before { cell.id == cell_id and cell.has_version(keep) }
   }
 
+  claim if succeeds
+      and (old state).is_intact(id)
+      and views.cell_views(viewer.cells(old state)) returns before
+      and views.cell_views(viewer.cells(state)) returns after
+      and viewer.revisions(old state, before) returns last
+      and viewer.revisions(state, after) returns noted {
+    noted.follows(last, before, after)
+  }
+
   claim before save(_, _, _, _, byte_limit) { byte_limit == 16 << 20 }
 
   var cells = viewer.cells(state)
@@ -161,6 +180,8 @@ spec fn is_chosen(before: [Cell], after: [Cell], cell_id: Str, keep: Str, over: 
 fn save(edit state: State, id: Str, edit cells: List<Cell>, changed: Set<Text>, byte_limit: Int) {
   claim if fails { identical(state, old state) }
   claim state.changed_only_cells_of(old state, id)
+  claim identical(state.notebook_revisions, (old state).notebook_revisions)
+  claim identical(state.cell_revisions, (old state).cell_revisions)
   claim if succeeds and (old state).holds_all_but(id, old cells, changed) {
     state.holds(id, cells) and state.is_intact(id)
   }
@@ -193,6 +214,14 @@ fn save(edit state: State, id: Str, edit cells: List<Cell>, changed: Set<Text>, 
 
 // Follows each `save`. A reader was shown `before` until then, and is now shown `after`.
 fn add_revision(edit state: State, viewer: Viewer, before: [CellView], after: [CellView]) {
+  claim state.changed_only_cells_of(old state, viewer.notebook_id())
+  claim identical(state.orders, (old state).orders) and identical(state.cells, (old state).cells)
+  claim if views.are_distinct(after)
+      and viewer.revisions(old state, before) returns last
+      and viewer.revisions(state, after) returns stored {
+    stored.follows(last, before, after)
+  }
+
   noted = viewer.revisions(state, before).next(before, after)
   state.save_revisions(viewer.notebook_id(), views.ids(after), noted)
 }

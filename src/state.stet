@@ -118,9 +118,15 @@ spec fn State.is_valid(self) -> Bool {
 
 pub proof fn new_state_is_valid() { claim State {}.is_valid() }
 
-// Nothing has been written since `before` but this notebook's order and cells.
+// Nothing has been written since `before` but this notebook's order, cells and revisions.
 pub spec fn State.changed_only_cells_of(self, before: State, id: Str) -> Bool {
-  identical(self, State { ..before, orders: @orders, cells: @cells })
+  identical(self, State {
+    ..before,
+    orders: @orders,
+    cells: @cells,
+    notebook_revisions: @notebook_revisions,
+    cell_revisions: @cell_revisions,
+  })
     and every key: Text {
       identical(@orders.row(key), before.orders.row(key))
         or (key == id and @orders.row(key)?.owner == id)
@@ -129,11 +135,20 @@ pub spec fn State.changed_only_cells_of(self, before: State, id: Str) -> Bool {
       identical(@cells.row(key), before.cells.row(key))
         or (key.0 == id and @cells.row(key)?.owner == id)
     }
+    and every key: Text {
+      identical(@notebook_revisions.row(key), before.notebook_revisions.row(key))
+        or (key == id and @notebook_revisions.row(key)?.owner == id)
+    }
+    and every key: (Text, Text) {
+      identical(@cell_revisions.row(key), before.cell_revisions.row(key))
+        or (key.0 == id and @cell_revisions.row(key)?.owner == id)
+    }
 }
 
 // Saves the order of a notebook's cells, and those of them whose ids are in `changed`.
 pub fn State.save_cells(edit self, id: Str, cells: [Cell], changed: Set<Text>) {
   claim @changed_only_cells_of(old self, id)
+  claim identical(self, State { ..old self, orders: @orders, cells: @cells })
   claim if (old self).holds_all_but(id, cells, changed) { @holds(id, cells) and @is_intact(id) }
 
   order = Private(id, Order { cell_ids: cells.map(cell => cell.id) })
@@ -151,6 +166,15 @@ pub fn State.save_cells(edit self, id: Str, cells: [Cell], changed: Set<Text>) {
 
 // `cell_ids` are those of the cells that are now shown. Only the rows that differ are written.
 pub fn State.save_revisions(edit self, id: Str, cell_ids: [Text], noted: Revisions) {
+  require noted.cells.size == cell_ids.size
+  claim @changed_only_cells_of(old self, id)
+  claim identical(@orders, old @orders) and identical(@cells, old @cells)
+  claim identical(@notebook_revisions.row(id), some(Private(id, noted.notebook)))
+  claim every at, cell_id in cell_ids {
+    identical(@cell_revisions.row((id, cell_id)), some(Private(id, noted.cells[at])))
+      or any later in at + 1..cell_ids.size { cell_ids[later] == cell_id }
+  }
+
   @notebook_revisions.put(id, Private(id, noted.notebook))
   for at, cell_id in cell_ids {
     row = Private(id, noted.cells[at])

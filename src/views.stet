@@ -1,7 +1,7 @@
 // How cells and their results are shown to clients.
 import format
 import json { Json }
-import ./cells { Cell }
+import ./cells { Cell, have_distinct_ids }
 import ./freshness { Judgment, Staleness }
 import ./planning
 import ./results { SavedResult }
@@ -97,6 +97,12 @@ spec fn shows(view: CellView, cells: [Cell], current: [Size?], at: Int) -> Bool 
     and shows_result(view.result, cells[at], current[at])
 }
 
+pub spec fn are_distinct(shown: [CellView]) -> Bool {
+  every at in 0..shown.size {
+    every above in 0..at { shown[above].id != shown[at].id }
+  }
+}
+
 pub fn cell_views(cells: [Cell]) -> List<CellView> {
   // A reader is sent each cell that isn't deleted, in order.
   spec listed = listed_positions(cells, cells.size)
@@ -105,6 +111,8 @@ pub fn cell_views(cells: [Cell]) -> List<CellView> {
     every index, view in result { shows(view, cells, judgment.current, listed[index]) }
   }
 
+  claim if have_distinct_ids(cells) { are_distinct(result) }
+
   judged = freshness.judge(cells)
   var views = List<CellView>()
   for at, cell in cells {
@@ -112,6 +120,12 @@ pub fn cell_views(cells: [Cell]) -> List<CellView> {
     invariant every index, view in views {
       shows(view, cells, judged.current, listed_positions(cells, at)[index])
     }
+
+    invariant every view in views {
+      any above in 0..at { cells[above].id == view.id }
+    }
+
+    invariant if have_distinct_ids(cells) { are_distinct(views) }
 
     if cell.is_deleted() { continue }
     versions = cell.versions.map(version => VersionView {

@@ -81,6 +81,7 @@ spec fn shows_result(view: ResultView?, cell: Cell, current: Size?) -> Bool {
     and shown.version == saved.version
     and identical(shown.inputs, saved.inputs)
     and shown.output == saved.output
+    and shown.output_bytes is none
     and shown.verdict.value.state
       == if current is none { ResultState.stale } else { ResultState.current }
 }

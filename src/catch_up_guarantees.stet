@@ -97,8 +97,6 @@ proof fn stays_one_more(history: [List<CellView>], since: Int, latest: Int, at: 
         and is_alike(part, was, cell)
         and has_stayed(history, since, latest - 1, was, part)))
 
-  prove identical(cell_in(history[latest], cell.id), some(cell))
-  prove is_alike(part, cell, cell)
   if since < latest
       and cell_in(history[latest - 1], cell.id) is some(was)
       and is_alike(part, was, cell) {

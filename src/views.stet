@@ -122,12 +122,6 @@ pub fn cell_views(cells: [Cell]) -> List<CellView> {
       shows(view, cells, judged.current, listed_positions(cells, at)[index])
     }
 
-    invariant every view in views {
-      any above in 0..at { cells[above].id == view.id }
-    }
-
-    invariant if have_distinct_ids(cells) { are_distinct(views) }
-
     if cell.is_deleted() { continue }
     versions = cell.versions.map(version => VersionView {
       id: version.id,

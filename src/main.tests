@@ -745,6 +745,23 @@ test "each batch or choice that's saved adds a revision, and nothing else does" 
   })
 }
 
+test "a choice that's sent again adds a revision, unless it repeats its key" with scenarios {
+  with_server(() => {
+    team = new_team()
+    for _ in 0..2 {
+      expect choose(team.ed, team.path, "a", "a = 1", "a = 2").status() == 204
+    }
+
+    expect team.revision() == 3
+    keyed = team.ed.with_header("idempotency-key", long_id("choice"))
+    for _ in 0..2 {
+      expect choose(keyed, team.path, "a", "a = 1", "a = 2").status() == 204
+    }
+
+    expect team.revision() == 4
+  })
+}
+
 fn Team.changes(self, query: Str) -> Reply { @rea.get("{@path}/changes?{query}") }
 
 // Returns a line for a reply's revision, one for any order, and one for each entry, with its parts.

@@ -273,6 +273,7 @@ test "whatever the limit, spare results give way to a batch, and nobody sees a d
 fn expect_catching_up(state: State, edit history: List<copies.Shown>) {
   shown = views.cell_views(stored_cells(state))
   history.push(copies.read_cells(json.encode(shown)))
+  expect state.notebook_revisions.size() <= 1 and state.cell_revisions.size() <= state.cells.size()
   noted = ann(state).revisions(state, shown)
   for since in 0..history.size {
     max_output = sim.one_of<Int?>([none, 0, 5, 8])

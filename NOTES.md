@@ -1,7 +1,10 @@
 # Notes
 
 ## Open questions
-None.
+- Should the service notice a tablet whose copy is from before a restore from a backup? A revision is
+  just a number, and a restored notebook uses the lost ones again. Such a tablet gets 409 until the
+  notebook reaches its number, and after that gets changes that don't fit its copy. For now, README.md
+  says to have tablets start again from 0 after a restore.
 
 ## Rules that must always hold
 1. A result is shown as current only if its code, and every input upstream of it, match what was run.

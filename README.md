@@ -27,6 +27,7 @@ api /notebooks/$id/sync --json '{"device": "tablet", "sequence": 1, "changes": [
 
 api /notebooks/$id          # "load" has a current result
 api /notebooks/$id/rerun    # "show" is left to run
+api "/notebooks/$id/changes?since=1"    # nothing has changed since that batch
 ```
 
 Every notebook is kept in memory. Once three quarters of the machine's, or of STET_MEMORY, is in use,
@@ -43,7 +44,9 @@ sign up, and one account may store 1.6 GB, which can fill a small server for eve
 | `POST /logout` | signed in | Ends the session |
 | `POST /notebooks` | signed in | Makes a notebook with this `title`, which the caller owns |
 | `GET /notebooks` | signed in | Lists the caller's notebooks. Pass `limit`, and a page's `next` as `from` |
-| `GET /notebooks/:id` | reader | The `cells` in order, each with its `versions`, its `result`, and in `sources` the cell that each name comes from |
+| `GET /notebooks/:id` | reader | The `revision`, and the `cells` in order, each with its `versions`, its `result`, and in `sources` the cell that each name comes from |
+| `GET /notebooks/:id/changes` | reader | What changed after the revision `since`. Pass `max_output` to leave big outputs for later |
+| `GET /notebooks/:id/cells/:cell/results/:result` | reader | The `output` of any result that the cell still keeps, shown or not |
 | `POST /notebooks/:id/sync` | editor | Merges a batch of changes |
 | `POST /notebooks/:id/cells/:cell/choice` | editor | Keeps the version `keep`, and drops those listed in `over` |
 | `GET /notebooks/:id/rerun` | editor | The cells to `rerun`, in order, and those that are `blocked` |
@@ -61,7 +64,7 @@ The owner is also an editor, and an editor is also a reader. Anyone else gets 40
 A batch is `{"device", "sequence", "changes"}`. Each device numbers its batches for a notebook
 from 1. If no reply comes, send the same batch again, however much later: it is saved once. Any other
 number than the next gets 409 `out_of_sequence`. A refused batch saves nothing, and doesn't use up
-its number. After a sync, get the notebook to see the team's changes.
+its number. After a sync, catch up to see the team's changes.
 
 A retry must keep each list in the same order: `changes`, `base`, `reads` and `defines`. Otherwise
 it's another batch, and gets that 409. The members of a JSON object may come in any order.
@@ -130,6 +133,44 @@ A cell also keeps a few spare results, which an undo can make current again. The
 needed to keep a notebook within 16 MiB, so they never cause a refusal. NOTES.md has the order that
 they go in, the limits on size, and the finer rules.
 
+## Catching up
+
+A new notebook is at revision 0, and each batch or choice that's saved adds 1, even if it changes
+nothing. Repeats, refusals and changes to the team add nothing. A notebook from before there were
+revisions starts at 1. Builds from before then can't open this one's data, so back it up first.
+
+A tablet keeps its last copy from the service, with that copy's `revision`. A new tablet can start
+from no cells, at 0. Say that the copy is at 1, and someone has since edited `load`:
+
+    GET /notebooks/:id/changes?since=1&max_output=10000
+
+    {"revision": 2, "cells": [
+      {"id": "load", "versions": […], "result": {"id": …, "state": "stale", "reason": "code_changed", …}},
+      {"id": "plot", "result": {"id": …, "state": "stale", "reason": "input_stale", "name": "x", …}}]}
+
+**Apply the reply to your last copy from the service, without your own offline changes.** Those that
+you've synced come back in the reply, as they were merged. Keep the rest apart from that copy.
+
+1. If there's an `order`, put the cells in that order, and drop any that it doesn't list.
+2. For each entry in `cells`, replace the whole of each part that it has: `versions`, `sources` or
+   `result`. A missing part is unchanged, and `"result": null` means that there's none. A cell that's
+   new, or back from deletion, has all three.
+3. A result with neither `output` nor `output_bytes` has the same id as in your copy. Keep its output,
+   or your note that it's still to be fetched.
+4. A result has `output_bytes` in place of an output that's over `max_output` bytes of UTF-8. Fetch it
+   when you like, from `GET /notebooks/:id/cells/:cell/results/:result`. If that gets 404, the result
+   has been dropped since, so catch up again.
+5. Save the reply's `revision` along with the copy, and pass it as `since` next time. A sync's reply
+   has no revision, since going on from it would skip your teammates' changes.
+
+A part is sent if any batch or choice after `since` left a reader seeing it differently, even if that
+write never named the cell, or a later one changed it back. Every earlier revision works, however old.
+A `since` beyond the notebook's revision gets 409 `unknown_revision`. A missing `since` gets 400, as
+does a `since` or `max_output` that isn't a whole number from 0 up.
+
+Restoring the server from a backup takes its revisions back, and their numbers are then used again. So
+after a restore, have every tablet start again from 0.
+
 ## What's proved, and what's tested
 
 These are proved for every notebook. The numbers are those of the rules in NOTES.md.
@@ -166,6 +207,11 @@ These are proved for every notebook. The numbers are those of the rules in NOTES
    is only too large if it's over 16 MiB with no spare result left.
 9. Dropping results, to make room or at any other write, changes no code, nor which result a cell
    shows, nor whether that result is current. Each competing version keeps its latest result.
+10. Each stored batch or choice adds one revision, and records just what a reader is now shown
+    differently. Given that record, a copy from any earlier revision, with the changes applied and the
+    deferred outputs filled in, has exactly the order and cells that the whole notebook shows.
+11. Catching up sends no order or part that has been the same at every revision from `since` on, and
+    no output or size of a result whose id has.
 
 A batch also writes a cell to the store only if it has a change to that cell other than a move, or
 to make room.
@@ -180,6 +226,9 @@ Where those proofs stop:
   and a reply's values. They trust the library's sign-in and store.
 - Those about stored cells and moves need a notebook's order to list each of its cells once. That's
   proved of a new server, and to stay true under every route. Nothing checks it of older data.
+- Catching up is proved in three steps: a new or older notebook's record starts right, each batch or
+  choice keeps it right, and a right record gives a right reply. That the store starts a notebook with
+  that record is only tested, and so is fetching a deferred output.
 
 These are checked at each save: the limits on a team's size, a member's notebooks and an editor's
 devices, which aren't proved, and the rules on who may change what, which are.
@@ -193,7 +242,11 @@ These are only tested:
 - The order of a cell's versions after a sync, and that code which two editors end on is listed once.
 - Merging, staleness and the rerun list agree with a plain model, as two tablets edit and sync at
   random. Following the list leaves nothing to rerun, and blocks nothing new.
-- A batch is saved whole and only once through simultaneous syncs, crashes and disk faults.
+- Catching up from every revision agrees with a plain model that keeps the whole history, including
+  the order of a reply's entries. What's stored for it is one small row for each notebook and cell.
+- A batch is saved whole, only once and with its revision, through simultaneous syncs, crashes and
+  disk faults.
+- test/upgrade.py opens a store that was written before there were revisions, and catches up on it.
 - Each route keeps teams and roles apart. No reply tells a stranger that a notebook exists, or a
   former editor what has been done since, even if they guess its ids. Timing isn't compared.
 - test/largest.py runs the built server on the largest notebooks, where each request takes about half

@@ -1,10 +1,9 @@
 # Notes
 
 ## Open questions
-- Should the service notice a tablet whose copy is from before a restore from a backup? A revision is
-  just a number, and a restored notebook uses the lost ones again. Such a tablet gets 409 until the
-  notebook reaches its number, and after that gets changes that don't fit its copy. For now, README.md
-  says to have tablets start again from 0 after a restore.
+- Should a pin that no longer matches give way to a run that does? The ticket says that the pinned
+  result is the one shown, but then no rerun could bring an edited cell up to date (rule 5). For now it
+  gives way until it matches again. Meanwhile it's spare (rule 8), so a full notebook can lose it.
 
 ## Rules that must always hold
 1. A result is shown as current only if its code, and every input upstream of it, match what was run.
@@ -15,18 +14,21 @@
    same content, or was a deletion too. An editor who has seen a version can replace it, and can
    settle a conflict offline. README.md says when a batch counts as having seen one.
 5. Running the rerun list from top to bottom brings everything that can run up to date, and reruns
-   nothing that's current.
+   nothing that's current. Each run reads the results that are current by its turn, which may include a
+   pinned one that the runs above have made match again.
 6. A sync is saved whole or not at all, and only once, however often the tablet sends it.
 7. Only the team sees a notebook, and only its editors change it.
 8. Spare results never keep anyone's work from being saved. A result is *spare* unless, once the whole
-   batch or choice is applied, its cell shows it, or it's the latest of one of several competing
-   versions.
+   write is applied, its cell shows it, or it's the latest of one of several competing versions.
 9. Making room never changes any code, which result a cell shows, or whether that result is current.
 10. A copy of the cells at any revision, with the changes since then applied and the deferred outputs
     filled in, is exactly what the whole notebook shows at the reply's revision. So a tablet that has
     caught up never calls a stale result current.
 11. Catching up sends no part that hasn't changed, and no output of a result that the cell has shown
     all along.
+12. However often a cell is run again with the same code and inputs, its pinned result stays, and
+    nothing below it goes stale.
+13. Pinning and unpinning change no cell's code or place.
 
 ## Other rules
 - The service can't see values, so it goes by the `stamp` that the client gives each result. A rerun
@@ -51,25 +53,33 @@
 - A retry calls an upload `superseded` if it matches but has since been dropped, even if its cell has
   no result left.
 - A choice whose `keep` is no longer one of the cell's versions gets 409 `version_gone`.
-- While there's room, a cell keeps its current result, the latest for each of its versions, and its
-  four latest. One of those is current again as soon as it matches, as after an undo. A deleted cell
-  keeps none.
+- While there's room, a cell keeps its current result, its pinned one, the latest for each of its
+  versions, and its four latest. One of those can be current again as soon as it matches, as after an
+  undo. A deleted cell keeps none.
 - When a write would pass 16 MiB, spare results are dropped one at a time until the notebook fits:
   from the last cell up, and in each cell the earliest upload first. That includes cells that the
   write didn't name, and results that it uploaded, whose ids and states are still in the reply.
+  Spare results that are pinned go in that order too, but only once the notebook has no other.
 - A write gets 409 `notebook_full` only if the notebook wouldn't fit with every spare result gone.
   It then saves nothing and drops nothing.
 - A result that's uploaded again becomes its cell's latest, and is credited to whoever sent it last.
+- A pin goes when its result is dropped, or its cell deleted. Uploading that result again doesn't bring
+  the pin back.
+- A stale result can be pinned, as can one of a cell whose versions compete. A pin settles no conflict.
+- Pinning on a deleted cell gets 409 `result_gone`, as does a `result` whose text isn't an id. Unpinning
+  a deleted cell gets 204.
+- A sync's reply gives an upload's state, and doesn't say whether it's pinned.
 - A cell that reads a name that it also defines gets it from an earlier cell.
 - Every earlier revision can be caught up from, for good. What's stored for that doesn't grow with the
   number of revisions, count toward the 16 MiB, or keep any result.
 - A notebook from before there were revisions starts at 1, even if it was never synced. If it showed
   no cells then, its order hasn't changed since 0.
+- The service doesn't detect a restore from a backup. After one, every tablet has to start again from 0.
 - The order of the names in `sources` or in a result's `inputs` means nothing, so it's never a change.
 - `since` and `max_output` are written in digits alone, however many. An empty one gets 400. Someone
   who isn't on the team gets 404, whatever they pass.
-- A choice that's sent again is saved again and adds a revision, unless it repeats an
-  `idempotency-key`.
+- A choice, a pin or an unpinning that's sent again is saved again and adds a revision, unless it
+  repeats an `idempotency-key`.
 - A session ends 30 days after login. A tablet that has been away longer logs in again, and then
   syncs as usual.
 - Sharing needs no acceptance. A notebook's owner can't be changed, and accounts can't be deleted.
@@ -78,7 +88,8 @@
 - A cell's id is 1 to 64 letters, digits, `-` or `_`. A device's name has up to 64 bytes, a stamp
   one line of 200 bytes, and a title 200 characters.
 - A notebook has up to 10,000 cells, counting deleted ones for good, and 100 competing versions of
-  each. It holds 16 MiB, counting 256 bytes more for each version or result and 128 for each name.
+  each. It holds 16 MiB, counting 256 bytes more for each version or result and 128 for each name. A pin
+  counts for nothing.
 - A member owns up to 100 notebooks, and syncs each notebook from up to 1,000 devices. A team has up
   to 500 members. A write that would pass one of these quotas, or a notebook's, gets 409. An account has
   no other quota, and no limit on its rate of syncs.

@@ -9,7 +9,13 @@ fn is_id_byte(byte: u8) -> Bool { byte.is_letter() or byte.is_digit() or byte is
 
 // A cell has one version, unless several compete. A deleted cell keeps its place, since an offline
 // editor may yet edit it or put another after it. Its results are in the order they were uploaded.
-pub data Cell { id: Text, versions: List<Version>, results: List<SavedResult> = [] }
+// `pin` is the id of the one that an editor has pinned.
+pub data Cell {
+  id: Text,
+  versions: List<Version>,
+  results: List<SavedResult> = [],
+  pin: Text? = none,
+}
 
 pub spec fn have_distinct_ids(cells: [Cell]) -> Bool {
   every at in 0..cells.size {
@@ -85,6 +91,13 @@ pub fn Cell.choose(edit self, keep: Str, over: [Text]) -> Bool {
 pub fn Cell.record(edit self, take saved: SavedResult) {
   @results.retain(earlier => earlier.id != saved.id)
   @results.push(saved)
+}
+
+pub fn Cell.is_pinned(self, saved: SavedResult) -> Bool { @pin is some(id) and id == saved.id }
+
+// The position of the result to show: the current one, or else the pinned one, or else the latest.
+pub fn Cell.shown(self, current: Size?) -> Size? {
+  current else @results.find_last_where(saved => @is_pinned(saved)) else Size.of(@results.size - 1)
 }
 
 fn Cell.drop_all_but(edit self, keep: Str, seen: [Text]) {

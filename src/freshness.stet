@@ -23,15 +23,27 @@ pub spec fn matches(cells: [Cell], current: [Size?], at: Int, saved: SavedResult
     }
 }
 
-// A cell's current result is the latest one that matches.
+// A cell prefers its pinned result to the others, and otherwise a later upload to an earlier one.
+spec fn prefers(cell: Cell, one: Int, other: Int) -> Bool {
+  (is_one_pinned, is_other_pinned) = (has_pin_at(cell, one), has_pin_at(cell, other))
+  if is_one_pinned == is_other_pinned { one > other } else { is_one_pinned }
+}
+
+pub spec fn has_pin_at(cell: Cell, at: Int) -> Bool {
+  0 <= at < cell.results.size and cell.pin == cell.results[at].id
+}
+
+// Of a cell's results that match, the one that it prefers is current.
 pub spec fn is_judged(cells: [Cell], current: [Size?], at: Int) -> Bool {
   0 <= at < cells.size
     and at < current.size
     and (if current[at] is some(chosen) {
       chosen < cells[at].results.size and matches(cells, current, at, cells[at].results[chosen])
     })
-    and every later in (current[at] else -1) + 1..cells[at].results.size {
-      not matches(cells, current, at, cells[at].results[later])
+    and every other in 0..cells[at].results.size {
+      if matches(cells, current, at, cells[at].results[other]) {
+        current[at] is some(chosen) and not prefers(cells[at], other, chosen)
+      }
     }
 }
 
@@ -57,8 +69,12 @@ pub fn judge(cells: [Cell]) -> Judgment {
     invariant current.size == at
     invariant every done in 0..at { is_judged(cells, current, done) }
 
+    pinned = cell.results.find_last_where(saved => {
+      cell.is_pinned(saved) and staleness(cells, current, at, definers[at], saved) is none
+    })
+
     current.push(
-      cell.results.find_last_where(
+      pinned else cell.results.find_last_where(
         saved => staleness(cells, current, at, definers[at], saved) is none
       )
     )

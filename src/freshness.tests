@@ -70,3 +70,35 @@ test "a result has to cite just the names that its cell reads" {
 test "a late upload for old code doesn't displace the current result" {
   expect stale_after([ran("0", "a = 0")]).is_empty()
 }
+
+// Returns the stamp of each cell's current result, after `made`. Cell "1" has its first run pinned.
+fn current_with_pin(made: [Change]) -> Text {
+  var pinned = all_run()
+  pinned[1].pin = samples.result_id(ran_b())
+  cells = merged(pinned, made)
+  judged = judge(cells)
+  List.filled_by(3, at => Text(judged.current_result(cells, at)?.stamp else "-")).join(" ")
+}
+
+test "a pinned result stays current, whatever else is uploaded to its cell" {
+  again = ran("1", "b = a", [("a", ran_a())], "second")
+  last = each(again, ran_b(), ran("1", "b = 0"))
+  expect current_with_pin([again, ran_b(), last]) == "first first first"
+}
+
+test "a pinned result is current only while its code matches" {
+  edited = [rewrite("1", "b = a", "b = 2"), ran("1", "b = 2", stamp: "edited")]
+  undone = [rewrite("1", "b = 2", "b = a"), ran("1", "b = a", [("a", ran_a())], "undone")]
+  expect current_with_pin(edited[..1]) == "first - -"
+  expect current_with_pin(edited) == "first edited -"
+  expect current_with_pin(edited[..] + undone) == "first first first"
+  expect current_with_pin([rewrite("1", "b = 0", "b = 2")]) == "first - -"
+}
+
+test "a pin doesn't hold the cells above it" {
+  a = ran("0", "a = 1", stamp: "second")
+  b = ran("1", "b = a", [("a", a)], "second")
+  expect current_with_pin([a]) == "second - -"
+  expect current_with_pin([a, b]) == "second second -"
+  expect current_with_pin([a, b, ran_a()]) == "first first first"
+}

@@ -7,8 +7,8 @@ import ./planning
 import ./results { SavedResult }
 import ./versions { Source }
 
-// A result is superseded if it matches but isn't the one shown. Either a later upload matches too,
-// or this is a retry, and the result has been dropped since.
+// A result is superseded if it matches but isn't the one shown. Either a later upload or a pinned
+// one matches too, or this is a retry, and the result has been dropped since.
 type ResultState = current | stale | superseded
 
 // `reason` says why a result is stale, and `name` which name is at fault, if one is.
@@ -45,7 +45,8 @@ fn in_words(why: Staleness) -> (Literal, Text?) {
 pub data VersionView { id: Text, author: Text, source: Source? }
 pub VersionView is Json { writes_null = true }
 
-// Only catching up leaves out `output`, or sends its size in its place.
+// Only catching up leaves out `output`, or sends its size in its place. `pinned` is true or
+// left out.
 pub data ResultView {
   id: Text,
   verdict: format.Flat<Verdict>,
@@ -55,6 +56,7 @@ pub data ResultView {
   output: Text?,
   output_bytes: Size? = none,
   author: Text,
+  pinned: Bool?,
 }
 
 pub ResultView is Json
@@ -149,13 +151,12 @@ fn sources(cells: [Cell], judged: Judgment, at: Size) -> Map<Text, Text?> {
   )
 }
 
-// A cell shows its current result, or else its latest.
 fn result_view(cells: [Cell], judged: Judgment, at: Size) -> ResultView? {
   proved require judged.is_of(cells) and at < cells.size
   claim (result is none) == cells[at].results.is_empty()
   claim shows_result(result, cells[at], judged.current[at])
 
-  saved = judged.current_result(cells, at) else try cells[at].results.last()
+  saved = cells[at].results[try cells[at].shown(judged.current[at])]
   SavedResult { id, version, inputs, stamp, output, author } = saved
   ResultView {
     id,
@@ -165,6 +166,7 @@ fn result_view(cells: [Cell], judged: Judgment, at: Size) -> ResultView? {
     stamp,
     output,
     author,
+    pinned: if cells[at].is_pinned(saved) { true } else { none },
   }
 }
 

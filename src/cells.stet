@@ -93,6 +93,12 @@ pub fn Cell.record(edit self, take saved: SavedResult) {
   @results.push(saved)
 }
 
+// A pin goes when its result does.
+pub fn Cell.keep_results(edit self, take kept: List<SavedResult>) {
+  @results = kept
+  if not @results.any(saved => @is_pinned(saved)) { @pin = none }
+}
+
 pub fn Cell.is_pinned(self, saved: SavedResult) -> Bool { @pin is some(id) and id == saved.id }
 
 // The position of the result to show: the current one, or else the pinned one, or else the latest.

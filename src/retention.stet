@@ -80,7 +80,7 @@ pub fn trim(edit cells: List<Cell>, changed: Set<Text>) {
 
     invariant every done in 0..at { keeps_competing_results((old cells)[done], cells[done]) }
 
-    if changed.has(cell.id) { cell.results = worth_keeping(cell, judged.current[at]) }
+    if changed.has(cell.id) { cell.keep_results(worth_keeping(cell, judged.current[at])) }
   }
 
   proof first_cells_look_the_same(
@@ -109,14 +109,14 @@ fn worth_keeping(cell: Cell, current: Size?) -> List<SavedResult> {
     }
 
     is_recent = at >= cell.results.size - recent_results
-    if is_recent or current == at or latest.has(at) { kept.push(saved) }
+    if is_recent or current == at or latest.has(at) or cell.is_pinned(saved) { kept.push(saved) }
   }
 
   kept
 }
 
 // Drops spare results until the notebook fits or has none left, and returns the ids of the cells
-// that lost any. It starts at the last cell, since a result is of no use without its inputs.
+// that lost any. Pinned ones go only as a last resort.
 pub fn make_room(edit cells: List<Cell>, byte_limit: Int) -> Set<Text> {
   claim cells.size == (old cells).size
   claim if freshness.judge(old cells) returns was and freshness.judge(cells) returns now {
@@ -134,6 +134,13 @@ pub fn make_room(edit cells: List<Cell>, byte_limit: Int) -> Set<Text> {
     has_no_spares(cells, now.current)
   }
 
+  thinned = thin(edit cells, byte_limit, keeps_pins: true)
+  thinned.union(thin(edit cells, byte_limit, keeps_pins: false))
+}
+
+// One pass of `make_room`. It starts at the last cell, since a result is of no use without its
+// inputs.
+fn thin(edit cells: List<Cell>, byte_limit: Int, keeps_pins: Bool) -> Set<Text> {
   var excess = quotas.notebook_bytes(cells) - byte_limit, thinned = Set<Text>()
   if excess <= 0 { return thinned }
 
@@ -156,7 +163,7 @@ pub fn make_room(edit cells: List<Cell>, byte_limit: Int) -> Set<Text> {
     invariant excess <= 0 or every done in at..cells.size { is_bare(cells[done]) }
 
     if excess <= 0 { break }
-    freed = drop_spares(edit cells[at], judged.current[at], excess)
+    freed = drop_spares(edit cells[at], judged.current[at], excess, keeps_pins)
     if freed > 0 { thinned.add(cells[at].id) }
     excess -= freed
   }
@@ -172,7 +179,7 @@ pub fn make_room(edit cells: List<Cell>, byte_limit: Int) -> Set<Text> {
 }
 
 // Drops spare results, oldest first, until `wanted` bytes are freed. Returns the bytes freed.
-fn drop_spares(edit cell: Cell, current: Size?, wanted: Int) -> Int {
+fn drop_spares(edit cell: Cell, current: Size?, wanted: Int, keeps_pins: Bool) -> Int {
   proved require may_be_current(cell, current)
   claim keeps_shown(old cell, cell, current)
   claim keeps_competing_results(old cell, cell)
@@ -193,22 +200,22 @@ fn drop_spares(edit cell: Cell, current: Size?, wanted: Int) -> Int {
     invariant freed >= wanted or keeps_only_needed(kept, cell, current, at)
     invariant freed > 0 or (freed == 0 and identical(kept, cell.results[..at]))
 
-    if freed >= wanted or needed.has(at) {
+    if freed >= wanted or needed.has(at) or (keeps_pins and cell.is_pinned(saved)) {
       kept.push(saved)
     } else {
       freed += quotas.result_bytes(saved)
     }
   }
 
-  cell.results = kept
+  cell.keep_results(kept)
   freed
 }
 
 // The positions of the results that aren't spare: the one that the cell shows, and the latest of
 // each version if several compete. A deleted cell shows none.
 fn needed_results(cell: Cell, current: Size?) -> List<Size> {
-  if cell.results.is_empty() or cell.is_deleted() { return [] }
-  shown = current else (cell.results.size - 1)
+  if cell.is_deleted() { return [] }
+  shown = cell.shown(current) else return []
   if cell.has_conflict() { latest_of_each_version(cell) + [shown] } else { [shown] }
 }
 

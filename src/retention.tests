@@ -7,7 +7,7 @@ fn kept_after(made: [Change], byte_limit: Int = quotas.max_bytes) -> Text {
   var cells = merged(notebook_of(["a = 1", "b = a"]), made)
   trim(edit cells, Set.of(["0", "1"]))
   _ = make_room(edit cells, byte_limit)
-  cells[1].results.map(saved => saved.stamp).join(" ")
+  stamps(cells[1])
 }
 
 fn stale_runs(code: versions.Code) -> List<Change> {
@@ -49,4 +49,38 @@ test "with no room, a conflict keeps the result that it shows and the latest of 
   rival = [rewrite("1", "b = 0", "b = 2"), ran("1", "b = 2", stamp: "rival")]
   old_code = ran("1", "b = 0", stamp: "latest")
   expect kept_after(rival[..] + stale_runs("b = a") + [old_code], byte_limit: 0) == "rival 5 latest"
+}
+
+// Cell "1" has a pinned result, and then gets `made`.
+fn pinned_then(made: [Change]) -> List<Cell> {
+  agreed = ran("1", "b = 1", stamp: "pinned")
+  var pinned = merged(notebook_of(["a = 1", "b = 1"]), [agreed])
+  pinned[1].pin = samples.result_id(agreed)
+  var cells = merged(pinned, made)
+  trim(edit cells, Set.of(["0", "1"]))
+  cells
+}
+
+fn stamps(cell: Cell) -> Text { cell.results.map(saved => saved.stamp).join(" ") }
+
+test "a pinned result that's shown is never dropped, even if it's stale" {
+  edits: List<Change> = each([], [rewrite("1", "b = 1", "b = 2")])
+  var cells = pinned_then(edits + stale_runs("b = 1"))
+  expect stamps(cells[1]) == "pinned 2 3 4 5"
+  _ = make_room(edit cells, 0)
+  expect stamps(cells[1]) == "pinned" and cells[1].pin is not none
+}
+
+test "a pinned result that isn't shown is the last spare one to go, and its pin goes too" {
+  above = [ran("0", "a = 1", stamp: "spare"), ran("0", "a = 1", stamp: "shown")]
+  var cells = pinned_then(above[..] + [rewrite("1", "b = 1", "b = 2")] + stale_runs("b = 2"))
+  for _ in 0..4 { _ = make_room(edit cells, quotas.notebook_bytes(cells) - 1) }
+  expect cells.map(stamps) == ["shown", "pinned 5"] and cells[1].pin is not none
+  expect make_room(edit cells, quotas.notebook_bytes(cells) - 1) == Set.of(["1"])
+  expect cells.map(stamps) == ["shown", "5"] and cells[1].pin is none
+}
+
+test "a deleted cell keeps no pin" {
+  cell = pinned_then([delete("1", "b = 1")])[1]
+  expect cell.results.is_empty() and cell.pin is none
 }

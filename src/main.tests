@@ -983,6 +983,210 @@ test "whatever fails, a batch is saved with its revision, and a tablet catches u
   })
 }
 
+fn pin(editor: TestClient, path: Str, cell: Str, upload: Change) -> Reply {
+  editor.post("{path}/cells/{cell}/pin", json.object().put("result", result_id(upload)).finish())
+}
+
+fn unpin(editor: TestClient, path: Str, cell: Str) -> Reply {
+  editor.delete("{path}/cells/{cell}/pin")
+}
+
+fn Team.pin_as(self, editor: TestClient, upload: Change) {
+  expect pin(editor, @path, upload.cell_id(), upload).status() == 204
+}
+
+const sampling: Code = "x = # sample()"
+
+fn sample(stamp: Stamp) -> Change { ran("load", sampling, stamp: stamp) }
+
+fn plot_of(load: Change) -> Change { ran("plot", "= x", [("x", load)]) }
+
+// "load" has drawn sample "a", and "plot" has read it.
+fn sample_team() -> Team {
+  team_with([
+    add("load", none, sampling),
+    add("plot", "load", "= x"),
+    sample("a"),
+    plot_of(sample("a")),
+  ])
+}
+
+// Returns each cell's result as its stamp, its state or else why it's stale, and any `pinned`.
+fn Team.results(self) -> List<Text> {
+  notebook = @rea.get(@path)
+  body = json.parse(notebook.body)
+  var lines = List<Text>()
+  for cell in body.at("cells").items() {
+    shown = cell.at("result")
+    state = shown.at("reason").as_text() else shown.at("state").text()
+    mark = if shown.get("pinned") is none { "" } else { " pinned={shown.at("pinned").bool()}" }
+    lines.push("{shown.at("stamp").text()} {state}{mark}")
+  }
+
+  lines
+}
+
+fn Team.to_rerun(self) -> List<Text> {
+  plan = @ed.get("{@path}/rerun")
+  List.filled_by(plan.int_at("rerun.size"), at => plan.text_at("rerun.{at}.cell"))
+}
+
+test "a pinned result is marked, and a tablet is sent just that" with scenarios {
+  with_server(() => {
+    team = sample_team()
+    team.pin_as(team.ann, sample("a"))
+    expect team.results() == ["a current pinned=true", "first current"]
+    expect team.revision() == 2 and team.since(1) == ["revision 2", "load: current"]
+    expect team.changes("since=1").json_at("cells.0.result.pinned") == "true"
+  })
+}
+
+test "running a pinned cell again changes nothing, even after a restart" with scenarios {
+  with_server(() => {
+    team = sample_team()
+    team.pin_as(team.ann, sample("a"))
+    for revision in 3..=8 {
+      reply = send(team.ed, team.path, [sample("b{revision}")])
+      expect reply.text_at("results.0.state") == "superseded"
+      expect team.results() == ["a current pinned=true", "first current"]
+      expect team.to_rerun().is_empty()
+      expect team.changes("since=2").body == "\{\"revision\":{revision},\"cells\":[]}"
+    }
+
+    power_loss()
+    start([])
+    expect team.changes("since=2").body == `{"revision":8,"cells":[]}`
+    expect team.results() == ["a current pinned=true", "first current"]
+    expect team.rea.get(team.output_path("load", sample("b5"))).status() == 200
+    expect pin(team.ed, team.path, "load", sample("b4")).text_at("error") == "result_gone"
+  })
+}
+
+test "pinning a superseded result brings back the results that read it" with scenarios {
+  with_server(() => {
+    team = sample_team()
+    _ = team.sync_ed([sample("b")])
+    expect team.results() == ["b current", "first input_changed"] and team.to_rerun() == ["plot"]
+    team.pin_as(team.ed, sample("a"))
+    expect team.results() == ["a current pinned=true", "first current"]
+    expect team.rea.get(team.path).text_at("cells.0.result.author") == "ann"
+    expect team.to_rerun().is_empty()
+    expect team.since(2) == ["revision 3", "load: current output", "plot: current"]
+  })
+}
+
+test "with its pin off, a cell shows its latest matching upload" with scenarios {
+  with_server(() => {
+    team = sample_team()
+    is_pinned_first = each(true, false)
+    if is_pinned_first { team.pin_as(team.ann, sample("a")) }
+    _ = team.sync_ed([sample("b")])
+    if not is_pinned_first { team.pin_as(team.ann, sample("a")) }
+
+    expect unpin(team.ed, team.path, "load").status() == 204 and team.revision() == 4
+    expect team.results() == ["b current", "first input_changed"] and team.to_rerun() == ["plot"]
+    expect unpin(team.ed, team.path, "load").status() == 204
+    expect team.changes("since=4").body == `{"revision":5,"cells":[]}`
+  })
+}
+
+test "a new pin replaces the old, and stays if its result is uploaded again" with scenarios {
+  with_server(() => {
+    team = sample_team()
+    team.pin_as(team.ann, sample("a"))
+    _ = team.sync_ed([sample("b")])
+    team.pin_as(team.ed, sample("b"))
+    expect team.results() == ["b current pinned=true", "first input_changed"]
+    expect send(team.ann, team.path, [sample("a")]).text_at("results.0.state") == "superseded"
+    expect team.results()[0] == "b current pinned=true"
+
+    team.sync_ann([sample("b"), sample("a")])
+    expect team.results()[0] == "b current pinned=true"
+    expect team.rea.get(team.path).text_at("cells.0.result.author") == "ann"
+  })
+}
+
+test "a pin needs an editor, a known cell and one of that cell's results" with scenarios {
+  with_server(() => {
+    team = sample_team()
+    refusals = [
+      (team.rea, "load", 403),
+      (sign_up("stranger"), "load", 404),
+      (team.ann, "nope", 404),
+    ]
+    for (caller, cell, status) in refusals {
+      expect pin(caller, team.path, cell, sample("a")).status() == status
+      expect unpin(caller, team.path, cell).status() == status
+    }
+
+    gone = pin(team.ann, team.path, "load", plot_of(sample("a")))
+    expect gone.status() == 409 and gone.text_at("error") == "result_gone"
+    for (body, status) in [(`{}`, 400), (`{"result":null}`, 400), (`{"result":"nope"}`, 409)] {
+      expect team.ann.post("{team.path}/cells/load/pin", body).status() == status
+    }
+
+    expect team.revision() == 1
+  })
+}
+
+test "a pin or an unpinning adds a revision each time, unless it repeats its key" with scenarios {
+  with_server(() => {
+    team = sample_team()
+    for _ in 0..2 { team.pin_as(team.ed, sample("a")) }
+    expect team.revision() == 3
+    pinner = team.ed.with_header("idempotency-key", long_id("pin"))
+    unpinner = team.ed.with_header("idempotency-key", long_id("unpin"))
+    for _ in 0..2 {
+      team.pin_as(pinner, sample("a"))
+      expect unpin(unpinner, team.path, "load").status() == 204
+    }
+
+    expect team.revision() == 5
+  })
+}
+
+test "a stale pin is shown until another run matches, and comes back with an undo" with scenarios {
+  with_server(() => {
+    team = sample_team()
+    team.sync_ann([sample("b"), rewrite("load", sampling, "x = 2")])
+    team.pin_as(team.ann, sample("a"))
+    expect team.results() == ["a code_changed pinned=true", "first input_stale"]
+    expect team.to_rerun() == ["load", "plot"]
+
+    edited = List.filled_by(5, i => ran("load", "x = 2", stamp: "c{i}"))
+    team.sync_ann(edited + [plot_of(edited[4])])
+    expect team.results() == ["c4 current", "first current"] and team.to_rerun().is_empty()
+
+    team.sync_ann([rewrite("load", "x = 2", sampling), sample("b")])
+    expect team.results() == ["a current pinned=true", "first current"]
+  })
+}
+
+test "a pin settles no conflict, and outlasts a choice" with scenarios {
+  with_server(() => {
+    team = sample_team()
+    expect team.sync_ed([sample("b"), rewrite("load", "x = 0", "x = 2")]) == `["load"]`
+    team.pin_as(team.ann, sample("a"))
+    expect team.results() == ["a conflict pinned=true", "first input_stale"]
+    expect team.codes() == ["{sampling} | x = 2", "= x"]
+    expect choose(team.ann, team.path, "load", sampling, "x = 2").status() == 204
+    expect team.results() == ["a current pinned=true", "first current"]
+  })
+}
+
+test "deleting a cell takes its pin off for good" with scenarios {
+  with_server(() => {
+    team = sample_team()
+    team.pin_as(team.ann, sample("a"))
+    team.sync_ann([delete("load", sampling)])
+    expect pin(team.ann, team.path, "load", sample("a")).text_at("error") == "result_gone"
+    if each(false, true) { expect unpin(team.ann, team.path, "load").status() == 204 }
+    expect team.codes() == ["= x"]
+    team.sync_ann([add("load", none, sampling), sample("a")])
+    expect team.results() == ["a current", "first current"]
+  })
+}
+
 fn long_id(seed: Str) -> CellId { versions.digest(seed) }
 
 // One team, which has used every route. Its texts have its name in them, so that a leak shows.
@@ -1016,6 +1220,8 @@ fn set_up_team(name: Str) -> Customer {
 
   expect send_from(owner, path, "{name}'s laptop", 1, made).status() == 200
   expect choose(editor, path, a, second, third).status() == 204
+  expect unpin(editor, path, a).status() == 204
+  expect pin(editor, path, a, ran(a, first)).status() == 204
   for page in ["changes?since=0", "cells/{a}/results/{result_id(ran(a, first))}"] {
     expect reader.get("{path}/{page}").status() == 200
   }
@@ -1026,6 +1232,7 @@ fn set_up_team(name: Str) -> Customer {
       (reader, "POST /notebooks/:id/*"),
       (reader, "GET /notebooks/:id/rerun"),
       (reader, "DELETE /notebooks/:id"),
+      (reader, "DELETE /notebooks/:id/cells/:cell/pin"),
       (editor, "POST /notebooks/:id/members"),
       (editor, "DELETE /notebooks/:id"),
     ],
@@ -1054,7 +1261,7 @@ fn secret_run() -> Change { ran("secret", "s = 42") }
 fn secret_work() -> List<Change> { [add("secret", none, "s = 42"), secret_run()] }
 
 // An outsider has guessed the secret cell's id, its code and its result. They cite those in each
-// input of a sync and a choice, to the secret's notebook and to one of their own.
+// input of a sync, a choice and a pin, to the secret's notebook and to one of their own.
 fn cite_secret(outsider: TestClient, secret_path: Str) {
   guesses = [
     add("mine", none, "m = s"),
@@ -1075,7 +1282,12 @@ fn cite_secret(outsider: TestClient, secret_path: Str) {
     for at, guess in guesses {
       // The team's device has the first of these names too.
       _ = send_from(outsider, path, "tablet {at}", 1, [guess])
-      for cell in ["mine", "secret"] { _ = choose(outsider, path, cell, "s = 42", "s = 0") }
+      for cell in ["mine", "secret"] {
+        _ = choose(outsider, path, cell, "s = 42", "s = 0")
+        _ = unpin(outsider, path, cell)
+        _ = pin(outsider, path, cell, secret_run())
+      }
+
       for page in [
         "",
         "/rerun",

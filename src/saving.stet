@@ -176,6 +176,20 @@ spec fn is_chosen(before: [Cell], after: [Cell], cell_id: Str, keep: Str, over: 
   }
 }
 
+// Pins one of the cell's results, or takes its pin off if `pin` is none.
+pub fn save_pin(edit state: State, viewer: Viewer, cell_id: Str, pin: Text?) {
+  var cells = viewer.cells(state)
+  shown = views.cell_views(cells)
+  at = error.found(cells.find_where(cell => cell.id == cell_id))
+  if pin is some(wanted) and not cells[at].results.any(saved => saved.id == wanted) {
+    fail error.conflict("the cell doesn't keep that result", code: "result_gone")
+  }
+
+  cells[at].pin = pin
+  save(edit state, viewer.notebook_id(), edit cells, Set.of([cells[at].id]), quotas.max_bytes)
+  add_revision(edit state, viewer, shown, views.cell_views(cells))
+}
+
 // Every write of cells goes through here. `changed` has the ids of those that it altered.
 fn save(edit state: State, id: Str, edit cells: List<Cell>, changed: Set<Text>, byte_limit: Int) {
   claim if fails { identical(state, old state) }

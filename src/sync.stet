@@ -1,5 +1,5 @@
 // The routes that change cells: a tablet sends what its editor did offline, or an editor settles a
-// conflict.
+// conflict or pins a result.
 import error
 import format
 import json { Json }
@@ -21,6 +21,8 @@ pub fn add_routes(edit router: http.Router<Text>) {
   router.with(http.Options { max_body: 8 << 20, cpu: 2s }, group => {
     group.write("POST /notebooks/:id/sync", sync)
     group.write("POST /notebooks/:id/cells/:cell/choice", choose)
+    group.write("POST /notebooks/:id/cells/:cell/pin", pin)
+    group.write("DELETE /notebooks/:id/cells/:cell/pin", unpin)
   })
 }
 
@@ -70,6 +72,24 @@ fn choose(
   database.write(request, caller, (state, tx) => {
     viewer = access.writer_for(state, tx, id, :change)
     saving.save_choice(edit state, viewer, cell, choice.keep, choice.over)
+    http.empty(204)
+  })
+}
+
+data Pin is Json { result: Text }
+
+fn pin(caller: SignedIn<Text>, request: Request, id: Str, cell: Str, wanted: Pin) -> Response {
+  database.write(request, caller, (state, tx) => {
+    viewer = access.writer_for(state, tx, id, :change)
+    saving.save_pin(edit state, viewer, cell, wanted.result)
+    http.empty(204)
+  })
+}
+
+fn unpin(caller: SignedIn<Text>, request: Request, id: Str, cell: Str) -> Response {
+  database.write(request, caller, (state, tx) => {
+    viewer = access.writer_for(state, tx, id, :change)
+    saving.save_pin(edit state, viewer, cell, none)
     http.empty(204)
   })
 }

@@ -1187,6 +1187,59 @@ test "deleting a cell takes its pin off for good" with scenarios {
   })
 }
 
+test "a rerun can make a pinned result match again, and the cells below should read that"
+    with scenarios {
+  with_server(() => {
+    team = new_team()
+    [a, b, c] = run_all("a = 1") else panic("there are three cells")
+    team.sync_ann([b])
+    team.pin_as(team.ann, b)
+    expect team.to_rerun() == ["a", "b", "c"]
+
+    // A tablet can tell that offline, since a cell that's to be rerun shows its pinned result.
+    expect team.rea.get(team.path).json_at("cells.1.result.pinned") == "true"
+    again = ran("b", "b = a", [("a", a)], "again")
+    _ = team.sync_ed([a, again, ran("c", "c = b", [("b", again)])])
+    expect team.to_rerun() == ["c"]
+    _ = team.sync_ed([c])
+    expect team.results() == ["first current", "first current pinned=true", "first current"]
+  })
+}
+
+test "a pin that races with reruns either holds, or is refused" with scenarios {
+  with_server(() => {
+    team = sample_team()
+    statuses = simulate(only: [], () => tasks.map_index(3, i => {
+      if i == 0 {
+        return pin(team.ann, team.path, "load", sample("a")).status()
+      }
+
+      send(team.ed, team.path, [sample("b{i}"), sample("c{i}")]).status()
+    }))
+
+    // It takes both batches to push out a result that isn't pinned.
+    if statuses[0] == 204 {
+      expect team.results() == ["a current pinned=true", "first current"] and team.revision() == 4
+    } else {
+      expect statuses[0] == 409 and team.to_rerun() == ["plot"] and team.revision() == 3
+    }
+  })
+}
+
+test "whatever fails, a pin is saved with its revision or not at all" with scenarios {
+  with_server(() => {
+    team = sample_team()
+    team.sync_ann([sample("b")])
+    reply = simulate(() => pin(team.ed, team.path, "load", sample("a")))
+    if reply.end is :status(204) or team.revision() != 2 {
+      expect team.results() == ["a current pinned=true", "first current"]
+      expect team.since(2) == ["revision 3", "load: current output", "plot: current"]
+    } else {
+      expect team.results() == ["b current", "first input_changed"]
+    }
+  })
+}
+
 fn long_id(seed: Str) -> CellId { versions.digest(seed) }
 
 // One team, which has used every route. Its texts have its name in them, so that a leak shows.

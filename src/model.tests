@@ -4,7 +4,15 @@
 pub const deleted = "(deleted)"
 
 pub data Run { code: Text, story: Text, input_stories: List<Text> }
-pub data Cell { id: Text, codes: List<Text>, authors: Map<Text, Text>, runs: List<Run> = [] }
+
+pub data Cell {
+  id: Text,
+  codes: List<Text>,
+  authors: Map<Text, Text>,
+  runs: List<Run> = [],
+  pinned: Run? = none,
+}
+
 pub data Notebook { cells: List<Cell> = [] }
 
 // A change as the model sees it. Each begins with its cell's id.
@@ -107,9 +115,19 @@ pub fn Notebook.input_stories(self, at: Size) -> List<Text>? {
 
 pub fn Notebook.current(self, at: Size) -> Run? {
   stories = try @input_stories(at)
-  @cells[at].runs.last_where(
-    run => run.code == @cells[at].codes[0] and run.input_stories == stories
-  )
+  @cells[at].by_preference()
+    .first_where(run => run.code == @cells[at].codes[0] and run.input_stories == stories)
+}
+
+fn Cell.by_preference(self) -> List<Run> {
+  var runs = @runs.reversed()
+  if @pinned is some(run) { runs.insert(0, run) }
+  runs
+}
+
+pub fn Notebook.shown(self, at: Size) -> Run? {
+  runs = @cells[at].by_preference()
+  @current(at) else runs.first()
 }
 
 pub fn Notebook.run(self, at: Size, stamp: Str) -> Run? {

@@ -31,6 +31,7 @@ type Action =
   | move(Pick, Pick)
   | run(Pick)
   | run_all
+  | pin(Pick, Pick)
   | sync
 
 data Step { is_first_tablet: Bool, action: Action, is_other_stamp: Bool }
@@ -101,8 +102,18 @@ fn World.act(edit self, tablet: Size, action: Action, stamp: results.Stamp) {
     }
     :run(at) => @run_cell(tablet, at % seen.size, stamp)
     :run_all => for at in 0..seen.size { @run_cell(tablet, at, stamp) }
+    :pin(at, pick) => @pin(tablet, at % @real.size, pick)
     :sync => @sync(tablet)
   }
+}
+
+// Pins one of the cell's runs, or none. That takes a connection, so the tablet then syncs.
+fn World.pin(edit self, tablet: Size, at: Size, pick: Pick) {
+  runs = copy @expected.cells[at].runs
+  run = runs.get(pick % (runs.size + 1))
+  @expected.cells[at].pinned = run
+  @real[at].pin = run.map(pinned => Text(@result_ids[pinned.story]))
+  @sync(tablet)
 }
 
 fn anchor(seen: [model.Cell], gap: Pick) -> cells.CellId? {
@@ -134,6 +145,14 @@ fn World.sync(edit self, tablet: Size) {
   var trimmed = copy @real
   retention.trim(edit trimmed, Set.of(@real.map(cell => cell.id)))
   expect current_ids(trimmed) == current
+
+  for view in views.cell_views(trimmed) {
+    at = @real.find_where(cell => cell.id == view.id) else panic("no such cell")
+    shown = @expected.shown(at)
+    expect view.result?.id == shown.map(run => Text(@result_ids[run.story]))
+    is_pinned = shown is not none and shown == @expected.cells[at].pinned
+    expect (view.result is some(sent) and sent.pinned is not none) == is_pinned
+  }
 }
 
 fn current_ids(cells: [Cell]) -> List<Text?> {
@@ -214,21 +233,39 @@ fn stored_after(state: State, batch: [Change], byte_limit: Int) -> List<Cell> {
 }
 
 // Drops the oldest spare result of the last cell that has one, or returns none if no cell does.
-fn without_next_spare(take cells: List<Cell>) -> List<Cell>? {
+// A pinned one goes only if there's no other.
+fn without_next_spare(cells: List<Cell>) -> List<Cell>? {
+  without_spare(cells, is_pinned: false) else without_spare(cells, is_pinned: true)
+}
+
+fn without_spare(take cells: List<Cell>, is_pinned: Bool) -> List<Cell>? {
   current = current_ids(cells)
   for at in reverse 0..cells.size {
     cell = cells[at]
-    shown = current[at] else cell.results.last()?.id
+    shown = current[at] else cell.pin else cell.results.last()?.id
     competing = if cell.versions.size > 1 { cell.versions } else { [] }
     latest =
       competing.map(version => cell.results.last_where(saved => saved.version == version.id)?.id)
-    spare =
-      cell.results.find_where(saved => shown != saved.id and not latest.has(saved.id)) else continue
-    cells[at].results.remove(spare)
+    spare = cell.results.find_where(saved => {
+      shown != saved.id and not latest.has(saved.id) and (cell.pin == saved.id) == is_pinned
+    })
+
+    cells[at].results.remove(spare else continue)
+    if is_pinned { cells[at].pin = none }
     return cells
   }
 
   none
+}
+
+// Pins any result that a cell keeps, or takes a cell's pin off.
+fn change_a_pin(edit state: State) {
+  (viewer, before) = (ann(state), stored_cells(state))
+  cell = sim.one_of(before)
+  wanted: Text? = cell.results.get(Sim.below(cell.results.size + 1))?.id
+  saving.save_pin(edit state, viewer, cell.id, wanted)
+  expect stored_cells(state).map(kept => (kept.id, kept.versions, kept.pin))
+    == before.map(was => (was.id, was.versions, if was.id == cell.id { wanted } else { was.pin }))
 }
 
 // What the batch's author, a reader and an editor are told.
@@ -266,6 +303,7 @@ test "whatever the limit, spare results give way to a batch, and nobody sees a d
     expect stored_cells(state) == before
 
     save_batch(edit state, batch, least + Sim.below(most - least + 1))
+    if Sim.below(2) == 0 { change_a_pin(edit state) }
   }
 }
 
@@ -311,6 +349,11 @@ test "a tablet catches up from every revision, as in the model" (steps: FewSteps
     if cells.first_where(cell => cell.has_conflict()) is some(cell) and Sim.below(2) == 0 {
       ids = cell.versions.map(version => version.id)
       saving.save_choice(edit state, viewer, cell.id, sim.one_of(ids), ids)
+      expect_catching_up(state, edit history)
+    }
+
+    if Sim.below(3) == 0 {
+      change_a_pin(edit state)
       expect_catching_up(state, edit history)
     }
   }

@@ -77,11 +77,30 @@ class Notebook:
         self.sync([{"type": "edit", "cell": cell["id"], "base": [cell["versions"][0]["id"]], "source": source}])
         return whole["revision"]
 
+    def pin(self, cell, result):
+        assert call("POST", f"{self.path}/cells/{cell}/pin", {"result": result}) is None
+
+    def unpin(self, cell):
+        assert call("DELETE", f"{self.path}/cells/{cell}/pin") is None
+
     def since(self, revision, more=""):
         return call("GET", f"{self.path}/changes?since={revision}{more}")
 
     def states(self):
         return [cell["result"]["state"] for cell in call("GET", self.path)["cells"]]
+
+    def expect_pin_holds_all(self, count):
+        """Pins the first cell's result, and runs it again. Ends with the same results shown as before."""
+        first = call("GET", self.path)["cells"][0]
+        run = {name: first["result"][name] for name in ["version", "inputs", "stamp", "output"]}
+        self.pin(first["id"], first["result"]["id"])
+        reply = self.sync([{"type": "result", "cell": first["id"], "run": {**run, "stamp": f"again {n}", "output": ""}}
+                           for n in range(1000)])
+        assert [upload["state"] for upload in reply["results"]] == ["superseded"] * 1000
+        assert self.states() == ["current"] * count
+        self.unpin(first["id"])
+        assert self.states() == ["current"] + ["stale"] * (count - 1)
+        self.sync([{"type": "result", "cell": first["id"], "run": run}])
 
     def expect_all_depend_on_first(self, count):
         assert self.states() == ["current"] * count

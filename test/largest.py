@@ -11,6 +11,7 @@ def longest_chain():
         notebook.sync(changes[at:at + 1000])
     notebook.sync(notebook.add_and_run("extra", [], []), "too_many_cells")
     notebook.sync([{"type": "move", "cell": ids[-1], "after": after} for after in [None, ids[-2]] * 500])
+    notebook.expect_pin_holds_all(10_000)
     notebook.expect_all_depend_on_first(10_000)
 
     notebook.edit(0, "")
@@ -35,6 +36,7 @@ def most_names():
         changes += notebook.add_and_run(f"c{at}", names, names)
     notebook.sync(changes)
     notebook.sync(notebook.add_and_run("extra", names, names), "notebook_full")
+    notebook.expect_pin_holds_all(43)
     notebook.expect_all_depend_on_first(43)
 
 
@@ -56,6 +58,7 @@ def most_text():
     for at in range(12):
         notebook.sync(notebook.add_and_run(f"c{at}", ["x"] if at else [], ["x"], code, output))
     notebook.sync(notebook.add_and_run("extra", [], [], code, output), "notebook_full")
+    notebook.expect_pin_holds_all(12)
     notebook.expect_all_depend_on_first(12)
     deferred = notebook.since(0, "&max_output=0")["cells"][-1]["result"]
     assert deferred["output_bytes"] == 1 << 20

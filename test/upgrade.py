@@ -1,5 +1,5 @@
 #!/usr/bin/env python3
-"""Opens a store that was written by the last build without revisions, and catches up on it.
+"""Opens a store that was written by the last build without revisions, catches up on it and pins a result.
 
 stores/before-revisions.tar.gz is that build's data folder, after `fill` had been run against it.
 """
@@ -43,6 +43,12 @@ def check():
         assert reply["revision"] == 3 and "order" not in reply
         assert outline(reply) == [("load", ["versions", "result"], None, False), ("plot", ["result"], None, False)]
     assert plots.since(0) == {"revision": 3, "order": ["load", "plot", "note"], "cells": whole["cells"]}
+
+    load = whole["cells"][0]["result"]
+    assert "pinned" not in load
+    plots.pin("load", load["id"])
+    assert call("GET", plots.path)["cells"][0]["result"] == {**load, "pinned": True}
+    assert outline(plots.since(3)) == [("load", ["result"], None, False)]
 
     assert empty.since(0) == {"revision": 1, "cells": []}
     assert Notebook().since(0) == {"revision": 0, "cells": []}

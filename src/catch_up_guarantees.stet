@@ -63,7 +63,7 @@ pub proof fn an_older_notebook_is_summed_up(noted: Revisions, history: [List<Cel
   claim sums_up(noted, history)
 }
 
-// `save_batch` and `save_choice` claim that what they store `follows` what was there.
+// `save_batch`, `save_choice` and `save_pin` claim that what they store `follows` what was there.
 pub proof fn each_write_keeps_it_summed_up(
   last: Revisions,
   noted: Revisions,

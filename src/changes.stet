@@ -295,6 +295,7 @@ fn gap_after(cells: [Cell], after: CellId?) -> Size {
 fn add(edit cells: List<Cell>, addition: Addition, author: Str, edit history: History) {
   claim identical(others(cells, addition.cell), others(old cells, addition.cell))
   claim if succeeds { is_added(old cells, cells, addition, history) }
+  claim if succeeds { keeps_unseen(old cells, cells, :add(addition), history) }
 
   gap = gap_after(cells, addition.after)
   version = versions.written(addition.source, author)

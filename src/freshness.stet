@@ -47,6 +47,14 @@ pub spec fn is_judged(cells: [Cell], current: [Size?], at: Int) -> Bool {
     }
 }
 
+// A cell shows its current result, or else its pinned one, or else its latest. This is -1 if it has
+// no results.
+pub spec fn shown_position(cell: Cell, current: Size?) -> Int {
+  if current is some(at) { return at }
+  if cell.results.find_last_where(saved => cell.pin == saved.id) is some(at) { return at }
+  cell.results.size - 1
+}
+
 pub data Judgment { definers: List<Definers>, current: Currents }
 
 pub spec fn Judgment.is_of(self, cells: [Cell]) -> Bool {

@@ -156,8 +156,8 @@ pub proof fn all_code_behind_a_current_result_was_run(
   }
 }
 
-// Once the rerun list has been followed, each new result is current, and so is each that was
-// before.
+// Once the rerun list has been followed, each listed cell has a current result, which is its new
+// one unless its pinned one matches again. Each result that was current still is.
 pub fn following_the_rerun_list_makes_it_current(before: [Cell], after: [Cell]) -> ProofOnly<Bool> {
   claim result
 
@@ -165,22 +165,27 @@ pub fn following_the_rerun_list_makes_it_current(before: [Cell], after: [Cell]) 
   rerun = planning.plan(before, was).rerun
   proof first_reruns_are_current(before, after, was.current, now.current, rerun, before.size)
   proof_only(
-    if is_rerun(before, after, was.current, rerun) {
+    if is_rerun(before, after, was.current, now.current, rerun) {
       are_up_to_date(after, was.current, now.current, rerun, before.size)
     }
   )
 }
 
-// The position of the result that a rerun reads from this cell: its new one, or else its current
-// one.
-spec fn result_to_read(after: [Cell], was: [Size?], rerun: [Size], at: Int) -> Int? {
+// The position of the result that a rerun reads from this cell. For a listed cell that's its pinned
+// one if that matches, or else its new one. `now` only matters for the cells above `at`.
+spec fn result_to_read(after: [Cell], was: [Size?], now: [Size?], rerun: [Size], at: Int) -> Int? {
   if not (0 <= at < after.size and at < was.size) { return none }
-  if rerun.any(listed => listed == at) { after[at].results.size - 1 } else { was[at] }
+  if not rerun.any(listed => listed == at) { return was[at] }
+  pinned = after[at].results.find_last_where(saved => {
+    after[at].pin == saved.id and freshness.matches(after, now, at, saved)
+  })
+
+  if pinned is some(found) { found } else { after[at].results.size - 1 }
 }
 
 // Each listed cell's latest result is now of its code, and read just its names from their sources.
 // Nothing else has changed.
-spec fn is_rerun(before: [Cell], after: [Cell], was: [Size?], rerun: [Size]) -> Bool {
+spec fn is_rerun(before: [Cell], after: [Cell], was: [Size?], now: [Size?], rerun: [Size]) -> Bool {
   opaque
   after.size == before.size and every at, cell in before {
     if rerun.any(listed => listed == at) {
@@ -190,7 +195,7 @@ spec fn is_rerun(before: [Cell], after: [Cell], was: [Size?], rerun: [Size]) -> 
         and every name, _ in saved.inputs { cell.reads().has(name) }
         and every name in cell.reads() {
           if names.nearest(before, at, name) is some(from)
-              and result_to_read(after, was, rerun, from) is some(upstream) {
+              and result_to_read(after, was, now, rerun, from) is some(upstream) {
             saved.inputs.get(name) == after[from].results.get(upstream)?.id
           }
         }
@@ -208,7 +213,7 @@ spec fn are_up_to_date(
   count: Int,
 ) -> Bool {
   count <= now.size and every at in 0..count {
-    if result_to_read(after, was, rerun, at) is some(wanted) {
+    if result_to_read(after, was, now, rerun, at) is some(wanted) {
       now[at] is some(chosen) and chosen == wanted
     }
   }
@@ -226,14 +231,17 @@ proof fn first_reruns_are_current(
   require every at in 0..before.size { freshness.is_judged(before, was, at) }
   require every at in 0..after.size { freshness.is_judged(after, now, at) }
   require every at in rerun { planning.is_due(before, was, rerun, at) }
-  claim if is_rerun(before, after, was, rerun) { are_up_to_date(after, was, now, rerun, count) }
-  claim if is_rerun(before, after, was, rerun) {
+  claim if is_rerun(before, after, was, now, rerun) {
+    are_up_to_date(after, was, now, rerun, count)
+  }
+
+  claim if is_rerun(before, after, was, now, rerun) {
     every name: Text {
       names.nearest(after, count, name) == names.nearest(before, count, name)
     }
   }
 
-  if count > 0 and is_rerun(before, after, was, rerun) {
+  if count > 0 and is_rerun(before, after, was, now, rerun) {
     last = count - 1
     first_reruns_are_current(before, after, was, now, rerun, last)
     if was[last] is not none {

@@ -3,20 +3,35 @@
 part proofs/retention
 
 import ./cells { Cell }
-import ./freshness
+import ./freshness { has_pin_at, shown_position }
 import ./names
 import ./quotas
 import ./results { SavedResult }
 
 const recent_results = 4
 
-// The cell has the same code and shows the same result, which is current in both or in neither. A
-// deleted cell shows none.
+// The cell has the same code and shows the same result, which is current in both or in neither.
 pub spec fn looks_the_same(before: Cell, after: Cell, was: Size?, now: Size?) -> Bool {
-  after.id == before.id and identical(after.versions, before.versions) and match (was, now) {
-    (none, none) => before.is_deleted() or identical(after.results.last(), before.results.last())
-    (some(from), some(to)) => identical(after.results.get(to), before.results.get(from))
-    else => false
+  after.id == before.id
+    and identical(after.versions, before.versions)
+    and (was is none) == (now is none)
+    and identical(shown_result(after, now), shown_result(before, was))
+}
+
+// The result that a cell shows, and whether it's pinned. A deleted cell shows none.
+spec fn shown_result(cell: Cell, current: Size?) -> (SavedResult?, Bool) {
+  opaque
+  if current is none and cell.is_deleted() { return (none, false) }
+  at = shown_position(cell, current)
+  (cell.results.get(at), has_pin_at(cell, at))
+}
+
+// If the cell had a pinned result, it still has, unless it's deleted.
+spec fn keeps_pinned_result(before: Cell, after: Cell) -> Bool {
+  before.is_deleted() or every saved in before.results {
+    if before.pin == saved.id {
+      after.pin == before.pin and any kept in after.results { identical(kept, saved) }
+    }
   }
 }
 
@@ -44,7 +59,7 @@ spec fn latest_result(results: [SavedResult], version_id: Text) -> SavedResult? 
 // A result is spare unless its cell shows it, or it's the latest of one of several competing
 // versions.
 spec fn is_spare(cell: Cell, current: Size?, at: Int) -> Bool {
-  is_shown = at == (current else (cell.results.size - 1))
+  is_shown = at == shown_position(cell, current)
   cell.is_deleted()
     or not (is_shown or (cell.versions.size > 1 and is_latest_of_a_version(cell, at)))
 }
@@ -65,6 +80,7 @@ pub fn trim(edit cells: List<Cell>, changed: Set<Text>) {
   }
 
   claim every at, cell in cells { keeps_competing_results((old cells)[at], cell) }
+  claim every at, cell in cells { keeps_pinned_result((old cells)[at], cell) }
   claim every at, cell in cells { changed.has(cell.id) or identical(cell, (old cells)[at]) }
 
   judged = freshness.judge(cells)
@@ -79,8 +95,9 @@ pub fn trim(edit cells: List<Cell>, changed: Set<Text>) {
     }
 
     invariant every done in 0..at { keeps_competing_results((old cells)[done], cells[done]) }
+    invariant every done in 0..at { keeps_pinned_result((old cells)[done], cells[done]) }
 
-    if changed.has(cell.id) { cell.keep_results(worth_keeping(cell, judged.current[at])) }
+    if changed.has(cell.id) { trim_cell(edit cell, judged.current[at]) }
   }
 
   proof first_cells_look_the_same(
@@ -92,27 +109,30 @@ pub fn trim(edit cells: List<Cell>, changed: Set<Text>) {
   )
 }
 
-fn worth_keeping(cell: Cell, current: Size?) -> List<SavedResult> {
+fn trim_cell(edit cell: Cell, current: Size?) {
   proved require may_be_current(cell, current)
-  claim keeps_shown(cell, Cell { ..cell, results: result }, current)
-  claim keeps_competing_results(cell, Cell { ..cell, results: result })
+  claim keeps_shown(old cell, cell, current)
+  claim keeps_competing_results(old cell, cell)
+  claim keeps_pinned_result(old cell, cell)
 
-  if cell.is_deleted() { return [] }
+  if cell.is_deleted() { return cell.keep_results([]) }
   latest = latest_of_each_version(cell)
 
   var kept = List<SavedResult>()
   for at, saved in cell.results {
-    invariant keeps_current(kept, cell.results[..at], current)
+    invariant keeps_one(kept, cell.results[..at], shown_position(cell, current))
     invariant keeps_latest(kept, cell, at)
-    invariant if current is none and at == cell.results.size {
-      identical(kept.last(), cell.results.last())
+    invariant every done in 0..at {
+      if has_pin_at(cell, done) {
+        any other in kept { identical(other, cell.results[done]) }
+      }
     }
 
     is_recent = at >= cell.results.size - recent_results
     if is_recent or current == at or latest.has(at) or cell.is_pinned(saved) { kept.push(saved) }
   }
 
-  kept
+  cell.keep_results(kept)
 }
 
 // Drops spare results until the notebook fits or has none left, and returns the ids of the cells
@@ -134,6 +154,9 @@ pub fn make_room(edit cells: List<Cell>, byte_limit: Int) -> Set<Text> {
     has_no_spares(cells, now.current)
   }
 
+  // This lets a caller join what's claimed here to what it knows of the step before.
+  claim identical(cells, old cells) or freshness.judge(old cells) returns _
+
   thinned = thin(edit cells, byte_limit, keeps_pins: true)
   thinned.union(thin(edit cells, byte_limit, keeps_pins: false))
 }
@@ -141,6 +164,25 @@ pub fn make_room(edit cells: List<Cell>, byte_limit: Int) -> Set<Text> {
 // One pass of `make_room`. It starts at the last cell, since a result is of no use without its
 // inputs.
 fn thin(edit cells: List<Cell>, byte_limit: Int, keeps_pins: Bool) -> Set<Text> {
+  claim cells.size == (old cells).size
+  claim if freshness.judge(old cells) returns was and freshness.judge(cells) returns now {
+    every at in 0..cells.size {
+      looks_the_same((old cells)[at], cells[at], was.current[at], now.current[at])
+    }
+  }
+
+  claim every at, cell in cells { keeps_competing_results((old cells)[at], cell) }
+  claim every at, cell in cells { result.has(cell.id) or identical(cell, (old cells)[at]) }
+
+  claim if quotas.notebook_size(old cells) <= byte_limit { identical(cells, old cells) }
+  claim if not keeps_pins
+      and quotas.notebook_size(cells) > byte_limit
+      and freshness.judge(cells) returns now {
+    has_no_spares(cells, now.current)
+  }
+
+  claim identical(cells, old cells) or freshness.judge(old cells) returns _
+
   var excess = quotas.notebook_bytes(cells) - byte_limit, thinned = Set<Text>()
   if excess <= 0 { return thinned }
 
@@ -160,7 +202,7 @@ fn thin(edit cells: List<Cell>, byte_limit: Int, keeps_pins: Bool) -> Set<Text> 
     }
 
     invariant excess == quotas.notebook_size(cells) - byte_limit
-    invariant excess <= 0 or every done in at..cells.size { is_bare(cells[done]) }
+    invariant keeps_pins or excess <= 0 or every done in at..cells.size { is_bare(cells[done]) }
 
     if excess <= 0 { break }
     freed = drop_spares(edit cells[at], judged.current[at], excess, keeps_pins)
@@ -184,20 +226,17 @@ fn drop_spares(edit cell: Cell, current: Size?, wanted: Int, keeps_pins: Bool) -
   claim keeps_shown(old cell, cell, current)
   claim keeps_competing_results(old cell, cell)
   claim result == quotas.cell_size(old cell) - quotas.cell_size(cell)
-  claim result >= wanted or is_bare(cell)
+  claim keeps_pins or result >= wanted or is_bare(cell)
   claim result > 0 or identical(cell, old cell)
 
   needed = needed_results(cell, current)
   var kept = List<SavedResult>(), freed = 0
   for at, saved in cell.results {
-    invariant keeps_current(kept, cell.results[..at], current)
+    invariant cell.is_deleted()
+      or keeps_one(kept, cell.results[..at], shown_position(cell, current))
     invariant keeps_latest(kept, cell, at)
-    invariant if current is none and at == cell.results.size and not cell.is_deleted() {
-      identical(kept.last(), cell.results.last())
-    }
-
     invariant freed + quotas.results_size(kept) == quotas.results_size(cell.results[..at])
-    invariant freed >= wanted or keeps_only_needed(kept, cell, current, at)
+    invariant keeps_pins or freed >= wanted or keeps_only_needed(kept, cell, current, at)
     invariant freed > 0 or (freed == 0 and identical(kept, cell.results[..at]))
 
     if freed >= wanted or needed.has(at) or (keeps_pins and cell.is_pinned(saved)) {
@@ -207,7 +246,7 @@ fn drop_spares(edit cell: Cell, current: Size?, wanted: Int, keeps_pins: Bool) -
     }
   }
 
-  cell.keep_results(kept)
+  if freed > 0 { cell.keep_results(kept) }
   freed
 }
 

@@ -178,6 +178,47 @@ spec fn is_chosen(before: [Cell], after: [Cell], cell_id: Str, keep: Str, over: 
 
 // Pins one of the cell's results, or takes its pin off if `pin` is none.
 pub fn save_pin(edit state: State, viewer: Viewer, cell_id: Str, pin: Text?) {
+  spec id = viewer.notebook_id()
+  claim if fails { identical(state, old state) }
+  claim state.changed_only_cells_of(old state, id)
+  claim if (old state).is_intact(id) { state.is_intact(id) }
+
+  // No cell's code or place changes.
+  claim if (old state).is_intact(id)
+      and viewer.cells(old state) returns before
+      and viewer.cells(state) returns after {
+    after.size == before.size and every at, cell in before {
+      after[at].id == cell.id and identical(after[at].versions, cell.versions)
+    }
+  }
+
+  // What's saved is the notebook with just that cell's pin changed.
+  claim if succeeds { save returned _ }
+  claim before save(_, _, passed, _, byte_limit) {
+    byte_limit == 16 << 20
+      and if (old state).is_intact(id) and viewer.cells(old state) returns before {
+        passed.size == before.size and every at, cell in before {
+          identical(passed[at], if cell.id == cell_id { Cell { ..cell, pin } } else { cell })
+        }
+      }
+  }
+
+  claim if (old state).is_intact(id) and viewer.cells(old state) returns before {
+    save failed _
+      or succeeds == any cell in before {
+        cell.id == cell_id and (pin is none or any saved in cell.results { pin == saved.id })
+      }
+  }
+
+  claim if succeeds
+      and (old state).is_intact(id)
+      and views.cell_views(viewer.cells(old state)) returns before
+      and views.cell_views(viewer.cells(state)) returns after
+      and viewer.revisions(old state, before) returns last
+      and viewer.revisions(state, after) returns noted {
+    noted.follows(last, before, after)
+  }
+
   var cells = viewer.cells(state)
   shown = views.cell_views(cells)
   at = error.found(cells.find_where(cell => cell.id == cell_id))

@@ -75,15 +75,16 @@ spec fn listed_positions(cells: [Cell], count: Int) -> [Int] {
   range_list(0, count).filter(at => cells.get(at) is some(cell) and not cell.is_deleted())
 }
 
-// The view is of the cell's current result, or else its latest, and says which of those it is.
+// The view is of the result that the cell should show, and says whether that's current or pinned.
 spec fn shows_result(view: ResultView?, cell: Cell, current: Size?) -> Bool {
-  saved = cell.results.get(current else (cell.results.size - 1)) else return view is none
+  saved = cell.results.get(freshness.shown_position(cell, current)) else return view is none
   view is some(shown)
     and shown.id == saved.id
     and shown.version == saved.version
     and identical(shown.inputs, saved.inputs)
     and shown.output == saved.output
     and shown.output_bytes is none
+    and (if cell.pin == saved.id { shown.pinned == true } else { shown.pinned is none })
     and shown.verdict.value.state
       == if current is none { ResultState.stale } else { ResultState.current }
 }

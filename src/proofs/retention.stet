@@ -3,14 +3,11 @@ part of retention
 
 // `after` is `before` less some results. The one that it showed is left, and none has overtaken it.
 spec fn keeps_shown(before: Cell, after: Cell, current: Size?) -> Bool {
-  after.id == before.id and identical(after.versions, before.versions) and match current {
-    none => (before.is_deleted() or identical(after.results.last(), before.results.last()))
-      and are_among(after.results, 0, before.results, 0)
-    some(was) => was < before.results.size and any now in 0..after.results.size {
-      identical(after.results[now], before.results[was])
-        and are_among(after.results, now + 1, before.results, was + 1)
-    }
-  }
+  after.id == before.id
+    and identical(after.versions, before.versions)
+    and every saved in after.results { (after.pin == saved.id) == (before.pin == saved.id) }
+    and (before.is_deleted()
+      or keeps_one(after.results, before.results, shown_position(before, current)))
 }
 
 spec fn may_be_current(cell: Cell, current: Size?) -> Bool {
@@ -19,10 +16,10 @@ spec fn may_be_current(cell: Cell, current: Size?) -> Bool {
   }
 }
 
-// `kept` is some of `seen`. If the current result was among those, it's kept and not overtaken.
-spec fn keeps_current(kept: [SavedResult], seen: [SavedResult], current: Size?) -> Bool {
+// `kept` is some of `seen`. If the result at `was` is among those, it's kept and not overtaken.
+spec fn keeps_one(kept: [SavedResult], seen: [SavedResult], was: Int) -> Bool {
   are_among(kept, 0, seen, 0)
-    and if current is some(was) and was < seen.size {
+    and if 0 <= was < seen.size {
       any now in 0..kept.size {
         identical(kept[now], seen[was]) and are_among(kept, now + 1, seen, was + 1)
       }
@@ -42,23 +39,33 @@ spec fn keeps_latest(kept: [SavedResult], cell: Cell, count: Int) -> Bool {
 spec fn is_bare(cell: Cell) -> Bool {
   if cell.is_deleted() { return cell.results.size == 0 }
   if cell.versions.size <= 1 { return cell.results.size <= 1 }
-  every at in 0..cell.results.size - 1 { is_latest_of_a_version(cell, at) }
+  every at in 0..cell.results.size {
+    at == shown_position(cell, none) or is_latest_of_a_version(cell, at)
+  }
 }
 
 // `kept` has no spare result from among the cell's first `count`.
 spec fn keeps_only_needed(kept: [SavedResult], cell: Cell, current: Size?, count: Int) -> Bool {
   if cell.is_deleted() { return kept.size == 0 }
-  shown = current else (cell.results.size - 1)
+  shown = shown_position(cell, current)
   if cell.versions.size <= 1 {
     return kept.size <= if shown < count { 1 } else { 0 }
   }
 
-  count >= 0 and every at in 0..kept.size - (if shown < count { 1 } else { 0 }) {
-    any version in cell.versions { version.id == kept[at].version }
-      and every later in at + 1..kept.size { kept[later].version != kept[at].version }
-      and every later in count..cell.results.size {
-        cell.results[later].version != kept[at].version
+  count >= 0 and every at in 0..kept.size {
+    is_shown = shown < count
+      and if has_pin_at(cell, shown) {
+        cell.pin == kept[at].id and every later in at + 1..kept.size { cell.pin != kept[later].id }
+      } else {
+        at == kept.size - 1
       }
+
+    is_shown
+      or (any version in cell.versions { version.id == kept[at].version }
+        and every later in at + 1..kept.size { kept[later].version != kept[at].version }
+        and every later in count..cell.results.size {
+          cell.results[later].version != kept[at].version
+        })
   }
 }
 

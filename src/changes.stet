@@ -201,6 +201,18 @@ pub spec fn makes_nothing_up(before: [Cell], after: [Cell], change: Change, auth
   }
 }
 
+// An upload changes only its cell's results, and replaces none but an earlier upload of itself.
+pub spec fn is_recorded(before: [Cell], after: [Cell], cell_id: Text, saved: SavedResult) -> Bool {
+  at = before.find_where(cell => cell.id == cell_id) else return false
+  after.size == before.size
+    and every other, cell in before { other == at or identical(after[other], cell) }
+    and identical(after[at], Cell { ..before[at], results: after[at].results })
+    and identical(after[at].results.last(), some(saved))
+    and every earlier in before[at].results {
+      earlier.id == saved.id or any kept in after[at].results { identical(kept, earlier) }
+    }
+}
+
 spec fn others(cells: [Cell], id: Text) -> [Cell] { cells.filter(cell => cell.id != id) }
 
 // `history` is that of the batch that the change is part of.
@@ -240,6 +252,10 @@ pub fn apply(edit cells: List<Cell>, change: Change, author: Str, edit history: 
 
   claim every earlier in old cells {
     every saved in earlier.results { has_result(cells, earlier.id, saved.id) }
+  }
+
+  claim if succeeds and change.new_result(author) is some(saved) {
+    is_recorded(old cells, cells, change.cell_id(), saved)
   }
 
   // A cell lands where it's moved or added, and no other change moves one.

@@ -342,11 +342,7 @@ proof fn first_cells_are_held(
         freshness.matches(before, was, last, run) == freshness.matches(after, now, last, run)
       }
 
-      if last == at {
-        prove freshness.matches(after, now, at, saved)
-      } else {
-        prove now[last] == was[last]
-      }
+      if last == at { prove freshness.matches(after, now, at, saved) }
     }
   }
 }

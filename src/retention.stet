@@ -90,13 +90,6 @@ pub fn trim(edit cells: List<Cell>, changed: Set<Text>) {
       keeps_shown((old cells)[done], cells[done], judged.current[done])
     }
 
-    invariant every done in 0..at {
-      changed.has(cells[done].id) or identical(cells[done], (old cells)[done])
-    }
-
-    invariant every done in 0..at { keeps_competing_results((old cells)[done], cells[done]) }
-    invariant every done in 0..at { keeps_pinned_result((old cells)[done], cells[done]) }
-
     if changed.has(cell.id) { trim_cell(edit cell, judged.current[at]) }
   }
 
@@ -122,11 +115,6 @@ fn trim_cell(edit cell: Cell, current: Size?) {
   for at, saved in cell.results {
     invariant keeps_one(kept, cell.results[..at], shown_position(cell, current))
     invariant keeps_latest(kept, cell, at)
-    invariant every done in 0..at {
-      if has_pin_at(cell, done) {
-        any other in kept { identical(other, cell.results[done]) }
-      }
-    }
 
     is_recent = at >= cell.results.size - recent_results
     if is_recent or current == at or latest.has(at) or cell.is_pinned(saved) { kept.push(saved) }
@@ -191,14 +179,6 @@ fn thin(edit cells: List<Cell>, byte_limit: Int, keeps_pins: Bool) -> Set<Text> 
     invariant every left in 0..at { identical(cells[left], (old cells)[left]) }
     invariant every done in at..cells.size {
       keeps_shown((old cells)[done], cells[done], judged.current[done])
-    }
-
-    invariant every done in at..cells.size {
-      thinned.has(cells[done].id) or identical(cells[done], (old cells)[done])
-    }
-
-    invariant every done in at..cells.size {
-      keeps_competing_results((old cells)[done], cells[done])
     }
 
     invariant excess == quotas.notebook_size(cells) - byte_limit

@@ -33,6 +33,8 @@ api "/notebooks/$id/changes?since=1"    # nothing has changed since that batch
 Every notebook is kept in memory. Once three quarters of the machine's, or of STET_MEMORY, is in use,
 a write that adds data gets 507.
 
+This build opens the data of earlier ones, but they can't open its data, so back up before you upgrade.
+
 **The service is meant for a network whose users are trusted.** Anyone who can reach the server can
 sign up, and one account may store 1.6 GB, which can fill a small server for everyone.
 
@@ -49,6 +51,8 @@ sign up, and one account may store 1.6 GB, which can fill a small server for eve
 | `GET /notebooks/:id/cells/:cell/results/:result` | reader | The `output` of any result that the cell still keeps, shown or not |
 | `POST /notebooks/:id/sync` | editor | Merges a batch of changes |
 | `POST /notebooks/:id/cells/:cell/choice` | editor | Keeps the version `keep`, and drops those listed in `over` |
+| `POST /notebooks/:id/cells/:cell/pin` | editor | Pins the cell's result whose id is `result` |
+| `DELETE /notebooks/:id/cells/:cell/pin` | editor | Takes the cell's pin off, if it has one |
 | `GET /notebooks/:id/rerun` | editor | The cells to `rerun`, in order, and those that are `blocked` |
 | `GET /notebooks/:id/members` | reader | Lists the team |
 | `POST /notebooks/:id/members` | owner | Gives the account `name` the `role` of `editor` or `reader` |
@@ -112,9 +116,9 @@ without repeats, and a list is joined by spaces.
 
 ## Results
 
-A cell shows the latest uploaded result that matches, whose `state` is `current`. If none does, it
-shows its latest as `stale`, with a `reason`, and the `name` at fault if there is one. A sync's
-reply calls an upload `superseded` if it matches but isn't the one shown.
+A cell with no pin shows the latest uploaded result that matches, whose `state` is `current`. If none
+does, it shows its latest as `stale`, with a `reason`, and the `name` at fault if there is one. A
+sync's reply calls an upload `superseded` if it matches but isn't the one shown.
 
 | `reason` | Meaning |
 |-|-|
@@ -133,11 +137,43 @@ A cell also keeps a few spare results, which an undo can make current again. The
 needed to keep a notebook within 16 MiB, so they never cause a refusal. NOTES.md has the order that
 they go in, the limits on size, and the finer rules.
 
+## Pins
+
+Pin the run that the team has agreed on, such as a random sample, and running its cell again makes
+nothing stale. To go on from the example above:
+
+```sh
+result=$(printf 'load\n%s\n\n1\n' $version | sha256sum | cut -c1-64)
+api /notebooks/$id/cells/load/pin --json '{"result": "'$result'"}'
+api /notebooks/$id                            # that result has "pinned": true
+api /notebooks/$id/cells/load/pin -X DELETE
+```
+
+Both get 204. You can pin any result that the cell keeps, even a superseded one, and any other gets
+409 `result_gone`. An unknown cell gets 404. A cell has one pin at most, so a new one replaces it.
+Pinning doesn't change a result's author, or which upload is the latest.
+
+A pinned result is shown with `"pinned": true`, and no other has that field. A pin never makes a stale
+result current:
+
+| If | The cell shows |
+|-|-|
+| The pinned result matches | That one, as `current`, and the cells below should have read it. Another upload that matches is kept as usual, and is `superseded` |
+| It doesn't, but others do | The latest of those, as `current`. The pin waits, and holds again once its result matches, as after an undo |
+| None matches | The pinned one, as `stale` |
+
+So following the rerun list can make a pinned result match again. **If a cell's pinned result has the
+version and inputs that you're about to run it with, the cells below should read the pinned one.** Any
+that read your new run are stale, and stay on the list.
+
+A pin goes if its cell is deleted. One that's waiting also goes, with its result, if a write needs the
+room and the notebook has no other spare result.
+
 ## Catching up
 
-A new notebook is at revision 0, and each batch or choice that's saved adds 1, even if it changes
-nothing. Repeats, refusals and changes to the team add nothing. A notebook from before there were
-revisions starts at 1. Builds from before then can't open this one's data, so back it up first.
+A new notebook is at revision 0, and each batch, choice, pin or unpinning that's saved adds 1, even if
+it changes nothing. Repeats, refusals and changes to the team add nothing. A notebook from before
+there were revisions starts at 1.
 
 A tablet keeps its last copy from the service, with that copy's `revision`. A new tablet can start
 from no cells, at 0. Say that the copy is at 1, and someone has since edited `load`:
@@ -163,8 +199,8 @@ you've synced come back in the reply, as they were merged. Keep the rest apart f
 5. Save the reply's `revision` along with the copy, and pass it as `since` next time. A sync's reply
    has no revision, since going on from it would skip your teammates' changes.
 
-A part is sent if any batch or choice after `since` left a reader seeing it differently, even if that
-write never named the cell, or a later one changed it back. Every earlier revision works, however old.
+A part is sent if any write after `since` left a reader seeing it differently, even if that write
+never named the cell, or a later one changed it back. Every earlier revision works, however old.
 A `since` beyond the notebook's revision gets 409 `unknown_revision`. A missing `since` gets 400, as
 does a `since` or `max_output` that isn't a whole number from 0 up.
 
@@ -179,7 +215,8 @@ These are proved for every notebook. The numbers are those of the rules in NOTES
    read each of its names from the current result of that name's source, and read nothing else. So
    every cell upstream of a current result has a current result too, of the code that it has now.
    A reader is shown each cell that isn't deleted, in order, with all of its versions, and its
-   current result or else its latest. A result has the version, inputs and output that were uploaded.
+   current result, or else its pinned one, or else its latest. That's marked `pinned` just if it is.
+   A result has the version, inputs and output that were uploaded.
 2. Each name resolves to the nearest earlier cell that defines it. A moved or added cell lands just
    after the one that the change names, or at the top, unless it's added under an id in use, or
    leaves an unseen deletion to compete. The other cells keep their order. That's proved of each
@@ -195,23 +232,28 @@ These are proved for every notebook. The numbers are those of the rules in NOTES
    keeps.
 5. The rerun list has exactly the cells that aren't current and can run, each after those that it
    reads from. If they're run in that order, each new result is current, and so is each that was
-   before. Every other cell that's neither current nor deleted is counted as blocked.
+   before. But where a pinned result matches again, that one is current, and is the one for later runs
+   to read. Every other cell that's neither current nor deleted is counted as blocked.
 6. A batch is stored whole, with each change applied once and in its turn, and only if it has its
    device's next number, which it then uses up. If a device's latest batch comes again, it's
    acknowledged and changes nothing. A refused batch changes nothing either. No route takes a device's
    number back while its notebook exists.
 7. A notebook's title and cells are only read for someone on its team. Only its editors change its
    cells, and only its owner deletes it or changes its team, apart from someone leaving. Storing a
-   batch or a choice changes no other notebook's cells.
+   batch, a choice or a pin changes no other notebook's cells.
 8. An editor's next batch is refused only if it names an unknown cell or passes a quota. A notebook
    is only too large if it's over 16 MiB with no spare result left.
 9. Dropping results, to make room or at any other write, changes no code, nor which result a cell
-   shows, nor whether that result is current. Each competing version keeps its latest result.
-10. Each stored batch or choice adds one revision, and records just what a reader is now shown
-    differently. Given that record, a copy from any earlier revision, with the changes applied and the
-    deferred outputs filled in, has exactly the order and cells that the whole notebook shows.
+   shows, nor whether that result is current or pinned. Each competing version keeps its latest result.
+10. Each stored batch, choice, pin or unpinning adds one revision, and records just what a reader is
+    now shown differently. Given that record, a copy from any earlier revision, with the changes applied
+    and the deferred outputs filled in, has exactly the order and cells that the whole notebook shows.
 11. Catching up sends no order or part that has been the same at every revision from `since` on, and
     no output or size of a result whose id has.
+12. A pinned result that matches is current. Uploading another run with its code and inputs then leaves
+    every cell with the current result and the pin that it had, and by 9 no such result is dropped.
+    That's proved of each upload, and only tested of a batch's outcome, or if the pinned result is stale.
+13. Pinning and unpinning change no cell's code or place. If one is refused, nothing changes.
 
 A batch also writes a cell to the store only if it has a change to that cell other than a move, or
 to make room.
@@ -226,8 +268,8 @@ Where those proofs stop:
   and a reply's values. They trust the library's sign-in and store.
 - Those about stored cells and moves need a notebook's order to list each of its cells once. That's
   proved of a new server, and to stay true under every route. Nothing checks it of older data.
-- Catching up is proved in three steps: a new or older notebook's record starts right, each batch or
-  choice keeps it right, and a right record gives a right reply. That the store starts a notebook with
+- Catching up is proved in three steps: a new or older notebook's record starts right, each write
+  keeps it right, and a right record gives a right reply. That the store starts a notebook with
   that record is only tested, and so is fetching a deferred output.
 
 These are checked at each save: the limits on a team's size, a member's notebooks and an editor's
@@ -239,14 +281,16 @@ These are only tested:
   `sources`, `blocked` and reasons in replies, and the `conflicts` and `results` in a sync's.
 - Which spare results a cell keeps while there's room, the order that they go in, and that dropping
   them stops as soon as the notebook fits.
+- A pin outlasts edits, choices and restarts, and goes with its result.
 - The order of a cell's versions after a sync, and that code which two editors end on is listed once.
-- Merging, staleness and the rerun list agree with a plain model, as two tablets edit and sync at
-  random. Following the list leaves nothing to rerun, and blocks nothing new.
+- Merging, staleness and the rerun list agree with a plain model, as two tablets edit, pin and sync
+  at random. Following the list leaves nothing to rerun, and blocks nothing new.
 - Catching up from every revision agrees with a plain model that keeps the whole history, including
   the order of a reply's entries. What's stored for it is one small row for each notebook and cell.
 - A batch is saved whole, only once and with its revision, through simultaneous syncs, crashes and
-  disk faults.
-- test/upgrade.py opens a store that was written before there were revisions, and catches up on it.
+  disk faults. A pin is saved with its revision through those too.
+- test/upgrade.py opens a store that was written before there were revisions, catches up on it and
+  pins a result.
 - Each route keeps teams and roles apart. No reply tells a stranger that a notebook exists, or a
   former editor what has been done since, even if they guess its ids. Timing isn't compared.
 - test/largest.py runs the built server on the largest notebooks, where each request takes about half

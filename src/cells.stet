@@ -99,6 +99,10 @@ pub fn Cell.keep_results(edit self, take kept: List<SavedResult>) {
   if not @results.any(saved => @is_pinned(saved)) { @pin = none }
 }
 
+pub fn Cell.can_pin(self, result_id: Str) -> Bool {
+  not @is_deleted() and @results.any(saved => saved.id == result_id)
+}
+
 pub fn Cell.is_pinned(self, saved: SavedResult) -> Bool { @pin is some(id) and id == saved.id }
 
 // The position of the result to show: the current one, or else the pinned one, or else the latest.

@@ -206,7 +206,9 @@ pub fn save_pin(edit state: State, viewer: Viewer, cell_id: Str, pin: Text?) {
   claim if (old state).is_intact(id) and viewer.cells(old state) returns before {
     save failed _
       or succeeds == any cell in before {
-        cell.id == cell_id and (pin is none or any saved in cell.results { pin == saved.id })
+        cell.id == cell_id
+          and (pin is none
+            or (not cell.is_deleted() and any saved in cell.results { pin == saved.id }))
       }
   }
 
@@ -222,7 +224,7 @@ pub fn save_pin(edit state: State, viewer: Viewer, cell_id: Str, pin: Text?) {
   var cells = viewer.cells(state)
   shown = views.cell_views(cells)
   at = error.found(cells.find_where(cell => cell.id == cell_id))
-  if pin is some(wanted) and not cells[at].results.any(saved => saved.id == wanted) {
+  if pin is some(wanted) and not cells[at].can_pin(wanted) {
     fail error.conflict("the cell doesn't keep that result", code: "result_gone")
   }
 

@@ -263,6 +263,15 @@ fn change_a_pin(edit state: State) {
   (viewer, before) = (ann(state), stored_cells(state))
   cell = sim.one_of(before)
   wanted: Text? = cell.results.get(Sim.below(cell.results.size + 1))?.id
+  if cell.is_deleted() and wanted is not none {
+    expect saving.save_pin(edit state, viewer, cell.id, wanted) fails error.Error {
+      code: "result_gone",
+      ..,
+    }
+
+    return saving.save_pin(edit state, viewer, cell.id, none)
+  }
+
   saving.save_pin(edit state, viewer, cell.id, wanted)
   expect stored_cells(state).map(kept => (kept.id, kept.versions, kept.pin))
     == before.map(was => (was.id, was.versions, if was.id == cell.id { wanted } else { was.pin }))
@@ -356,6 +365,19 @@ test "a tablet catches up from every revision, as in the model" (steps: FewSteps
       change_a_pin(edit state)
       expect_catching_up(state, edit history)
     }
+  }
+}
+
+test "a result that's still stored in a deleted cell can't be pinned" {
+  upload = samples.ran("0", "a = 1")
+  cells = samples.merged(samples.notebook_of(["a = 1"]), [upload, samples.delete("0", "a = 1")])
+  var state = State.new()
+  state.add_notebook("n", "Sales", "ann")
+  state.save_cells("n", cells, Set.of(["0"]))
+  (viewer, wanted) = (ann(state), Text(samples.result_id(upload)))
+  expect saving.save_pin(edit state, viewer, "0", wanted) fails error.Error {
+    code: "result_gone",
+    ..,
   }
 }
 

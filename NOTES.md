@@ -4,6 +4,9 @@
 - Should a pin that no longer matches give way to a run that does? The ticket says that the pinned
   result is the one shown, but then no rerun could bring an edited cell up to date (rule 5). For now it
   gives way until it matches again. Meanwhile it's spare (rule 8), so a full notebook can lose it.
+- Should a pin hold when the rerun list itself makes its result match again? For now it does (rule 12),
+  which is why rule 5 has its last sentence. A tablet that reads the cell's new run instead finds the
+  cells below it on the list once more.
 
 ## Rules that must always hold
 1. A result is shown as current only if its code, and every input upstream of it, match what was run.

@@ -211,25 +211,24 @@ after a restore, have every tablet start again from 0.
 
 These are proved for every notebook. The numbers are those of the rules in NOTES.md.
 
-1. A cell shows a current result exactly when it has one version, and a result of that version that
-   read each of its names from the current result of that name's source, and read nothing else. So
+1. A cell has a current result exactly when one of its results *matches*: it ran the cell's only
+   version, read each name from the current result of that name's source, and read nothing else. So
    every cell upstream of a current result has a current result too, of the code that it has now.
-   A reader is shown each cell that isn't deleted, in order, with all of its versions, and its
-   current result, or else its pinned one, or else its latest. That's marked `pinned` just if it is.
-   A result has the version, inputs and output that were uploaded.
+   A reader is shown each cell that isn't deleted, in order, with all of its versions. The result shown
+   is the current one, or else the pinned one, or else the latest, and is marked `pinned` exactly when
+   it's pinned. It has the version, inputs and output that were uploaded.
 2. Each name resolves to the nearest earlier cell that defines it. A moved or added cell lands just
-   after the one that the change names, or at the top, unless it's added under an id in use, or
-   leaves an unseen deletion to compete. The other cells keep their order. That's proved of each
-   change, and only tested of a batch's outcome.
+   after the one that the change names, or at the top, and the other cells keep their order. But an
+   `add` moves nothing if its id is in use, or if it leaves an unseen deletion to compete.
 3. A batch of moves that ends with each name's source as it was leaves the same results current.
 4. Once a batch is stored, the notebook has every cell that it had, and every version that the batch
-   hadn't seen, with its author. The one exception is a deletion that no code competes with, which an
-   `add` replaces unless it follows the batch's own deletion of that cell. The notebook has each
-   version that the batch made, unless a later change in it was based on that one.
-   An edit or a deletion replaces all of its base that the batch has seen or brought in. So does a
-   choice made offline, if the chosen version is still there. An `add` withdraws a deletion that the
-   batch brought in. The `choice` route drops just the versions that it lists, apart from the one it
-   keeps.
+   hadn't seen, with its author. The one exception is that an `add` can start a deleted cell again
+   without having seen the deletion, unless the batch had itself deleted that cell. The notebook has
+   each version that the batch made, unless a later change in the batch was based on it.
+   An edit or a deletion replaces each version in its `base` that the batch has seen or brought in. So
+   does a choice made offline, if the chosen version is still there. An `add` withdraws a deletion that
+   the batch brought in. The `choice` route drops just the versions that it lists, apart from the one
+   it keeps.
 5. The rerun list has exactly the cells that aren't current and can run, each after those that it
    reads from. If they're run in that order, each new result is current, and so is each that was
    before. But where a pinned result matches again, that one is current, and is the one for later runs
@@ -237,22 +236,23 @@ These are proved for every notebook. The numbers are those of the rules in NOTES
 6. A batch is stored whole, with each change applied once and in its turn, and only if it has its
    device's next number, which it then uses up. If a device's latest batch comes again, it's
    acknowledged and changes nothing. A refused batch changes nothing either. No route takes a device's
-   number back while its notebook exists.
+   number back while its notebook exists. An upload that's spare may be dropped at once, as in 9.
 7. A notebook's title and cells are only read for someone on its team. Only its editors change its
    cells, and only its owner deletes it or changes its team, apart from someone leaving. Storing a
    batch, a choice or a pin changes no other notebook's cells.
-8. An editor's next batch is refused only if it names an unknown cell or passes a quota. A notebook
-   is only too large if it's over 16 MiB with no spare result left.
+8. Once its sender has been let in as an editor, a device's next batch is refused only if it names an
+   unknown cell or passes a quota. A notebook is only too large if it's over 16 MiB with no spare
+   result left.
 9. Dropping results, to make room or at any other write, changes no code, nor which result a cell
    shows, nor whether that result is current or pinned. Each competing version keeps its latest result.
-10. Each stored batch, choice, pin or unpinning adds one revision, and records just what a reader is
-    now shown differently. Given that record, a copy from any earlier revision, with the changes applied
-    and the deferred outputs filled in, has exactly the order and cells that the whole notebook shows.
-11. Catching up sends no order or part that has been the same at every revision from `since` on, and
-    no output or size of a result whose id has.
-12. A pinned result that matches is current. Uploading another run with its code and inputs then leaves
-    every cell with the current result and the pin that it had, and by 9 no such result is dropped.
-    That's proved of each upload, and only tested of a batch's outcome, or if the pinned result is stale.
+10. Each stored batch, choice, pin or unpinning adds one revision, and records exactly which parts now
+    look different to a reader. A copy from any earlier revision, with the changes applied and the
+    deferred outputs filled in, has exactly the order and cells that the whole notebook shows.
+11. Catching up sends no order or part that has been the same at every revision from `since` on. It
+    sends no output or size for a result that the cell has shown all that time.
+12. A pinned result that matches is current. While it matches, uploading another run with its code and
+    inputs changes no cell's current result, and leaves it pinned. This doesn't cover a new run of a
+    cell that it reads from, which can make it stale.
 13. Pinning and unpinning change no cell's code or place. If one is refused, nothing changes.
 
 A batch also writes a cell to the store only if it has a change to that cell other than a move, or
@@ -264,24 +264,31 @@ Where those proofs stop:
   client's word for what it ran. Working out the hashes is only tested.
 - "Seen" is judged within one batch, as Syncing explains. Nothing shows that an editor really saw a
   version that their batch lists before writing it.
+- Where a cell lands (2), what an offline choice replaces (4) and running a pinned cell again (12) are
+  proved of one change at a time. Following the rerun list (5) is proved given that each new run is its
+  cell's latest result. For all four, the outcome of a whole batch is only tested.
 - They start from a request that has been read and is within its limits, and end at the store's tables
-  and a reply's values. They trust the library's sign-in and store.
+  and a reply's values. They trust the library's sign-in and store. A server that's short of memory,
+  disk or time can still refuse a good batch.
 - Those about stored cells and moves need a notebook's order to list each of its cells once. That's
   proved of a new server, and to stay true under every route. Nothing checks it of older data.
 - Catching up is proved in three steps: a new or older notebook's record starts right, each write
   keeps it right, and a right record gives a right reply. That the store starts a notebook with
   that record is only tested, and so is fetching a deferred output.
 
-These are checked at each save: the limits on a team's size, a member's notebooks and an editor's
-devices, which aren't proved, and the rules on who may change what, which are.
+The limits on a team's size, a member's notebooks and an editor's devices aren't proved, but are
+checked at each save. The rules on who may change what are both proved and checked.
 
 These are only tested:
 
 - The JSON, and the few lines of each route that pass a request to the proved code. So are the
-  `sources`, `blocked` and reasons in replies, and the `conflicts` and `results` in a sync's.
+  authors, stamps, `sources`, `blocked` and reasons in replies, and the `conflicts` and `results` in a
+  sync's.
+- Someone whose role allows a request is let in. The proofs in 7 only keep others out.
 - Which spare results a cell keeps while there's room, the order that they go in, and that dropping
   them stops as soon as the notebook fits.
-- A pin outlasts edits, choices and restarts, and goes with its result.
+- A pin outlasts edits, choices and restarts, and goes with its result. One whose result doesn't match
+  is kept through further uploads, and is the last spare to go.
 - The order of a cell's versions after a sync, and that code which two editors end on is listed once.
 - Merging, staleness and the rerun list agree with a plain model, as two tablets edit, pin and sync
   at random. Following the list leaves nothing to rerun, and blocks nothing new.

@@ -41,3 +41,56 @@ ticket, `load` draws a sample, A is its agreed result, and `plot` read A.
    a new one gets 409 `too_many_cells`.
 8. **Anyone who can sign up can stop everyone's syncs.** One account filled a 1 GB server with 643 MB of
    outputs. Even a batch that only deleted a cell then got 507.
+
+## 2027-01-08, a second look (35c1f90)
+
+**Two bugs,** both seen on the built server. The second is slight.
+
+1. **Someone whose name is an email address can never be added to a team.**
+   - Input: `POST /join` with `{"name": "bo@example.com", "password": "a long password"}`, which gets 200
+     and a token. Ann then sends `{"name": "bo@example.com", "role": "editor"}` to
+     `POST /notebooks/:id/members`, for a notebook that she owns.
+   - Right answer: 200, and Bo is an editor. README.md says that the route gives the account `name` that
+     role, and rules out no kind of name.
+   - What it did: 422 `unknown_member`, "nobody has that name", and Bo gets 404 for the notebook. It's the
+     same for `reader`, after a restart, and for `bo@lab`, `bo@` and `Bo @ Lab`, though `@bo` works. Bo
+     can log in, and make and share his own notebooks. His `/join` reply has `"unconfirmed": true`, which
+     no document here explains and no route changes, so he needs a second account.
+2. **The order of a result's `inputs` can count as a change.**
+   - Input: batch 1 adds a cell that reads nothing, and uploads a run of it with the inputs
+     `{"a": ID, "b": ID}`. Batch 2, from the same editor, uploads that run with `{"b": ID, "a": ID}`.
+   - Right answer: catching up from 1 gives `{"revision": 2, "cells": []}`. NOTES.md says that this order
+     "means nothing, so it's never a change".
+   - What it did: sent the result again, with the `name` of its `wrong_inputs` changed from `a` to `b`.
+     If the cell reads both names, nothing is sent.
+
+I also tried these, and found no other bug:
+
+- Upgrading stores written by four older builds (89c3544, 1851f4d, 3f9dfd5 and e64b506), directly and
+  through each in turn, with 5,680 random batches and kills during startup. Cells, teams, sessions,
+  exact retries and catching up all held. The older builds refuse the new data, and leave it intact.
+- 40 kills and shutdowns in the middle of 1 MB syncs from four tablets, with 3 GB written in all. Each
+  batch was saved whole and once. Under a limit on file size, writes got 507 and nothing was lost.
+- Odd account names, bad JSON, and an editor who's removed, demoted or logged out during an upload.
+- 8 MB batches of up to two million names, and 20 readers at once of a 100 MB reply.
+- A team of 500 on 9,999 cells. When 499 synced at once, 139 got 503, and a sync to another notebook
+  waited 30 s. That's the library holding off callers. 30 at once took 2.5 s.
+
+### For the owner to decide
+
+I saw each of these happen. The numbers go on from the list above.
+
+9. **After a restore, starting again from 0 isn't enough.** A tablet that synced after the backup gets 409
+   `out_of_sequence`, with the number to use only in the message. Renumbered, its whole batch gets 422 if
+   it edits a cell that the restore lost. A member who was removed after the backup is back on the team.
+10. **Two editors who make the same choice offline can reopen the conflict.** Both choose `x=1`. Ann goes
+    on to `x=3`, runs it and syncs. Ed's sync brings `x=1` back to compete, and her results go stale.
+11. **A new cell follows the cell that it was added after.** Ed adds a plot at the end, after a note, and
+    runs it. Ann has moved the note to the top. The plot lands above `load`, stale and blocked.
+12. **A conflict protects only its own cell's results.** Ann and Ed each edit `load`, and run it and
+    `plot`, Ed four times. The team chooses Ann's version, but her plot is gone, and has to be rerun.
+13. **One output over 1 MiB refuses its whole batch,** code edits included, with 400. That's so even if a
+    later run in the batch supersedes it.
+14. **An account's 21st login ends one of its sessions.** NOTES.md mentions only the 30 days.
+15. **A retry with its JSON members in another order can get 409 after an upgrade,** if 89c3544 or 1851f4d
+    saved the batch. README.md allows any order, which holds for batches that the later builds saved.

@@ -1174,16 +1174,76 @@ test "a pin settles no conflict, and outlasts a choice" with scenarios {
   })
 }
 
-test "deleting a cell takes its pin off for good" with scenarios {
+// Ann has pinned sample "a", so the notebook is at revision 2.
+fn agreed_team() -> Team {
+  team = sample_team()
+  team.pin_as(team.ann, sample("a"))
+  team
+}
+
+test "a deletion that's overruled loses no pinned result, whoever syncs first" with scenarios {
   with_server(() => {
-    team = sample_team()
-    team.pin_as(team.ann, sample("a"))
-    team.sync_ann([delete("load", sampling)])
-    expect pin(team.ann, team.path, "load", sample("a")).text_at("error") == "result_gone"
-    if each(false, true) { expect unpin(team.ann, team.path, "load").status() == 204 }
-    expect team.codes() == ["= x"]
-    team.sync_ann([add("load", none, sampling), sample("a")])
-    expect team.results() == ["a current", "first current"]
+    team = agreed_team()
+    (deletion, edited) = (delete("load", sampling), rewrite("load", sampling, "x = 2"))
+    offline = [(team.ed, deletion), (team.ann, edited)]
+    first = each(0, 1)
+    for (editor, change) in [offline[first], offline[1 - first]] {
+      expect send(editor, team.path, [change]).status() == 200
+      power_loss()
+      start([])
+    }
+
+    expect team.results() == ["a conflict pinned=true", "first input_stale"]
+    base: versions.VersionIds = [versions.deletion_id, version_id("x = 2")]
+    team.sync_ann([:revise(Revision { cell: "load", base, source: samples.source(sampling) })])
+    expect team.results() == ["a current pinned=true", "first current"]
+    expect team.to_rerun().is_empty()
+  })
+}
+
+test "a deleted cell's pinned result is hidden until the cell comes back" with scenarios {
+  with_server(() => {
+    team = agreed_team()
+    _ = team.sync_ed([sample("b"), delete("load", sampling)])
+    expect team.codes() == ["= x"] and team.results() == ["first undefined_name"]
+    gone = pin(team.ann, team.path, "load", sample("a"))
+    expect gone.status() == 409 and gone.text_at("error") == "result_gone"
+    expect team.rea.get(team.output_path("load", sample("a"))).status() == 200
+    expect team.rea.get(team.output_path("load", sample("b"))).status() == 404
+
+    _ = team.sync_ed([each(add("load", none, sampling), samples.undelete("load", sampling))])
+    expect team.results() == ["a current pinned=true", "first current"]
+    expect team.since(3) == [
+      "revision 4",
+      "order load plot",
+      "load: versions sources current output",
+      "plot: sources current",
+    ]
+  })
+}
+
+test "a deleted cell's pinned result gives way only when a write needs the room" with scenarios {
+  set_time_limit(120s)
+
+  with_server(() => {
+    agreed = with_output(sample("a"), 1_000_000)
+    team =
+      team_with([add("load", none, sampling), add("plot", "load", "= x"), agreed, plot_of(agreed)])
+    team.pin_as(team.ann, agreed)
+    _ = team.sync_ed([delete("load", sampling)])
+    count = each(15, 16)
+    for i in 0..count {
+      made = [add("{i}", "plot", "# note"), with_output(ran("{i}", "# note"), 1_000_000)]
+      expect send(team.ed, team.path, made).status() == 200
+    }
+
+    _ = team.sync_ed([add("load", none, sampling)])
+    back = team.changes("since={3 + count}")
+    if count == 15 {
+      expect back.json_at("cells.0.result.pinned") == "true"
+    } else {
+      expect back.json_at("cells.0.result") == "null"
+    }
   })
 }
 

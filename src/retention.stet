@@ -26,9 +26,9 @@ spec fn shown_result(cell: Cell, current: Size?) -> (SavedResult?, Bool) {
   (cell.results.get(at), has_pin_at(cell, at))
 }
 
-// If the cell had a pinned result, it still has, unless it's deleted.
-spec fn keeps_pinned_result(before: Cell, after: Cell) -> Bool {
-  before.is_deleted() or every saved in before.results {
+// If the cell had a pinned result, it still has.
+pub spec fn keeps_pinned_result(before: Cell, after: Cell) -> Bool {
+  every saved in before.results {
     if before.pin == saved.id {
       after.pin == before.pin and any kept in after.results { identical(kept, saved) }
     }

@@ -256,6 +256,11 @@ fn save(edit state: State, id: Str, edit cells: List<Cell>, changed: Set<Text>, 
     }
   }
 
+  // A write that fits loses no pinned result, whatever has become of its cell.
+  claim if quotas.notebook_size(old cells) <= byte_limit {
+    every at, cell in cells { retention.keeps_pinned_result((old cells)[at], cell) }
+  }
+
   // Only a quota refuses it, and a notebook is full only if it has no spare results left.
   claim succeeds
     == (quotas.has_few_cells_and_versions(cells) and quotas.notebook_size(cells) <= byte_limit)

@@ -277,6 +277,28 @@ fn change_a_pin(edit state: State) {
     == before.map(was => (was.id, was.versions, if was.id == cell.id { wanted } else { was.pin }))
 }
 
+fn pinned_ids(cells: [Cell]) -> Set<Text> {
+  Set.of(cells.filter_map(cell => cell.results.first_where(saved => cell.pin == saved.id)?.id))
+}
+
+test "while there's room, no batch or choice loses a pin or its result" (steps: List<Step>) {
+  var state = State.new()
+  state.add_notebook("n", "Sales", "ann")
+  viewer = ann(state)
+  for batch in world_after(steps).batches {
+    pinned = pinned_ids(stored_cells(state))
+    for cell in saving.save_batch(edit state, viewer, batch, "ann") {
+      ids = cell.versions.map(version => version.id)
+      if cell.has_conflict() and Sim.below(2) == 0 {
+        saving.save_choice(edit state, viewer, cell.id, sim.one_of(ids), ids)
+      }
+    }
+
+    expect pinned_ids(stored_cells(state)) == pinned
+    change_a_pin(edit state)
+  }
+}
+
 // What the batch's author, a reader and an editor are told.
 fn replies(cells: [Cell], batch: [Change]) -> List<Text> {
   [

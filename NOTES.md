@@ -1,9 +1,8 @@
 # Notes
 
 ## Open questions
-- Should a pin that no longer matches give way to a run that does? The ticket says that the pinned
-  result is the one shown, but then no rerun could bring an edited cell up to date (rule 5). For now it
-  gives way until it matches again. Meanwhile it's spare (rule 8), so a full notebook can lose it.
+- Does "hidden" mean that the output of a deleted cell's pinned result can't be fetched either? For now
+  the team can fetch it by its id, like that of any result that a cell keeps but doesn't show.
 - Should a pin hold when the rerun list itself makes its result match again? For now it does (rule 12),
   which is why rule 5 has its last sentence. A tablet that reads the cell's new run instead finds the
   cells below it on the list once more.
@@ -32,6 +31,7 @@
 12. However often a cell is run again with the same code and inputs, its pinned result stays, and
     nothing below it goes stale.
 13. Pinning and unpinning change no cell's code or place.
+14. A pinned result is lost only when a write needs its room.
 
 ## Other rules
 - The service can't see values, so it goes by the `stamp` that the client gives each result. A rerun
@@ -58,7 +58,7 @@
 - A choice whose `keep` is no longer one of the cell's versions gets 409 `version_gone`.
 - While there's room, a cell keeps its current result, its pinned one, the latest for each of its
   versions, and its four latest. One of those can be current again as soon as it matches, as after an
-  undo. A deleted cell keeps none.
+  undo. A deleted cell keeps just its pinned one.
 - When a write would pass 16 MiB, spare results are dropped one at a time until the notebook fits:
   from the last cell up, and in each cell the earliest upload first. That includes cells that the
   write didn't name, and results that it uploaded, whose ids and states are still in the reply.
@@ -66,11 +66,11 @@
 - A write gets 409 `notebook_full` only if the notebook wouldn't fit with every spare result gone.
   It then saves nothing and drops nothing.
 - A result that's uploaded again becomes its cell's latest, and is credited to whoever sent it last.
-- A pin goes when its result is dropped, or its cell deleted. Uploading that result again doesn't bring
-  the pin back.
+- A pin whose result doesn't match gives way to a run that does, and waits. It holds again once it
+  matches, whether through an undo or a rerun. While it waits, or its cell is deleted, it's spare.
+- A pin goes when its result is dropped. Uploading that result again doesn't bring the pin back.
 - A stale result can be pinned, as can one of a cell whose versions compete. A pin settles no conflict.
-- Pinning on a deleted cell gets 409 `result_gone`, as does a `result` whose text isn't an id. Unpinning
-  a deleted cell gets 204.
+- Pinning a `result` whose text isn't an id gets 409 `result_gone`.
 - A sync's reply gives an upload's state, and doesn't say whether it's pinned.
 - A cell that reads a name that it also defines gets it from an earlier cell.
 - Every earlier revision can be caught up from, for good. What's stored for that doesn't grow with the

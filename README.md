@@ -166,8 +166,9 @@ So following the rerun list can make a pinned result match again. **If a cell's 
 version and inputs that you're about to run it with, the cells below should read the pinned one.** Any
 that read your new run are stale, and stay on the list.
 
-A pin goes if its cell is deleted. One that's waiting also goes, with its result, if a write needs the
-room and the notebook has no other spare result.
+A deleted cell's pin waits too, with its result, however the cell comes back. Until then, pinning gets
+409 `result_gone`, and unpinning takes the pin off. A pin that's waiting goes, with its result, if a write
+needs the room and the notebook has no other spare result.
 
 ## Catching up
 

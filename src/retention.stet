@@ -108,7 +108,10 @@ fn trim_cell(edit cell: Cell, current: Size?) {
   claim keeps_competing_results(old cell, cell)
   claim keeps_pinned_result(old cell, cell)
 
-  if cell.is_deleted() { return cell.keep_results([]) }
+  if cell.is_deleted() {
+    return cell.keep_results(cell.results.filter(saved => cell.is_pinned(saved)))
+  }
+
   latest = latest_of_each_version(cell)
 
   var kept = List<SavedResult>()

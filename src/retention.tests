@@ -27,7 +27,7 @@ test "each competing version keeps its latest result" {
   expect kept_after(rival[..] + stale_runs("b = a")) == "rival 2 3 4 5"
 }
 
-test "a deleted cell keeps none" {
+test "a deleted cell with no pin keeps none" {
   expect kept_after(stale_runs("b = a") + [delete("1", "b = a")]) == ""
 }
 
@@ -80,7 +80,12 @@ test "a pinned result that isn't shown is the last spare one to go, and its pin 
   expect cells.map(stamps) == ["shown", "5"] and cells[1].pin is none
 }
 
-test "a deleted cell keeps no pin" {
-  cell = pinned_then([delete("1", "b = 1")])[1]
-  expect cell.results.is_empty() and cell.pin is none
+test "a deleted cell keeps just its pinned result, which is the last spare one to go" {
+  above = [ran("0", "a = 1", stamp: "spare"), ran("0", "a = 1", stamp: "shown")]
+  var cells = pinned_then(above[..] + stale_runs("b = 1") + [delete("1", "b = 1")])
+  expect cells.map(stamps) == ["spare shown", "pinned"]
+  _ = make_room(edit cells, quotas.notebook_bytes(cells) - 1)
+  expect cells.map(stamps) == ["shown", "pinned"] and cells[1].pin is not none
+  _ = make_room(edit cells, quotas.notebook_bytes(cells) - 1)
+  expect cells.map(stamps) == ["shown", ""] and cells[1].pin is none
 }

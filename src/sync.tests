@@ -242,7 +242,12 @@ fn without_spare(take cells: List<Cell>, is_pinned: Bool) -> List<Cell>? {
   current = current_ids(cells)
   for at in reverse 0..cells.size {
     cell = cells[at]
-    shown = current[at] else cell.pin else cell.results.last()?.id
+    shown = if cell.is_deleted() {
+      none
+    } else {
+      current[at] else cell.pin else cell.results.last()?.id
+    }
+
     competing = if cell.versions.size > 1 { cell.versions } else { [] }
     latest =
       competing.map(version => cell.results.last_where(saved => saved.version == version.id)?.id)

@@ -1247,6 +1247,61 @@ test "a deleted cell's pinned result gives way only when a write needs the room"
   })
 }
 
+// Only its pin keeps sample "a" after these.
+fn four_more_samples() -> List<Change> { [sample("b"), sample("c"), sample("d"), sample("e")] }
+
+test "a mistaken pin or unpinning can be put right, even after a restart" with scenarios {
+  with_server(() => {
+    team = agreed_team()
+    _ = team.sync_ed(four_more_samples())
+    if each(true, false) {
+      expect unpin(team.ed, team.path, "load").status() == 204
+      expect team.results() == ["e current", "first input_changed"]
+    } else {
+      team.pin_as(team.ed, sample("e"))
+      expect team.results() == ["e current pinned=true", "first input_changed"]
+    }
+
+    _ = team.sync_ed([move("load", none), add("note", "plot", "# note"), ran("note", "# note")])
+    power_loss()
+    start([])
+    team.pin_as(team.ed, sample("a"))
+    expect team.results() == ["a current pinned=true", "first current", "first current"]
+    expect team.rea.get(team.path).text_at("cells.0.result.author") == "ann"
+  })
+}
+
+test "a result that has lost its pin can go at its cell's next batch or choice" with scenarios {
+  with_server(() => {
+    team = agreed_team()
+    _ = team.sync_ed(four_more_samples())
+    is_choice = each(false, true)
+    if is_choice {
+      expect team.sync_ed([rewrite("load", "x = 0", "x = 2")]) == `["load"]`
+    }
+
+    expect unpin(team.ed, team.path, "load").status() == 204
+    if is_choice {
+      expect choose(team.ed, team.path, "load", sampling, "x = 2").status() == 204
+    } else {
+      _ = team.sync_ed([sample("f")])
+    }
+
+    gone = pin(team.ed, team.path, "load", sample("a"))
+    expect gone.status() == 409 and gone.text_at("error") == "result_gone"
+  })
+}
+
+test "unpinning a deleted cell takes its pin off, and leaves its result" with scenarios {
+  with_server(() => {
+    team = agreed_team()
+    _ = team.sync_ed([delete("load", sampling)])
+    expect unpin(team.ann, team.path, "load").status() == 204
+    _ = team.sync_ed([add("load", none, sampling)])
+    expect team.results() == ["a current", "first current"]
+  })
+}
+
 test "a rerun can make a pinned result match again, and the cells below should read that"
     with scenarios {
   with_server(() => {

@@ -192,6 +192,17 @@ pub fn save_pin(edit state: State, viewer: Viewer, cell_id: Str, pin: Text?) {
     }
   }
 
+  // Nor is any result lost. `save` never stores a larger notebook than this.
+  claim if succeeds
+      and (old state).is_intact(id)
+      and viewer.cells(old state) returns before
+      and viewer.cells(state) returns after
+      and quotas.notebook_size(before) <= 16 << 20 {
+    after.size == before.size and every at, cell in before {
+      identical(after[at], if cell.id == cell_id { Cell { ..cell, pin } } else { cell })
+    }
+  }
+
   // What's saved is the notebook with just that cell's pin changed.
   claim if succeeds { save returned _ }
   claim before save(_, _, passed, _, byte_limit) {

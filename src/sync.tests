@@ -263,7 +263,7 @@ fn without_spare(take cells: List<Cell>, is_pinned: Bool) -> List<Cell>? {
   none
 }
 
-// Pins any result that a cell keeps, or takes a cell's pin off.
+// Pins any result that a cell keeps, or takes a cell's pin off. Nothing else may change.
 fn change_a_pin(edit state: State) {
   (viewer, before) = (ann(state), stored_cells(state))
   cell = sim.one_of(before)
@@ -278,8 +278,8 @@ fn change_a_pin(edit state: State) {
   }
 
   saving.save_pin(edit state, viewer, cell.id, wanted)
-  expect stored_cells(state).map(kept => (kept.id, kept.versions, kept.pin))
-    == before.map(was => (was.id, was.versions, if was.id == cell.id { wanted } else { was.pin }))
+  expect stored_cells(state)
+    == before.map(was => Cell { ..was, pin: if was.id == cell.id { wanted } else { was.pin } })
 }
 
 fn pinned_ids(cells: [Cell]) -> Set<Text> {

@@ -31,7 +31,7 @@
 12. However often a cell is run again with the same code and inputs, its pinned result stays, and
     nothing below it goes stale.
 13. Pinning and unpinning change no cell's code or place.
-14. A pinned result is lost only when a write needs its room.
+14. A pinned result is lost only when a write needs its room. Pinning and unpinning lose no result.
 
 ## Other rules
 - The service can't see values, so it goes by the `stamp` that the client gives each result. A rerun
@@ -58,7 +58,8 @@
 - A choice whose `keep` is no longer one of the cell's versions gets 409 `version_gone`.
 - While there's room, a cell keeps its current result, its pinned one, the latest for each of its
   versions, and its four latest. One of those can be current again as soon as it matches, as after an
-  undo. A deleted cell keeps just its pinned one.
+  undo. A deleted cell keeps just its pinned one. Any other goes at the cell's next choice, or the next
+  batch that has a change to it other than a move, even if that leaves its code as it was.
 - When a write would pass 16 MiB, spare results are dropped one at a time until the notebook fits:
   from the last cell up, and in each cell the earliest upload first. That includes cells that the
   write didn't name, and results that it uploaded, whose ids and states are still in the reply.

@@ -153,6 +153,10 @@ Both get 204. You can pin any result that the cell keeps, even a superseded one,
 409 `result_gone`. An unknown cell gets 404. A cell has one pin at most, so a new one replaces it.
 Pinning doesn't change a result's author, or which upload is the latest.
 
+Neither request drops a result, so you can put a mistake right by pinning again. A result that has lost
+its pin may go at the next batch or choice that changes its cell, other than by a move, or when a write
+needs the room.
+
 A pinned result is shown with `"pinned": true`, and no other has that field. A pin never makes a stale
 result current:
 

@@ -149,7 +149,7 @@ pub fn save_choice(edit state: State, viewer: Viewer, cell_id: Str, keep: Str, o
     noted.follows(last, before, after)
   }
 
-  claim before save(_, _, _, _, byte_limit) { byte_limit == 16 << 20 }
+  claim before save(_, _, _, _, byte_limit, _) { byte_limit == 16 << 20 }
 
   var cells = viewer.cells(state)
   shown = views.cell_views(cells)
@@ -205,7 +205,7 @@ pub fn save_pin(edit state: State, viewer: Viewer, cell_id: Str, pin: Text?) {
 
   // What's saved is the notebook with just that cell's pin changed.
   claim if succeeds { save returned _ }
-  claim before save(_, _, passed, _, byte_limit) {
+  claim before save(_, _, passed, _, byte_limit, _) {
     byte_limit == 16 << 20
       and if (old state).is_intact(id) and viewer.cells(old state) returns before {
         passed.size == before.size and every at, cell in before {
@@ -239,13 +239,22 @@ pub fn save_pin(edit state: State, viewer: Viewer, cell_id: Str, pin: Text?) {
     fail error.conflict("the cell doesn't keep that result", code: "result_gone")
   }
 
+  // The cell isn't trimmed, so a result that loses its pin by mistake can be pinned again.
   cells[at].pin = pin
-  save(edit state, viewer.notebook_id(), edit cells, Set.of([cells[at].id]), quotas.max_bytes)
+  changed = Set.of([cells[at].id])
+  save(edit state, viewer.notebook_id(), edit cells, changed, quotas.max_bytes, trims: false)
   add_revision(edit state, viewer, shown, views.cell_views(cells))
 }
 
 // Every write of cells goes through here. `changed` has the ids of those that it altered.
-fn save(edit state: State, id: Str, edit cells: List<Cell>, changed: Set<Text>, byte_limit: Int) {
+fn save(
+  edit state: State,
+  id: Str,
+  edit cells: List<Cell>,
+  changed: Set<Text>,
+  byte_limit: Int,
+  trims: Bool = true,
+) {
   claim if fails { identical(state, old state) }
   claim state.changed_only_cells_of(old state, id)
   claim identical(state.notebook_revisions, (old state).notebook_revisions)
@@ -279,7 +288,7 @@ fn save(edit state: State, id: Str, edit cells: List<Cell>, changed: Set<Text>, 
     retention.has_no_spares(cells, now.current)
   }
 
-  retention.trim(edit cells, changed)
+  if trims { retention.trim(edit cells, changed) }
   thinned = retention.make_room(edit cells, byte_limit)
   quotas.check(cells, byte_limit)
   state.save_cells(id, cells, changed.union(thinned))

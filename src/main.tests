@@ -1321,6 +1321,57 @@ test "a rerun can make a pinned result match again, and the cells below should r
   })
 }
 
+const drawing: Code = "x = d # sample()"
+
+// The uploads of running "data", "load" and "plot", each of which reads from the one above.
+fn data_runs(d: Int, stamp: Stamp = "first") -> List<Change> {
+  top = ran("data", "d = {d}", stamp: stamp)
+  load = ran("load", drawing, [("d", top)], stamp)
+  [top, load, plot_of(load)]
+}
+
+// The first run of "load" is pinned. "data" is back at its first code, but has lost that run.
+fn team_after_detour() -> Team {
+  cells = [add("data", none, "d = 0"), add("load", "data", drawing), add("plot", "load", "= x")]
+  team = team_with(cells[..] + data_runs(0))
+  team.pin_as(team.ann, data_runs(0)[1])
+  for d in 1..=5 {
+    _ = team.sync_ed([rewrite("data", "d = {d - 1}", "d = {d}")] + data_runs(d))
+  }
+
+  _ = team.sync_ed([rewrite("data", "d = 5", "d = 0")])
+  expect team.to_rerun() == ["data", "load", "plot"]
+  team
+}
+
+test "the rerun list gives a pin that may match again, so one pass is enough" with scenarios {
+  with_server(() => {
+    team = team_after_detour()
+    [top, load, plot] = data_runs(0) else panic("there are three cells")
+    plan = team.ed.get("{team.path}/rerun")
+    inputs = json.object().put("d", result_id(top))
+    expect plan.json_at("rerun.1.pin")
+      == json.object().put("id", result_id(load)).object("inputs", inputs).finish()
+    expect plan.body.count(`"pin"`) == 1
+
+    expect count_current(send(team.ed, team.path, [top, plot])) == 2
+    expect team.results() == ["first current", "first current pinned=true", "first current"]
+    expect team.to_rerun().is_empty()
+  })
+}
+
+test "a pinned cell is rerun if its inputs or its code differ from the pin's" with scenarios {
+  with_server(() => {
+    team = team_after_detour()
+    expect count_current(send(team.ed, team.path, data_runs(0, "new"))) == 3
+    expect team.to_rerun().is_empty()
+
+    _ = team.sync_ed([rewrite("load", drawing, "x = d 2")])
+    expect team.to_rerun() == ["load", "plot"]
+    expect not team.ed.get("{team.path}/rerun").body.contains(`"pin"`)
+  })
+}
+
 test "a pin that races with reruns either holds, or is refused" with scenarios {
   with_server(() => {
     team = sample_team()

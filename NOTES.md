@@ -3,9 +3,6 @@
 ## Open questions
 - Does "hidden" mean that the output of a deleted cell's pinned result can't be fetched either? For now
   the team can fetch it by its id, like that of any result that a cell keeps but doesn't show.
-- Should a pin hold when the rerun list itself makes its result match again? For now it does (rule 12),
-  which is why rule 5 has its last sentence. A tablet that reads the cell's new run instead finds the
-  cells below it on the list once more.
 
 ## Rules that must always hold
 1. A result is shown as current only if its code, and every input upstream of it, match what was run.
@@ -15,9 +12,8 @@
    chooses another. No batch removes a teammate's version just because one of its own drafts had the
    same content, or was a deletion too. An editor who has seen a version can replace it, and can
    settle a conflict offline. README.md says when a batch counts as having seen one.
-5. Running the rerun list from top to bottom brings everything that can run up to date, and reruns
-   nothing that's current. Each run reads the results that are current by its turn, which may include a
-   pinned one that the runs above have made match again.
+5. One pass down the rerun list, going only by its entries and the ids of current results, brings
+   everything that can run up to date, and reruns nothing that's current.
 6. A sync is saved whole or not at all, and only once, however often the tablet sends it.
 7. Only the team sees a notebook, and only its editors change it.
 8. Spare results never keep anyone's work from being saved. A result is *spare* unless, once the whole

@@ -166,13 +166,28 @@ result current:
 | It doesn't, but others do | The latest of those, as `current`. The pin waits, and holds again once its result matches, as after an undo |
 | None matches | The pinned one, as `stale` |
 
-So following the rerun list can make a pinned result match again. **If a cell's pinned result has the
-version and inputs that you're about to run it with, the cells below should read the pinned one.** Any
-that read your new run are stale, and stay on the list.
-
 A deleted cell's pin waits too, with its result, however the cell comes back. Until then, pinning gets
 409 `result_gone`, and unpinning takes the pin off. A pin that's waiting goes, with its result, if a write
 needs the room and the notebook has no other spare result.
+
+## Following the rerun list
+
+    GET /notebooks/:id/rerun
+
+    {"rerun": [
+      {"cell": "data", "version": …, "sources": {}},
+      {"cell": "load", "version": …, "sources": {"d": "data"}, "pin": {"id": …, "inputs": {"d": …}}},
+      {"cell": "plot", "version": …, "sources": {"x": "load"}}], "blocked": []}
+
+An entry has a `pin` only if its cell's pinned result ran that `version`, so that the runs above may
+make it match again. Start with the id of each cell's current result, and take the entries in order:
+
+1. Work out the cell's inputs. For each name in `sources`, that's the id that you now have for its cell.
+2. If the entry has a `pin` whose `inputs` are exactly those, skip the cell. The cells below read the
+   pin's `id`.
+3. Otherwise run the entry's `version` with those inputs. The cells below read your new result's id.
+
+Then sync your runs. One pass brings everything that can run up to date.
 
 ## Catching up
 

@@ -1311,7 +1311,7 @@ test "a rerun can make a pinned result match again, and the cells below should r
     team.pin_as(team.ann, b)
     expect team.to_rerun() == ["a", "b", "c"]
 
-    // A tablet can tell that offline, since a cell that's to be rerun shows its pinned result.
+    // This tablet takes no notice of the pin.
     expect team.rea.get(team.path).json_at("cells.1.result.pinned") == "true"
     again = ran("b", "b = a", [("a", a)], "again")
     _ = team.sync_ed([a, again, ran("c", "c = b", [("b", again)])])

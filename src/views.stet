@@ -171,7 +171,9 @@ fn result_view(cells: [Cell], judged: Judgment, at: Size) -> ResultView? {
   }
 }
 
-data RerunView { cell: Text, version: Text, sources: Map<Text, Text?> }
+// A tablet skips a cell whose inputs at its turn are those of its `pin`.
+pub data PinView { id: Text, inputs: Map<Text, Text> }
+pub data RerunView { cell: Text, version: Text, sources: Map<Text, Text?>, pin: PinView? }
 data BlockedView { cell: Text, reason: Literal, name: Text? }
 
 pub data PlanView { rerun: List<RerunView>, blocked: List<BlockedView> }
@@ -192,6 +194,7 @@ pub fn plan_view(cells: [Cell]) -> PlanView {
     cell: cells[at].id,
     version: cells[at].versions[0].id,
     sources: sources(cells, judged, at),
+    pin: pin_view(cells[at]),
   })
 
   blocked = plan.blocked.map((at, obstacle) => {
@@ -204,4 +207,11 @@ pub fn plan_view(cells: [Cell]) -> PlanView {
   })
 
   PlanView { rerun, blocked }
+}
+
+// A pinned result of other code is left out, since no run above can make it match.
+fn pin_view(cell: Cell) -> PinView? {
+  pinned =
+    try cell.results.last_where(saved => cell.is_pinned(saved) and cell.has_version(saved.version))
+  PinView { id: pinned.id, inputs: pinned.inputs }
 }

@@ -98,6 +98,28 @@ test "a member can leave a team, or be removed by its owner" with scenarios {
   })
 }
 
+fn enter(route: Str, name: Str) -> Reply {
+  anonymous()
+    .post(route, json.object().put("name", name).put("password", "a long password").finish())
+}
+
+test "a name with an @ is refused, and makes no account" with scenarios {
+  with_server(() => {
+    for name in ["bo@example.com", "bo@", "@bo", "Bo @ Lab", "bo@{"x".repeat(300)}"] {
+      refusal = enter("/join", name)
+      expect refusal.status() == 400 and refusal.text_at("error") == "bad_name"
+      expect refusal.text_at("message").has('@') and enter("/login", name).status() == 401
+    }
+
+    by_form = anonymous().post("/join", "name=bo%40lab&password=a+long+password", :form)
+    expect by_form.text_at("error") == "bad_name"
+
+    ann = sign_up("ann")
+    expect enter("/join", "bo").status() == 200
+    expect share(ann, new_notebook(ann), "bo", "editor").status() == 200
+  })
+}
+
 fn send_from(
   editor: TestClient,
   path: Str,

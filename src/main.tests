@@ -1,5 +1,6 @@
 // These tests run the real server on a simulated network, disk and clock.
 import json
+import sim
 import tasks
 import server/access_test { Customer }
 import server/http { Request, SignedIn }
@@ -117,6 +118,22 @@ test "a name with an @ is refused, and makes no account" with scenarios {
     ann = sign_up("ann")
     expect enter("/join", "bo").status() == 200
     expect share(ann, new_notebook(ann), "bo", "editor").status() == 200
+  })
+}
+
+type FewTexts = List<Text> where it.size <= 5
+
+test "anyone who can sign up can be added to a team" (words: FewTexts) with scenarios {
+  with_server(() => {
+    ann = sign_up("ann")
+    path = new_notebook(ann)
+    for word in words {
+      pieces: List<Text> = [word, "bo", "É", "e\u{301}", " ", ".", "@", "＠", "+", "/", "lab.org"]
+      name = List.filled_by(1 + Sim.below(4), _ => sim.one_of(pieces)).join("")
+      if enter("/join", name).status() == 200 {
+        expect share(ann, path, name, "editor").status() == 200
+      }
+    }
   })
 }
 

@@ -28,6 +28,7 @@
     nothing below it goes stale.
 13. Pinning and unpinning change no cell's code or place.
 14. A pinned result is lost only when a write needs its room. Pinning and unpinning lose no result.
+15. Anyone who can sign up can be added to a team.
 
 ## Other rules
 - The service can't see values, so it goes by the `stamp` that the client gives each result. A rerun

@@ -63,6 +63,10 @@ sign up, and one account may store 1.6 GB, which can fill a small server for eve
 The owner is also an editor, and an editor is also a reader. Anyone else gets 404. A refusal is
 `{"error": CODE, "message": …}`.
 
+**A new account's name can't have an `@`,** since the service can't tell whose address that is. Joining
+under one gets 400 `bad_name`. An older account that's named by an address still logs in and has its
+notebooks, but can't be added to a team.
+
 ## Syncing
 
 A batch is `{"device", "sequence", "changes"}`. Each device numbers its batches for a notebook

@@ -1,4 +1,6 @@
 // Signing up, logging in and logging out.
+import error
+import server/account
 import server/http { Anyone, NoLimit, Request, Response, SignedIn }
 import server/members
 import server/verbs { Verbs }
@@ -16,6 +18,11 @@ pub fn add_routes(edit router: http.Router<Text>) {
 
 // server/members limits the rate of these two itself.
 fn join(_: Anyone<NoLimit>, request: Request) -> Response {
+  // Sharing only finds an account by an email address that's confirmed, and we can't confirm one.
+  if account.text_in(request, "name").has('@') {
+    fail error.bad_request("a name can't have an @ in it", code: "bad_name")
+  }
+
   members.sign_up_by_name(request, database)
 }
 

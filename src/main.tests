@@ -898,6 +898,17 @@ test "a result that goes stale, or is current again, is sent without its output"
   })
 }
 
+test "a run that's uploaded again with its inputs reordered is no change" with scenarios {
+  with_server(() => {
+    inputs: List<(Name, Change)> = [("b", load_run()), ("a", load_run())]
+    team = team_with([add("note", none, "# note"), ran("note", "# note", inputs)])
+    first = team.since(0)
+    team.sync_ann([ran("note", "# note", inputs.reversed())])
+    expect team.changes("since=1").body == `{"revision":2,"cells":[]}`
+    expect first[2] == "note: versions sources stale wrong_inputs a output"
+  })
+}
+
 test "after a move, a tablet is sent the order, and any sources that changed" with scenarios {
   with_server(() => {
     team = plot_team()

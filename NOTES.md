@@ -77,6 +77,8 @@
   no cells then, its order hasn't changed since 0.
 - The service doesn't detect a restore from a backup. After one, every tablet has to start again from 0.
 - The order of the names in `sources` or in a result's `inputs` means nothing, so it's never a change.
+- Of the names that an upload cites but its cell doesn't read, the one at fault is the first by its
+  bytes. A result that an earlier build saved keeps the name that it showed, until it's uploaded again.
 - `since` and `max_output` are written in digits alone, however many. An empty one gets 400. Someone
   who isn't on the team gets 404, whatever they pass.
 - A choice, a pin or an unpinning that's sent again is saved again and adds a revision, unless it

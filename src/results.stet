@@ -39,7 +39,9 @@ pub fn Run.saved(self, cell_id: Str, author: Str) -> SavedResult {
     any sent, _ in @inputs { sent == name }
   }
 
-  inputs = Map.of_pairs(@inputs.map((name, id) => (Text(name), Text(id))))
+  // The first stray name here is the one at fault. They're sorted now, and not as they're judged,
+  // so that a result which an earlier build saved still shows the name that tablets were sent.
+  inputs = Map.of_pairs(@with_sorted_inputs().inputs.map((name, id) => (Text(name), Text(id))))
   SavedResult {
     id: @id(cell_id),
     version: @version,

@@ -3,11 +3,17 @@ import hashlib
 import json
 import os
 import subprocess
+import tarfile
 import time
 import urllib.error
 import urllib.request
 
 token = ""
+
+
+def unpack(store):
+    with tarfile.open(os.path.join(os.path.dirname(__file__), "stores", store + ".tar.gz")) as archive:
+        archive.extractall(os.environ.get("DATA", "data"))
 
 
 def start():
@@ -34,9 +40,9 @@ def call(method, path, body=None):
     return json.loads(text) if text else None
 
 
-def sign_in(route):
+def sign_in(route, name="ann"):
     global token
-    token = call("POST", route, {"name": "ann", "password": "a long password"})["token"]
+    token = call("POST", route, {"name": name, "password": "a long password"})["token"]
 
 
 def digest(*lines):

@@ -3,10 +3,7 @@
 
 stores/before-revisions.tar.gz is that build's data folder, after `fill` had been run against it.
 """
-import os
-import tarfile
-
-from client import Notebook, call, sign_in, start
+from client import Notebook, call, sign_in, start, unpack
 
 
 def first_batch(notebook):
@@ -55,8 +52,7 @@ def check():
 
 
 if __name__ == "__main__":
-    with tarfile.open(os.path.join(os.path.dirname(__file__), "stores", "before-revisions.tar.gz")) as store:
-        store.extractall(os.environ.get("DATA", "data"))
+    unpack("before-revisions")
     server = start()
     try:
         check()

@@ -278,6 +278,9 @@ These are proved for every notebook. The numbers are those of the rules in NOTES
     inputs changes no cell's current result, and leaves it pinned. This doesn't cover a new run of a
     cell that it reads from, which can make it stale.
 13. Pinning and unpinning change no cell's code or place. If one is refused, nothing changes.
+14. A batch loses no pin or pinned result, even a deleted cell's, unless the notebook is over 16 MiB once
+    the batch is merged. In a notebook within that size, nor does a choice, and pinning or unpinning
+    changes nothing in its cells but that one pin.
 
 A batch also writes a cell to the store only if it has a change to that cell other than a move, or
 to make room.
@@ -311,8 +314,9 @@ These are only tested:
 - Someone whose role allows a request is let in. The proofs in 7 only keep others out.
 - Which spare results a cell keeps while there's room, the order that they go in, and that dropping
   them stops as soon as the notebook fits.
-- A pin outlasts edits, choices and restarts, and goes with its result. One whose result doesn't match
-  is kept through further uploads, and is the last spare to go.
+- A pin outlasts restarts, and goes with its result. When a write needs room, a waiting pin's result is
+  the last spare to go.
+- Anyone who can sign up can be added to a team, and the order of a run's inputs changes no reply.
 - The order of a cell's versions after a sync, and that code which two editors end on is listed once.
 - Merging, staleness and the rerun list agree with a plain model, as two tablets edit, pin and sync
   at random. Following the list leaves nothing to rerun, and blocks nothing new.
@@ -321,7 +325,7 @@ These are only tested:
 - A batch is saved whole, only once and with its revision, through simultaneous syncs, crashes and
   disk faults. A pin is saved with its revision through those too.
 - test/upgrade.py opens a store that was written before there were revisions, catches up on it and
-  pins a result.
+  pins a result. test/upgrade_names.py opens one with an `@` in an account's name, and unsorted inputs.
 - Each route keeps teams and roles apart. No reply tells a stranger that a notebook exists, or a
   former editor what has been done since, even if they guess its ids. Timing isn't compared.
 - test/largest.py runs the built server on the largest notebooks, where each request takes about half

@@ -14,6 +14,7 @@ pub fn merge(edit cells: List<Cell>, made: [Change], author: Str) {
   }
 
   claim if succeeds { has_uploads(cells, made, author) }
+  claim if succeeds { changes.keeps_pins(old cells, cells) }
   claim if succeeds { keeps_unaltered_cells(old cells, cells, made) }
   claim if have_distinct_ids(old cells) { have_distinct_ids(cells) }
   claim if made.all(change => change is :move(_)) { is_permutation(cells, old cells) }

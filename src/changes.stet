@@ -101,6 +101,22 @@ pub spec fn has_result(cells: [Cell], cell_id: Text, id: Text) -> Bool {
   }
 }
 
+spec fn has_pin(cells: [Cell], cell_id: Text, id: Text) -> Bool {
+  any cell in cells {
+    cell.id == cell_id and cell.pin == id and any saved in cell.results { saved.id == id }
+  }
+}
+
+// Each result that was pinned is still there, and still pinned.
+pub spec fn keeps_pins(before: [Cell], after: [Cell]) -> Bool {
+  opaque
+  every earlier in before {
+    every saved in earlier.results {
+      if earlier.pin == saved.id { has_pin(after, earlier.id, saved.id) }
+    }
+  }
+}
+
 // Whether the cell is just below the one that `after` names, or at the top if it names none.
 spec fn is_placed(cells: [Cell], id: Text, after: CellId?) -> Bool {
   any at in 0..cells.size {
@@ -257,6 +273,8 @@ pub fn apply(edit cells: List<Cell>, change: Change, author: Str, edit history: 
   claim if succeeds and change.new_result(author) is some(saved) {
     is_recorded(old cells, cells, change.cell_id(), saved)
   }
+
+  claim keeps_pins(old cells, cells)
 
   // A cell lands where it's moved or added, and no other change moves one.
   claim if succeeds {

@@ -31,7 +31,7 @@ pub fn History.new(cells: [Cell], altered: Set<Text>) -> History {
 // Merges the batch's next edit, which leaves alone any version that the batch hasn't seen.
 pub fn History.revise(edit self, edit cell: Cell, base: [Text], take version: Version) {
   spec made = old version
-  claim cell.id == (old cell).id and identical(cell.results, (old cell).results)
+  claim identical(cell, Cell { ..old cell, versions: cell.versions })
   claim every key: (Text, Text) {
     @written.has(key) == ((old @written).has(key) or key == (cell.id, made.id))
   }

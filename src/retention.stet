@@ -3,6 +3,7 @@
 part proofs/retention
 
 import ./cells { Cell }
+import ./changes
 import ./freshness { has_pin_at, shown_position }
 import ./names
 import ./quotas
@@ -82,6 +83,7 @@ pub fn trim(edit cells: List<Cell>, changed: Set<Text>) {
   claim every at, cell in cells { keeps_competing_results((old cells)[at], cell) }
   claim every at, cell in cells { keeps_pinned_result((old cells)[at], cell) }
   claim every at, cell in cells { changed.has(cell.id) or identical(cell, (old cells)[at]) }
+  claim quotas.notebook_size(cells) <= quotas.notebook_size(old cells)
 
   judged = freshness.judge(cells)
   for at, edit cell in cells {
@@ -107,6 +109,7 @@ fn trim_cell(edit cell: Cell, current: Size?) {
   claim keeps_shown(old cell, cell, current)
   claim keeps_competing_results(old cell, cell)
   claim keeps_pinned_result(old cell, cell)
+  claim quotas.cell_size(cell) <= quotas.cell_size(old cell)
 
   if cell.is_deleted() {
     return cell.keep_results(cell.results.filter(saved => cell.is_pinned(saved)))

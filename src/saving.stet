@@ -95,6 +95,14 @@ pub fn save_batch(
     }
   }
 
+  // If what merging gave fits, no pinned result is lost.
+  claim if succeeds
+      and viewer.cells(old state) returns before
+      and batches.merged(before, made, author) returns merged
+      and quotas.notebook_size(merged) <= byte_limit {
+    changes.keeps_pins(before, result)
+  }
+
   // It makes one revision, at which just what a reader is shown differently has changed.
   claim if succeeds
       and (old state).is_intact(id)
@@ -118,8 +126,11 @@ pub fn save_batch(
 
   var cells = viewer.cells(state)
   shown = views.cell_views(cells)
+  spec stored = cells
   batches.merge(edit cells, made, author)
+  spec untrimmed = cells
   save(edit state, viewer.notebook_id(), edit cells, batches.altered_ids(made), byte_limit)
+  proof retention.pins_outlast_dropping(stored, untrimmed, cells)
   add_revision(edit state, viewer, shown, views.cell_views(cells))
   cells
 }
@@ -149,15 +160,27 @@ pub fn save_choice(edit state: State, viewer: Viewer, cell_id: Str, keep: Str, o
     noted.follows(last, before, after)
   }
 
+  claim if succeeds
+      and (old state).is_intact(id)
+      and viewer.cells(old state) returns before
+      and viewer.cells(state) returns after
+      and quotas.notebook_size(before) <= 16 << 20 {
+    after.size == before.size
+      and every at, cell in after { retention.keeps_pinned_result(before[at], cell) }
+  }
+
   claim before save(_, _, _, _, byte_limit, _) { byte_limit == 16 << 20 }
 
   var cells = viewer.cells(state)
   shown = views.cell_views(cells)
   at = error.found(cells.find_where(cell => cell.id == cell_id))
+  spec stored = cells
   if not cells[at].choose(keep, over) {
     fail error.conflict("the cell no longer has that version", code: "version_gone")
   }
 
+  prove quotas.cell_size(cells[at]) <= quotas.cell_size(stored[at])
+  prove quotas.notebook_size(cells) <= quotas.notebook_size(stored)
   save(edit state, viewer.notebook_id(), edit cells, Set.of([cells[at].id]), quotas.max_bytes)
   add_revision(edit state, viewer, shown, views.cell_views(cells))
 }

@@ -103,3 +103,11 @@ proof fn first_cells_look_the_same(
     }
   }
 }
+
+pub proof fn pins_outlast_dropping(first: [Cell], before: [Cell], after: [Cell]) {
+  require changes.keeps_pins(first, before), after.size == before.size
+  require every at, cell in after { cell.id == before[at].id }
+  claim if every at, cell in after { keeps_pinned_result(before[at], cell) } {
+    changes.keeps_pins(first, after)
+  }
+}

@@ -254,9 +254,9 @@ These are proved for every notebook. The numbers are those of the rules in NOTES
    the batch brought in. The `choice` route drops just the versions that it lists, apart from the one
    it keeps.
 5. The rerun list has exactly the cells that aren't current and can run, each after those that it
-   reads from. If they're run in that order, each new result is current, and so is each that was
-   before. But where a pinned result matches again, that one is current, and is the one for later runs
-   to read. Every other cell that's neither current nor deleted is counted as blocked.
+   reads from. An entry has a `pin` exactly when its cell's pinned result ran its version. If a tablet
+   follows the steps above, each new result is current, as is each pin that it skipped a cell for, and
+   each result that was before. Every other cell that's neither current nor deleted is counted as blocked.
 6. A batch is stored whole, with each change applied once and in its turn, and only if it has its
    device's next number, which it then uses up. If a device's latest batch comes again, it's
    acknowledged and changes nothing. A refused batch changes nothing either. No route takes a device's
@@ -293,7 +293,8 @@ Where those proofs stop:
   version that their batch lists before writing it.
 - Where a cell lands (2), what an offline choice replaces (4) and running a pinned cell again (12) are
   proved of one change at a time. Following the rerun list (5) is proved given that each new run is its
-  cell's latest result. For all four, the outcome of a whole batch is only tested.
+  cell's latest result, and that nothing else has changed since the list was made. For all four, the
+  outcome of a whole batch is only tested.
 - They start from a request that has been read and is within its limits, and end at the store's tables
   and a reply's values. They trust the library's sign-in and store. A server that's short of memory,
   disk or time can still refuse a good batch.

@@ -179,12 +179,25 @@ data BlockedView { cell: Text, reason: Literal, name: Text? }
 pub data PlanView { rerun: List<RerunView>, blocked: List<BlockedView> }
 pub PlanView is Json
 
+// The entry has the cell's pinned result exactly if that ran the entry's version.
+pub spec fn gives_pin(entry: RerunView, cell: Cell) -> Bool {
+  pin = entry.pin else return every saved in cell.results {
+    cell.pin != saved.id or saved.version != entry.version
+  }
+
+  cell.pin == pin.id and any saved in cell.results {
+    saved.id == pin.id and saved.version == entry.version and identical(saved.inputs, pin.inputs)
+  }
+}
+
 pub fn plan_view(cells: [Cell]) -> PlanView {
-  // An editor is sent the plan's cells, in its order, each with the version to run.
+  // An editor is sent the plan's cells, in its order, each with the version to run and its pin.
   claim if freshness.judge(cells) returns judgment
       and planning.plan(cells, judgment) returns planned {
     result.rerun.size == planned.rerun.size and every step, at in planned.rerun {
-      result.rerun[step].cell == cells[at].id and cells[at].has_version(result.rerun[step].version)
+      result.rerun[step].cell == cells[at].id
+        and cells[at].has_version(result.rerun[step].version)
+        and gives_pin(result.rerun[step], cells[at])
     }
   }
 

@@ -38,6 +38,7 @@ def most_names():
     notebook.sync(notebook.add_and_run("extra", names, names), "notebook_full")
     notebook.expect_pin_holds_all(43)
     notebook.expect_all_depend_on_first(43)
+    notebook.expect_pins_outlast_deletion()
 
 
 def most_sources():
@@ -63,6 +64,7 @@ def most_text():
     deferred = notebook.since(0, "&max_output=0")["cells"][-1]["result"]
     assert deferred["output_bytes"] == 1 << 20
     assert call("GET", f"{notebook.path}/cells/c11/results/{deferred['id']}") == {"output": output}
+    notebook.expect_pins_outlast_deletion()
 
 
 def most_spare_results():

@@ -55,8 +55,10 @@
 - A choice whose `keep` is no longer one of the cell's versions gets 409 `version_gone`.
 - While there's room, a cell keeps its current result, its pinned one, the latest for each of its
   versions, and its four latest. One of those can be current again as soon as it matches, as after an
-  undo. A deleted cell keeps just its pinned one. Any other goes at the cell's next choice, or the next
-  batch that has a change to it other than a move, even if that leaves its code as it was.
+  undo. A deleted cell keeps just its pinned one.
+- A result that has lost its pin stays until its cell's next choice, or the next batch with a change to
+  that cell other than a move, unless a write needs the room. A choice or an edit counts even if it leaves
+  the code as it was.
 - When a write would pass 16 MiB, spare results are dropped one at a time until the notebook fits:
   from the last cell up, and in each cell the earliest upload first. That includes cells that the
   write didn't name, and results that it uploaded, whose ids and states are still in the reply.

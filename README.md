@@ -170,9 +170,9 @@ result current:
 | It doesn't, but others do | The latest of those, as `current`. The pin waits, and holds again once its result matches, as after an undo |
 | None matches | The pinned one, as `stale` |
 
-A deleted cell's pin waits too, with its result, however the cell comes back. Until then, pinning gets
-409 `result_gone`, and unpinning takes the pin off. A pin that's waiting goes, with its result, if a write
-needs the room and the notebook has no other spare result.
+A deleted cell keeps its pin and pinned result, hidden, and has them again however it comes back. While
+it's deleted, the pin waits, pinning gets 409 `result_gone`, and unpinning takes the pin off. A pin that's
+waiting goes, with its result, if a write needs the room and the notebook has no other spare result.
 
 ## Following the rerun list
 
@@ -183,8 +183,8 @@ needs the room and the notebook has no other spare result.
       {"cell": "load", "version": …, "sources": {"d": "data"}, "pin": {"id": …, "inputs": {"d": …}}},
       {"cell": "plot", "version": …, "sources": {"x": "load"}}], "blocked": []}
 
-An entry has a `pin` only if its cell's pinned result ran that `version`, so that the runs above may
-make it match again. Start with the id of each cell's current result, and take the entries in order:
+An entry has a `pin` if its cell's pinned result ran that `version`, since the runs above may make it
+match again. Start with the id of each cell's current result, and take the entries in order:
 
 1. Work out the cell's inputs. For each name in `sources`, that's the id that you now have for its cell.
 2. If the entry has a `pin` whose `inputs` are exactly those, skip the cell. The cells below read the
@@ -320,7 +320,7 @@ These are only tested:
 - Anyone who can sign up can be added to a team, and the order of a run's inputs changes no reply.
 - The order of a cell's versions after a sync, and that code which two editors end on is listed once.
 - Merging, staleness and the rerun list agree with a plain model, as two tablets edit, pin and sync
-  at random. Following the list leaves nothing to rerun, and blocks nothing new.
+  at random. Following the list by its JSON alone leaves nothing to rerun, and blocks nothing new.
 - Catching up from every revision agrees with a plain model that keeps the whole history, including
   the order of a reply's entries. What's stored for it is one small row for each notebook and cell.
 - A batch is saved whole, only once and with its revision, through simultaneous syncs, crashes and

@@ -1,5 +1,8 @@
 # Reviews
 
+Both bugs below have since been mended, and so have cases 3 and 5, and the mistaken pin in case 2. The
+owner has decided that the other cases stay as they are.
+
 ## 2027-01-08, after pins (351cd77)
 
 **No bug found.** I tried these on the built server:

@@ -1,9 +1,5 @@
 # Notes
 
-## Open questions
-- Does "hidden" mean that the output of a deleted cell's pinned result can't be fetched either? For now
-  the team can fetch it by its id, like that of any result that a cell keeps but doesn't show.
-
 ## Rules that must always hold
 1. A result is shown as current only if its code, and every input upstream of it, match what was run.
 2. Each name comes from the nearest earlier cell that defines it.
@@ -55,7 +51,7 @@
 - A choice whose `keep` is no longer one of the cell's versions gets 409 `version_gone`.
 - While there's room, a cell keeps its current result, its pinned one, the latest for each of its
   versions, and its four latest. One of those can be current again as soon as it matches, as after an
-  undo. A deleted cell keeps just its pinned one.
+  undo. A deleted cell keeps just its pinned one, whose output the team can still fetch by its id.
 - A result that has lost its pin stays until its cell's next choice, or the next batch with a change to
   that cell other than a move, unless a write needs the room. A choice or an edit counts even if it leaves
   the code as it was.

@@ -48,6 +48,19 @@ test "members list their own notebooks, a page at a time" with scenarios {
   })
 }
 
+test "a page lists 50 notebooks, or any limit from 1 to 200" with scenarios {
+  with_server(() => {
+    cy = sign_up("cy")
+    for _ in 0..51 { _ = new_notebook(cy) }
+    first = cy.get("/notebooks")
+    expect first.int_at("notebooks.size") == 50
+    second = cy.get("/notebooks?from={first.text_at("next")}")
+    expect second.int_at("notebooks.size") == 1 and second.json_at("next") == "null"
+    expect cy.get("/notebooks?limit=200").int_at("notebooks.size") == 51
+    for limit in [0, 201] { expect cy.get("/notebooks?limit={limit}").status() == 400 }
+  })
+}
+
 test "a member owns up to 100 notebooks, and deleting one makes room" with scenarios {
   with_server(() => {
     (ann, bo) = (sign_up("ann"), sign_up("bo"))
@@ -118,6 +131,26 @@ test "a name with an @ is refused, and makes no account" with scenarios {
     ann = sign_up("ann")
     expect enter("/join", "bo").status() == 200
     expect share(ann, new_notebook(ann), "bo", "editor").status() == 200
+  })
+}
+
+fn count_signed_in(sessions: [TestClient]) -> Int {
+  statuses = sessions.map(session => session.get("/notebooks").status())
+  expect statuses.all(status => status is 200 | 401)
+  statuses.count(status => status == 200)
+}
+
+test "an account has up to 20 sessions, and logging out ends just one" with scenarios {
+  with_server(() => {
+    earlier = List.filled_by(20, i => {
+      as_user("bo").with_login(enter(if i == 0 { "/join" } else { "/login" }, "bo"))
+    })
+
+    expect count_signed_in(earlier) == 20
+    latest = as_user("bo").with_login(enter("/login", "bo"))
+    expect count_signed_in([latest]) == 1 and count_signed_in(earlier) == 19
+    expect latest.post("/logout", "").status() == 204
+    expect count_signed_in([latest]) == 0 and count_signed_in(earlier) == 19
   })
 }
 
@@ -277,6 +310,26 @@ test "a retry calls an upload superseded if it matches, but has been dropped" wi
 
     retry = send_from(team.ed, team.path, "tablet", 1, batch)
     expect retry.text_at("results.0.state") == "superseded" and team.states()[0] == "none"
+  })
+}
+
+test "a device's receipt outlasts its editor's role, but lets nobody in" with scenarios {
+  with_server(() => {
+    team = sample_team()
+    batch = [rewrite("load", sampling, "x = 2")]
+    expect send_from(team.ed, team.path, "tablet", 1, batch).status() == 200
+
+    ed_id = share(team.ann, team.path, "ed", "reader").text_at("id")
+    refusal = send_from(team.ed, team.path, "tablet", 1, batch)
+    expect refusal.status() == 403 and refusal.text_at("error") == "not_allowed"
+    expect team.ann.delete("{team.path}/members/{ed_id}").status() == 204
+    expect send_from(team.ed, team.path, "tablet", 1, batch).status() == 404
+
+    expect share(team.ann, team.path, "ed", "editor").status() == 200
+    retry = send_from(team.ed, team.path, "tablet", 1, batch)
+    expect retry.status() == 200 and retry.json_at("is_repeat") == "true" and team.revision() == 2
+    next = send_from(team.ed, team.path, "tablet", 2, [rewrite("load", "x = 2", "x = 3")])
+    expect next.status() == 200 and team.codes()[0] == "x = 3" and team.revision() == 3
   })
 }
 
@@ -521,6 +574,18 @@ test "an editor can settle a conflict offline, and go on editing" with scenarios
   })
 }
 
+test "an offline choice of a version that has since been dropped competes" with scenarios {
+  with_server(() => {
+    team = sample_team()
+    team.sync_ann([rewrite("load", sampling, "x = 1")])
+    expect team.sync_ed([rewrite("load", sampling, "x = 2")]) == `["load"]`
+    choice = samples.settle("load", "x = 1", "x = 2", to: "x = 1")
+    team.sync_ann([choice, rewrite("load", "x = 1", "x = 3")])
+    expect team.sync_ed([choice]) == `["load"]`
+    expect team.codes()[0] == "x = 3 | x = 1" and team.authors(0) == ["ann", "ed"]
+  })
+}
+
 test "a later batch's base is taken at its word" with scenarios {
   with_server(() => {
     team = team_after([edit_n(100, 200)])
@@ -562,6 +627,23 @@ test "a batch that's over a quota saves nothing, and doesn't use up its number" 
       == "too_many_versions"
     expect team.codes()[0] == "a = 1"
     expect send_from(team.ed, team.path, "tablet", 1, copy rivals[1..]).status() == 200
+  })
+}
+
+test "an output over 1 MiB refuses its batch, even if a later run supersedes it" with scenarios {
+  with_server(() => {
+    team = sample_team()
+    edited = rewrite("load", sampling, "x = 2")
+    (large, empty) = (ran("load", "x = 2"), with_output(ran("load", "x = 2", stamp: "second"), 0))
+    made = [edited, with_output(large, 1_048_576), empty]
+    body = json.object().put("device", "tablet").put("sequence", 1).put("changes", made).finish()
+
+    // A Run can't hold one more byte, so that's added to its JSON.
+    one_more = body.replace(`"output":"x`, `"output":"xx`)
+    expect team.ed.post("{team.path}/sync", one_more).status() == 400 and team.revision() == 1
+    reply = team.ed.post("{team.path}/sync", body)
+    expect reply.status() == 200 and reply.text_at("results.0.state") == "superseded"
+    expect reply.text_at("results.1.state") == "current"
   })
 }
 
@@ -1081,6 +1163,8 @@ fn Team.to_rerun(self) -> List<Text> {
   List.filled_by(plan.int_at("rerun.size"), at => plan.text_at("rerun.{at}.cell"))
 }
 
+fn Team.blocked(self) -> Text { @ed.get("{@path}/rerun").json_at("blocked") }
+
 test "a pinned result is marked, and a tablet is sent just that" with scenarios {
   with_server(() => {
     team = sample_team()
@@ -1248,6 +1332,25 @@ test "a deletion that's overruled loses no pinned result, whoever syncs first" w
     team.sync_ann([:revise(Revision { cell: "load", base, source: samples.source(sampling) })])
     expect team.results() == ["a current pinned=true", "first current"]
     expect team.to_rerun().is_empty()
+  })
+}
+
+test "choosing a deletion blocks the cells below, and loses no pinned result" with scenarios {
+  with_server(() => {
+    team = agreed_team()
+    team.sync_ann([rewrite("load", sampling, "x = 2")])
+    expect team.sync_ed([delete("load", sampling)]) == `["load"]`
+    expect team.to_rerun().is_empty()
+    expect team.blocked()
+      == `[{"cell":"load","reason":"conflict"},{"cell":"plot","reason":"input_blocked","name":"x"}]`
+
+    choice = json.object().put("keep", "deleted").put("over", [version_id("x = 2")]).finish()
+    expect team.ann.post("{team.path}/cells/load/choice", choice).status() == 204
+    expect team.codes() == ["= x"]
+    expect team.blocked() == `[{"cell":"plot","reason":"undefined_name","name":"x"}]`
+
+    team.sync_ann([samples.undelete("load", sampling)])
+    expect team.results() == ["a current pinned=true", "first current"]
   })
 }
 

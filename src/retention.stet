@@ -11,6 +11,21 @@ import ./results { SavedResult }
 
 const recent_results = 4
 
+// Whatever results have gone, each cell looks the same, and each competing version has its latest.
+pub spec fn loses_only_spares(before: [Cell], after: [Cell]) -> Bool {
+  after.size == before.size
+    and every at, cell in before {
+      after[at].id == cell.id
+        and identical(after[at].versions, cell.versions)
+        and keeps_competing_results(cell, after[at])
+    }
+    and if freshness.judge(before) returns was and freshness.judge(after) returns now {
+      every at in 0..before.size {
+        looks_the_same(before[at], after[at], was.current[at], now.current[at])
+      }
+    }
+}
+
 // The cell has the same code and shows the same result, which is current in both or in neither.
 pub spec fn looks_the_same(before: Cell, after: Cell, was: Size?, now: Size?) -> Bool {
   after.id == before.id
@@ -73,14 +88,7 @@ pub spec fn has_no_spares(cells: [Cell], current: [Size?]) -> Bool {
 
 // Drops the results that aren't worth keeping, from the cells whose ids are in `changed`.
 pub fn trim(edit cells: List<Cell>, changed: Set<Text>) {
-  claim cells.size == (old cells).size
-  claim if freshness.judge(old cells) returns was and freshness.judge(cells) returns now {
-    every at in 0..cells.size {
-      looks_the_same((old cells)[at], cells[at], was.current[at], now.current[at])
-    }
-  }
-
-  claim every at, cell in cells { keeps_competing_results((old cells)[at], cell) }
+  claim loses_only_spares(old cells, cells)
   claim every at, cell in cells { keeps_pinned_result((old cells)[at], cell) }
   claim every at, cell in cells { changed.has(cell.id) or identical(cell, (old cells)[at]) }
   claim quotas.notebook_size(cells) <= quotas.notebook_size(old cells)
@@ -130,16 +138,10 @@ fn trim_cell(edit cell: Cell, current: Size?) {
 }
 
 // Drops spare results until the notebook fits or has none left, and returns the ids of the cells
-// that lost any. Pinned ones go only as a last resort.
+// that lost any. It starts at the last cell, since a result is of no use without its inputs. Pinned
+// ones are a last resort, so they wait for a second pass.
 pub fn make_room(edit cells: List<Cell>, byte_limit: Int) -> Set<Text> {
-  claim cells.size == (old cells).size
-  claim if freshness.judge(old cells) returns was and freshness.judge(cells) returns now {
-    every at in 0..cells.size {
-      looks_the_same((old cells)[at], cells[at], was.current[at], now.current[at])
-    }
-  }
-
-  claim every at, cell in cells { keeps_competing_results((old cells)[at], cell) }
+  claim loses_only_spares(old cells, cells)
   claim every at, cell in cells { result.has(cell.id) or identical(cell, (old cells)[at]) }
 
   // A notebook that fits loses nothing, and one that stays too large has no spare results left.
@@ -151,68 +153,42 @@ pub fn make_room(edit cells: List<Cell>, byte_limit: Int) -> Set<Text> {
   // This lets a caller join what's claimed here to what it knows of the step before.
   claim identical(cells, old cells) or freshness.judge(old cells) returns _
 
-  thinned = thin(edit cells, byte_limit, keeps_pins: true)
-  thinned.union(thin(edit cells, byte_limit, keeps_pins: false))
-}
-
-// One pass of `make_room`. It starts at the last cell, since a result is of no use without its
-// inputs.
-fn thin(edit cells: List<Cell>, byte_limit: Int, keeps_pins: Bool) -> Set<Text> {
-  claim cells.size == (old cells).size
-  claim if freshness.judge(old cells) returns was and freshness.judge(cells) returns now {
-    every at in 0..cells.size {
-      looks_the_same((old cells)[at], cells[at], was.current[at], now.current[at])
-    }
-  }
-
-  claim every at, cell in cells { keeps_competing_results((old cells)[at], cell) }
-  claim every at, cell in cells { result.has(cell.id) or identical(cell, (old cells)[at]) }
-
-  claim if quotas.notebook_size(old cells) <= byte_limit { identical(cells, old cells) }
-  claim if not keeps_pins
-      and quotas.notebook_size(cells) > byte_limit
-      and freshness.judge(cells) returns now {
-    has_no_spares(cells, now.current)
-  }
-
-  claim identical(cells, old cells) or freshness.judge(old cells) returns _
-
   var excess = quotas.notebook_bytes(cells) - byte_limit, thinned = Set<Text>()
-  if excess <= 0 { return thinned }
+  for drops_pinned in [false, true] {
+    if excess <= 0 { break }
+    judged = freshness.judge(cells)
+    spec before = cells
+    for at in reverse 0..cells.size {
+      invariant excess == quotas.notebook_size(cells) - byte_limit
+      invariant not drops_pinned
+        or excess <= 0
+        or every done in at..cells.size { is_bare(cells[done]) }
 
-  judged = freshness.judge(cells)
-  for at in reverse 0..cells.size {
-    invariant every left in 0..at { identical(cells[left], (old cells)[left]) }
-    invariant every done in at..cells.size {
-      keeps_shown((old cells)[done], cells[done], judged.current[done])
+      if excess <= 0 { break }
+      freed = drop_spares(edit cells[at], judged.current[at], excess, drops_pinned)
+      if freed > 0 { thinned.add(cells[at].id) }
+      excess -= freed
     }
 
-    invariant excess == quotas.notebook_size(cells) - byte_limit
-    invariant keeps_pins or excess <= 0 or every done in at..cells.size { is_bare(cells[done]) }
-
-    if excess <= 0 { break }
-    freed = drop_spares(edit cells[at], judged.current[at], excess, keeps_pins)
-    if freed > 0 { thinned.add(cells[at].id) }
-    excess -= freed
+    proof first_cells_look_the_same(
+      before,
+      cells,
+      judged.current,
+      freshness.judge(cells).current,
+      cells.size,
+    )
   }
 
-  proof first_cells_look_the_same(
-    old cells,
-    cells,
-    judged.current,
-    freshness.judge(cells).current,
-    cells.size,
-  )
   thinned
 }
 
 // Drops spare results, oldest first, until `wanted` bytes are freed. Returns the bytes freed.
-fn drop_spares(edit cell: Cell, current: Size?, wanted: Int, keeps_pins: Bool) -> Int {
+fn drop_spares(edit cell: Cell, current: Size?, wanted: Int, drops_pinned: Bool) -> Int {
   proved require may_be_current(cell, current)
   claim keeps_shown(old cell, cell, current)
   claim keeps_competing_results(old cell, cell)
   claim result == quotas.cell_size(old cell) - quotas.cell_size(cell)
-  claim keeps_pins or result >= wanted or is_bare(cell)
+  claim not drops_pinned or result >= wanted or is_bare(cell)
   claim result > 0 or identical(cell, old cell)
 
   needed = needed_results(cell, current)
@@ -222,10 +198,10 @@ fn drop_spares(edit cell: Cell, current: Size?, wanted: Int, keeps_pins: Bool) -
       or keeps_one(kept, cell.results[..at], shown_position(cell, current))
     invariant keeps_latest(kept, cell, at)
     invariant freed + quotas.results_size(kept) == quotas.results_size(cell.results[..at])
-    invariant keeps_pins or freed >= wanted or keeps_only_needed(kept, cell, current, at)
+    invariant not drops_pinned or freed >= wanted or keeps_only_needed(kept, cell, current, at)
     invariant freed > 0 or (freed == 0 and identical(kept, cell.results[..at]))
 
-    if freed >= wanted or needed.has(at) or (keeps_pins and cell.is_pinned(saved)) {
+    if freed >= wanted or needed.has(at) or (cell.is_pinned(saved) and not drops_pinned) {
       kept.push(saved)
     } else {
       freed += quotas.result_bytes(saved)

@@ -11,7 +11,10 @@ pub const max_bytes = 16 << 20
 const bytes_per_record = 256
 const bytes_per_name = 128
 
-// A notebook's size, as NOTES.md counts it. These repeat its numbers, so as to check those above.
+// Claims go by the definitions from here on, which take their numbers from NOTES.md. If they used
+// the constants above, a slip in one of those would change the claims too, and still be proved.
+pub spec fn promised_bytes() -> Int { 16 << 20 }
+
 pub spec fn notebook_size(cells: [Cell]) -> Int { cells.sum(cell => cell_size(cell)) }
 
 pub spec fn cell_size(cell: Cell) -> Int {

@@ -44,7 +44,7 @@ pub fn receive(
 
   // The whole batch is saved, with its moves and its uploads, and only `save_batch` refuses it.
   claim before save_batch(_, _, passed, author, byte_limit) {
-    identical(passed, made) and author == sender.name and byte_limit == 16 << 20
+    identical(passed, made) and author == sender.name and byte_limit == quotas.promised_bytes()
   }
 
   claim if succeeds and not result.is_repeat { save_batch returned _ }
@@ -164,12 +164,12 @@ pub fn save_choice(edit state: State, viewer: Viewer, cell_id: Str, keep: Str, o
       and (old state).is_intact(id)
       and viewer.cells(old state) returns before
       and viewer.cells(state) returns after
-      and quotas.notebook_size(before) <= 16 << 20 {
+      and quotas.notebook_size(before) <= quotas.promised_bytes() {
     after.size == before.size
       and every at, cell in after { retention.keeps_pinned_result(before[at], cell) }
   }
 
-  claim before save(_, _, _, _, byte_limit, _) { byte_limit == 16 << 20 }
+  claim before save(_, _, _, _, byte_limit, _) { byte_limit == quotas.promised_bytes() }
 
   var cells = viewer.cells(state)
   shown = views.cell_views(cells)
@@ -220,7 +220,7 @@ pub fn save_pin(edit state: State, viewer: Viewer, cell_id: Str, pin: Text?) {
       and (old state).is_intact(id)
       and viewer.cells(old state) returns before
       and viewer.cells(state) returns after
-      and quotas.notebook_size(before) <= 16 << 20 {
+      and quotas.notebook_size(before) <= quotas.promised_bytes() {
     after.size == before.size and every at, cell in before {
       identical(after[at], if cell.id == cell_id { Cell { ..cell, pin } } else { cell })
     }
@@ -229,7 +229,7 @@ pub fn save_pin(edit state: State, viewer: Viewer, cell_id: Str, pin: Text?) {
   // What's saved is the notebook with just that cell's pin changed.
   claim if succeeds { save returned _ }
   claim before save(_, _, passed, _, byte_limit, _) {
-    byte_limit == 16 << 20
+    byte_limit == quotas.promised_bytes()
       and if (old state).is_intact(id) and viewer.cells(old state) returns before {
         passed.size == before.size and every at, cell in before {
           identical(passed[at], if cell.id == cell_id { Cell { ..cell, pin } } else { cell })

@@ -25,7 +25,7 @@ claim never uses private_rows.read_as except [access.viewer_for, access.writer_f
 
 // So that no later route can save cells without keeping what `save` claims.
 claim never uses State.save_cells except [saving.save]
-claim never uses State.save_revisions except [saving.add_revision]
+claim never uses State.save_revisions except [saving.save]
 
 fn add_routes(edit router: http.Router<Text>) {
   outputs.add_route(edit router)

@@ -66,6 +66,25 @@ pub fn receive(
   }
 }
 
+// What every write does: it touches just this notebook's cells, and leaves them intact. It adds one
+// revision, at which just what a reader is shown differently has changed.
+pub spec fn is_one_write(before: State, after: State, viewer: Viewer) -> Bool {
+  opaque
+  id = viewer.notebook_id()
+  after.changed_only_cells_of(before, id)
+    and if before.is_intact(id) {
+      after.is_intact(id)
+        and if viewer.cells(before) returns loaded
+            and viewer.cells(after) returns stored
+            and views.cell_views(loaded) returns was
+            and views.cell_views(stored) returns now
+            and viewer.revisions(before, was) returns last
+            and viewer.revisions(after, now) returns noted {
+              noted.follows(last, was, now)
+            }
+    }
+}
+
 // Returns the notebook's cells, as they're now stored.
 pub fn save_batch(
   edit state: State,
@@ -75,24 +94,15 @@ pub fn save_batch(
   byte_limit: Int = quotas.max_bytes,
 ) -> List<Cell> {
   spec id = viewer.notebook_id()
-  claim if fails { identical(state, old state) }
-  claim state.changed_only_cells_of(old state, id)
-  claim if succeeds and (old state).is_intact(id) {
-    state.is_intact(id) and state.holds(id, result)
-  }
-
+  claim if succeeds { is_one_write(old state, state, viewer) } else { identical(state, old state) }
+  claim if succeeds and (old state).is_intact(id) { state.holds(id, result) }
   claim if succeeds and (old state).is_intact(id) and viewer.cells(old state) returns before {
     batches.loses_no_edit(before, result, made, author)
   }
 
   // What's stored has the order, the code and the shown results that merging gave.
-  claim if succeeds
-      and batches.merged(viewer.cells(old state), made, author) returns merged
-      and freshness.judge(merged) returns was
-      and freshness.judge(result) returns now {
-    result.size == merged.size and every at in 0..merged.size {
-      retention.looks_the_same(merged[at], result[at], was.current[at], now.current[at])
-    }
+  claim if succeeds and batches.merged(viewer.cells(old state), made, author) returns merged {
+    retention.loses_only_spares(merged, result)
   }
 
   // If what merging gave fits, no pinned result is lost.
@@ -101,16 +111,6 @@ pub fn save_batch(
       and batches.merged(before, made, author) returns merged
       and quotas.notebook_size(merged) <= byte_limit {
     changes.keeps_pins(before, result)
-  }
-
-  // It makes one revision, at which just what a reader is shown differently has changed.
-  claim if succeeds
-      and (old state).is_intact(id)
-      and views.cell_views(viewer.cells(old state)) returns before
-      and views.cell_views(result) returns after
-      and viewer.revisions(old state, before) returns last
-      and viewer.revisions(state, after) returns noted {
-    noted.follows(last, before, after)
   }
 
   // A cell can be many megabytes, so it's only written if the batch altered it, or to make room.
@@ -124,200 +124,173 @@ pub fn save_batch(
   // Only an unknown cell or a quota refuses a batch, as the claims on these two functions say.
   claim if fails { batches.merge failed _ or save failed _ }
 
-  var cells = viewer.cells(state)
-  shown = views.cell_views(cells)
-  spec stored = cells
-  batches.merge(edit cells, made, author)
-  spec untrimmed = cells
-  save(edit state, viewer.notebook_id(), edit cells, batches.altered_ids(made), byte_limit)
-  proof retention.pins_outlast_dropping(stored, untrimmed, cells)
-  add_revision(edit state, viewer, shown, views.cell_views(cells))
-  cells
+  var notebook = load(state, viewer)
+  spec stored = notebook.cells
+  batches.merge(edit notebook.cells, made, author)
+  spec untrimmed = notebook.cells
+  changed = batches.altered_ids(made)
+  retention.trim(edit notebook.cells, changed)
+  save(edit state, viewer, edit notebook, changed, byte_limit)
+  proof retention.pins_outlast_dropping(stored, untrimmed, notebook.cells)
+  notebook.cells
 }
 
 pub fn save_choice(edit state: State, viewer: Viewer, cell_id: Str, keep: Str, over: [Text]) {
   spec id = viewer.notebook_id()
-  claim if fails { identical(state, old state) }
-  claim state.changed_only_cells_of(old state, id)
-  claim if (old state).is_intact(id) { state.is_intact(id) }
+  claim if succeeds { is_one_write(old state, state, viewer) } else { identical(state, old state) }
+
+  // What's stored is the notebook with that choice made. If it fitted, no pinned result is lost.
   claim if succeeds
       and (old state).is_intact(id)
       and viewer.cells(old state) returns before
       and viewer.cells(state) returns after {
-    is_chosen(before, after, cell_id, keep, over)
+    retention.loses_only_spares(with_choice(before, cell_id, keep, over), after)
+      and if quotas.notebook_size(before) <= quotas.promised_bytes() {
+        every at, cell in after { retention.keeps_pinned_result(before[at], cell) }
+      }
   }
 
-  claim if fails and (old state).is_intact(id) and viewer.cells(old state) returns before {
-    save failed _ or not any cell in before { cell.id == cell_id and cell.has_version(keep) }
+  // Quotas aside, it's refused exactly when the cell doesn't have that version.
+  claim before save(_, _, _, _, byte_limit) { byte_limit == quotas.promised_bytes() }
+  claim if (old state).is_intact(id) and viewer.cells(old state) returns before {
+    save failed _
+      or succeeds == any cell in before { cell.id == cell_id and cell.has_version(keep) }
   }
 
-  claim if succeeds
-      and (old state).is_intact(id)
-      and views.cell_views(viewer.cells(old state)) returns before
-      and views.cell_views(viewer.cells(state)) returns after
-      and viewer.revisions(old state, before) returns last
-      and viewer.revisions(state, after) returns noted {
-    noted.follows(last, before, after)
-  }
-
-  claim if succeeds
-      and (old state).is_intact(id)
-      and viewer.cells(old state) returns before
-      and viewer.cells(state) returns after
-      and quotas.notebook_size(before) <= quotas.promised_bytes() {
-    after.size == before.size
-      and every at, cell in after { retention.keeps_pinned_result(before[at], cell) }
-  }
-
-  claim before save(_, _, _, _, byte_limit, _) { byte_limit == quotas.promised_bytes() }
-
-  var cells = viewer.cells(state)
-  shown = views.cell_views(cells)
-  at = error.found(cells.find_where(cell => cell.id == cell_id))
-  spec stored = cells
-  if not cells[at].choose(keep, over) {
+  var notebook = load(state, viewer)
+  at = notebook.position(cell_id)
+  spec stored = notebook.cells
+  if not notebook.cells[at].choose(keep, over) {
     fail error.conflict("the cell no longer has that version", code: "version_gone")
   }
 
-  prove quotas.cell_size(cells[at]) <= quotas.cell_size(stored[at])
-  prove quotas.notebook_size(cells) <= quotas.notebook_size(stored)
-  save(edit state, viewer.notebook_id(), edit cells, Set.of([cells[at].id]), quotas.max_bytes)
-  add_revision(edit state, viewer, shown, views.cell_views(cells))
+  prove quotas.cell_size(notebook.cells[at]) <= quotas.cell_size(stored[at])
+  prove quotas.notebook_size(notebook.cells) <= quotas.notebook_size(stored)
+  prove if state.is_intact(id) {
+    identical(notebook.cells, with_choice(stored, cell_id, keep, over))
+  }
+
+  changed = Set.of([Text(cell_id)])
+  retention.trim(edit notebook.cells, changed)
+  save(edit state, viewer, edit notebook, changed, quotas.max_bytes)
 }
 
-// The cell has `keep`, and has lost just the other versions in `over`. No other code has changed.
-spec fn is_chosen(before: [Cell], after: [Cell], cell_id: Str, keep: Str, over: [Text]) -> Bool {
-  after.size == before.size and every at, cell in before {
-    after[at].id == cell.id
-      and if cell.id == cell_id {
-        cell.has_version(keep)
-          and after[at].versions
-            == cell.versions.filter(version => version.id == keep or not over.has(version.id))
-      } else {
-        after[at].versions == cell.versions
-      }
-  }
+// The cell has lost just the versions in `over`, other than `keep`.
+spec fn with_choice(cells: [Cell], cell_id: Str, keep: Str, over: [Text]) -> [Cell] {
+  cells.map(cell => {
+    kept = cell.versions.filter(version => version.id == keep or not over.has(version.id))
+    if cell.id == cell_id { Cell { ..cell, versions: kept } } else { cell }
+  })
 }
 
 // Pins one of the cell's results, or takes its pin off if `pin` is none.
 pub fn save_pin(edit state: State, viewer: Viewer, cell_id: Str, pin: Text?) {
   spec id = viewer.notebook_id()
-  claim if fails { identical(state, old state) }
-  claim state.changed_only_cells_of(old state, id)
-  claim if (old state).is_intact(id) { state.is_intact(id) }
+  claim if succeeds { is_one_write(old state, state, viewer) } else { identical(state, old state) }
 
-  // No cell's code or place changes.
-  claim if (old state).is_intact(id)
-      and viewer.cells(old state) returns before
-      and viewer.cells(state) returns after {
-    after.size == before.size and every at, cell in before {
-      after[at].id == cell.id and identical(after[at].versions, cell.versions)
-    }
-  }
-
-  // Nor is any result lost. `save` never stores a larger notebook than this.
+  // Only that pin changes. A notebook that was too large, which `save` never stores, would lose
+  // spare results too.
   claim if succeeds
       and (old state).is_intact(id)
       and viewer.cells(old state) returns before
-      and viewer.cells(state) returns after
-      and quotas.notebook_size(before) <= quotas.promised_bytes() {
-    after.size == before.size and every at, cell in before {
-      identical(after[at], if cell.id == cell_id { Cell { ..cell, pin } } else { cell })
+      and viewer.cells(state) returns after {
+    if quotas.notebook_size(before) <= quotas.promised_bytes() {
+      identical(after, with_pin(before, cell_id, pin))
+    } else {
+      retention.loses_only_spares(with_pin(before, cell_id, pin), after)
     }
   }
 
-  // What's saved is the notebook with just that cell's pin changed.
+  // Quotas aside, it's refused exactly when there's no such cell, or no such result to pin.
+  claim before save(_, _, _, _, byte_limit) { byte_limit == quotas.promised_bytes() }
   claim if succeeds { save returned _ }
-  claim before save(_, _, passed, _, byte_limit, _) {
-    byte_limit == quotas.promised_bytes()
-      and if (old state).is_intact(id) and viewer.cells(old state) returns before {
-        passed.size == before.size and every at, cell in before {
-          identical(passed[at], if cell.id == cell_id { Cell { ..cell, pin } } else { cell })
-        }
-      }
-  }
-
   claim if (old state).is_intact(id) and viewer.cells(old state) returns before {
-    save failed _
-      or succeeds == any cell in before {
+    if save failed _ {
+      quotas.notebook_size(before) > quotas.promised_bytes()
+        or not quotas.has_few_cells_and_versions(before)
+    } else {
+      succeeds == any cell in before {
         cell.id == cell_id
           and (pin is none
             or (not cell.is_deleted() and any saved in cell.results { pin == saved.id }))
       }
+    }
   }
 
-  claim if succeeds
-      and (old state).is_intact(id)
-      and views.cell_views(viewer.cells(old state)) returns before
-      and views.cell_views(viewer.cells(state)) returns after
-      and viewer.revisions(old state, before) returns last
-      and viewer.revisions(state, after) returns noted {
-    noted.follows(last, before, after)
-  }
-
-  var cells = viewer.cells(state)
-  shown = views.cell_views(cells)
-  at = error.found(cells.find_where(cell => cell.id == cell_id))
-  if pin is some(wanted) and not cells[at].can_pin(wanted) {
+  var notebook = load(state, viewer)
+  at = notebook.position(cell_id)
+  spec stored = notebook.cells
+  if pin is some(wanted) and not notebook.cells[at].can_pin(wanted) {
     fail error.conflict("the cell doesn't keep that result", code: "result_gone")
   }
 
   // The cell isn't trimmed, so a result that loses its pin by mistake can be pinned again.
-  cells[at].pin = pin
-  changed = Set.of([cells[at].id])
-  save(edit state, viewer.notebook_id(), edit cells, changed, quotas.max_bytes, trims: false)
-  add_revision(edit state, viewer, shown, views.cell_views(cells))
+  notebook.cells[at].pin = pin
+  prove if state.is_intact(id) { identical(notebook.cells, with_pin(stored, cell_id, pin)) }
+  save(edit state, viewer, edit notebook, Set.of([Text(cell_id)]), quotas.max_bytes)
 }
 
-// Every write of cells goes through here. `changed` has the ids of those that it altered.
+spec fn with_pin(cells: [Cell], cell_id: Str, pin: Text?) -> [Cell] {
+  cells.map(cell => if cell.id == cell_id { Cell { ..cell, pin } } else { cell })
+}
+
+// A notebook's cells, for a write to change, and what a reader was shown of them before it.
+data Loaded { cells: List<Cell>, shown_before: List<CellView> }
+
+fn load(state: State, viewer: Viewer) -> Loaded {
+  cells = viewer.cells(state)
+  shown_before = views.cell_views(cells)
+  Loaded { cells, shown_before }
+}
+
+fn Loaded.position(self, cell_id: Str) -> Size {
+  error.found(@cells.find_where(cell => cell.id == cell_id))
+}
+
+// Every write ends here, which makes room for it, stores its cells and adds its revision. `changed`
+// has the ids of the cells that it altered.
 fn save(
   edit state: State,
-  id: Str,
-  edit cells: List<Cell>,
+  viewer: Viewer,
+  edit notebook: Loaded,
   changed: Set<Text>,
   byte_limit: Int,
-  trims: Bool = true,
 ) {
-  claim if fails { identical(state, old state) }
-  claim state.changed_only_cells_of(old state, id)
-  claim identical(state.notebook_revisions, (old state).notebook_revisions)
-  claim identical(state.cell_revisions, (old state).cell_revisions)
-  claim if succeeds and (old state).holds_all_but(id, old cells, changed) {
-    state.holds(id, cells) and state.is_intact(id)
+  spec id = viewer.notebook_id()
+  spec given = old notebook.cells
+  proved require if views.cell_views(viewer.cells(state)) returns was {
+    identical(notebook.shown_before, was)
   }
 
-  // Whatever results it drops, nothing that's shown changes.
-  claim cells.size == (old cells).size
-  claim every at, cell in old cells {
-    cells[at].id == cell.id and identical(cells[at].versions, cell.versions)
+  proved require if state.is_intact(id) { state.holds_all_but(id, given, changed) }
+  claim if succeeds { is_one_write(old state, state, viewer) } else { identical(state, old state) }
+  claim if succeeds and (old state).holds_all_but(id, given, changed) {
+    state.holds(id, notebook.cells) and state.is_intact(id)
   }
 
-  claim every at, cell in cells { retention.keeps_competing_results((old cells)[at], cell) }
-  claim if freshness.judge(old cells) returns was and freshness.judge(cells) returns now {
-    every at in 0..cells.size {
-      retention.looks_the_same((old cells)[at], cells[at], was.current[at], now.current[at])
-    }
-  }
-
-  // A write that fits loses no pinned result, whatever has become of its cell.
-  claim if quotas.notebook_size(old cells) <= byte_limit {
-    every at, cell in cells { retention.keeps_pinned_result((old cells)[at], cell) }
-  }
+  // A notebook that fits is stored as it's given, and any other looks the same.
+  claim if quotas.notebook_size(given) <= byte_limit { identical(notebook.cells, given) }
+  claim retention.loses_only_spares(given, notebook.cells)
 
   // Only a quota refuses it, and a notebook is full only if it has no spare results left.
   claim succeeds
-    == (quotas.has_few_cells_and_versions(cells) and quotas.notebook_size(cells) <= byte_limit)
-  claim if quotas.notebook_size(cells) > byte_limit and freshness.judge(cells) returns now {
-    retention.has_no_spares(cells, now.current)
+    == (quotas.has_few_cells_and_versions(notebook.cells)
+      and quotas.notebook_size(notebook.cells) <= byte_limit)
+  claim if quotas.notebook_size(notebook.cells) > byte_limit
+      and freshness.judge(notebook.cells) returns now {
+    retention.has_no_spares(notebook.cells, now.current)
   }
 
-  if trims { retention.trim(edit cells, changed) }
-  thinned = retention.make_room(edit cells, byte_limit)
-  quotas.check(cells, byte_limit)
-  state.save_cells(id, cells, changed.union(thinned))
+  // This lets a caller join what's claimed here to what it knows of `trim`.
+  claim identical(notebook.cells, given) or freshness.judge(given) returns _
+
+  thinned = retention.make_room(edit notebook.cells, byte_limit)
+  quotas.check(notebook.cells, byte_limit)
+  state.save_cells(viewer.notebook_id(), notebook.cells, changed.union(thinned))
+  add_revision(edit state, viewer, notebook.shown_before, views.cell_views(notebook.cells))
 }
 
-// Follows each `save`. A reader was shown `before` until then, and is now shown `after`.
+// A reader was shown `before` until this write, and is now shown `after`.
 fn add_revision(edit state: State, viewer: Viewer, before: [CellView], after: [CellView]) {
   claim state.changed_only_cells_of(old state, viewer.notebook_id())
   claim identical(state.orders, (old state).orders) and identical(state.cells, (old state).cells)

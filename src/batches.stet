@@ -4,7 +4,7 @@ part proofs/batches
 import error
 import ./cells { Cell, have_distinct_ids }
 import ./changes { Change, UnknownCell, has_cell, has_result, has_version }
-import ./history { History }
+import ./batch_progress { BatchProgress }
 import ./versions
 
 pub fn merge(edit cells: List<Cell>, made: [Change], author: Str) {
@@ -27,18 +27,18 @@ pub fn merge(edit cells: List<Cell>, made: [Change], author: Str) {
 
   claim if succeeds { changes.apply.calls.size == made.size }
 
-  var history = History(cells, altered_ids(made))
+  var progress = BatchProgress(cells, altered_ids(made))
   for at, change in made {
     invariant changes.apply.calls.size == at
     invariant loses_no_edit(old cells, cells, made[..at], author)
     invariant every done in 0..at { has_cell(cells, made[done].cell_id()) }
-    invariant is_history(history, old cells, made, at, author)
+    invariant is_progress(progress, old cells, made, at, author)
     invariant if have_distinct_ids(old cells) {
       have_distinct_ids(cells) and drops_what_it_went_past(old cells, cells, made[..at], author)
     }
 
-    spec (was, before) = (history, cells)
-    changes.apply(edit cells, change, author, edit history) catch UnknownCell(_) {
+    spec (was, before) = (progress, cells)
+    changes.apply(edit cells, change, author, edit progress) catch UnknownCell(_) {
       fail error.new(
         422,
         "change {at} names a cell that the notebook never had",
@@ -46,10 +46,10 @@ pub fn merge(edit cells: List<Cell>, made: [Change], author: Str) {
       )
     }
 
-    proof history_follows(was, history, old cells, before, made, at, author)
-    proof unseen_versions_stay(history, old cells, before, cells, made, at, author)
-    proof new_versions_stay(history, before, cells, made, at, author)
-    proof past_versions_go(was, history, old cells, before, cells, made, at, author)
+    proof progress_follows(was, progress, old cells, before, made, at, author)
+    proof unseen_versions_stay(progress, old cells, before, cells, made, at, author)
+    proof new_versions_stay(progress, before, cells, made, at, author)
+    proof past_versions_go(was, progress, old cells, before, cells, made, at, author)
   }
 }
 

@@ -51,7 +51,7 @@ pub fn Cell.defines(self) -> List<Text> {
 }
 
 // Merges an edit by someone who had the versions in `base` before them.
-pub fn Cell.revise(edit self, base: [Text], take version: Version) {
+pub fn Cell.merge_edit(edit self, base: [Text], take version: Version) {
   // The edit is kept, and so is every version that its author hadn't seen.
   claim @has_version((old version).id)
   claim every earlier in old @versions { base.has(earlier.id) or @versions.has(earlier) }

@@ -9,7 +9,7 @@ fn cell_with(codes: [versions.Code]) -> Cell {
 }
 
 fn Cell.rewrite(edit self, base: [versions.Code], code: versions.Code) {
-  @revise(base.map(seen => version(seen).id), version(code))
+  @merge_edit(base.map(seen => version(seen).id), version(code))
 }
 
 test "an edit replaces the version that it was based on" {
@@ -37,7 +37,7 @@ test "the same edit by two editors is no conflict" {
 
 test "a deletion competes with an edit that it hadn't seen" {
   var cell = cell_with(["b"])
-  cell.revise([version("a").id], versions.deletion("bo"))
+  cell.merge_edit([version("a").id], versions.deletion("bo"))
   expect cell.has_conflict() and not cell.is_deleted()
   expect cell.choose(versions.deletion_id, [version("b").id])
   expect cell.is_deleted()

@@ -4,21 +4,20 @@ part proofs/changes
 
 import json { Json }
 import ./cells { Cell, CellId, have_distinct_ids }
-import ./history { History }
+import ./batch_progress { BatchProgress }
 import ./results { Run, SavedResult }
 import ./versions { Source, Version, VersionIds }
 
-pub type Change = add(Addition) | revise(Revision) | delete(Deletion) | move(Move) | upload(Upload)
+pub type Change = add(Addition) | edit(Edit) | delete(Deletion) | move(Move) | upload(Upload)
 
 pub Change is Json {
   tag = :member("type")
-  revise as "edit"
   upload as "result"
 }
 
 // With no `after`, a cell goes to the top. `base` has the versions that the editor was looking at.
 pub data Addition { cell: CellId, after: CellId?, source: Source } where after != some(cell)
-pub data Revision { cell: CellId, base: VersionIds, source: Source }
+pub data Edit { cell: CellId, base: VersionIds, source: Source }
 pub data Deletion { cell: CellId, base: VersionIds }
 pub data Move { cell: CellId, after: CellId? } where after != some(cell)
 pub data Upload { cell: CellId, run: Run }
@@ -28,7 +27,7 @@ pub data UnknownCell { id: Text }
 pub fn Change.cell_id(self) -> Text {
   match self {
     :add(Addition { cell, .. })
-      | :revise(Revision { cell, .. })
+      | :edit(Edit { cell, .. })
       | :delete(Deletion { cell, .. })
       | :move(Move { cell, .. })
       | :upload(Upload { cell, .. }) => cell
@@ -43,7 +42,7 @@ pub spec fn Change.alters(self, cell_id: Text) -> Bool {
 // Whether the change has this version of this cell in its `base`.
 pub spec fn Change.lists(self, cell_id: Text, version_id: Text) -> Bool {
   match self {
-    :revise(Revision { cell, base, .. }) | :delete(Deletion { cell, base }) =>
+    :edit(Edit { cell, base, .. }) | :delete(Deletion { cell, base }) =>
       cell == cell_id and base.any(listed => listed == version_id)
     :add(_) | :move(_) | :upload(_) => false
   }
@@ -62,8 +61,7 @@ pub spec fn Change.writes(self, cell_id: Text, version_id: Text, author: Str) ->
 // What a change should leave in its cell. These two are for claims, so `apply` doesn't use them.
 pub fn Change.new_version(self, author: Str) -> Version? {
   match self {
-    :add(Addition { source, .. }) | :revise(Revision { source, .. }) =>
-      versions.written(source, author)
+    :add(Addition { source, .. }) | :edit(Edit { source, .. }) => versions.written(source, author)
     :delete(_) => versions.deletion(author)
     :move(_) | :upload(_) => none
   }
@@ -79,9 +77,8 @@ pub spec fn Change.needs(self, cell_id: Text) -> Bool {
   match self {
     :add(Addition { after, .. }) => after is some(id) and id == cell_id
     :move(Move { cell, after }) => cell == cell_id or (after is some(id) and id == cell_id)
-    :revise(Revision { cell, .. })
-      | :delete(Deletion { cell, .. })
-      | :upload(Upload { cell, .. }) => cell == cell_id
+    :edit(Edit { cell, .. }) | :delete(Deletion { cell, .. }) | :upload(Upload { cell, .. }) =>
+      cell == cell_id
   }
 }
 
@@ -133,21 +130,26 @@ spec fn have_same_order(before: [Cell], after: [Cell]) -> Bool {
 
 // A cell that's added under an id in use stays where it is, as does one whose deletion is left to
 // compete.
-spec fn is_added(before: [Cell], after: [Cell], addition: Addition, history: History) -> Bool {
+spec fn is_added(
+  before: [Cell],
+  after: [Cell],
+  addition: Addition,
+  progress: BatchProgress,
+) -> Bool {
   if before.find_where(cell => cell.id == addition.cell) is some(at)
       and (not before[at].is_deleted()
-        or history.unseen.has((addition.cell, versions.deletion_id))) {
+        or progress.unseen.has((addition.cell, versions.deletion_id))) {
     have_same_order(before, after)
   } else {
     is_placed(after, addition.cell, addition.after)
   }
 }
 
-// The history gains what the change wrote. The change shows that a version was seen by listing it,
+// `now` gains what the change wrote. The change shows that a version was seen by listing it,
 // or by starting a deleted cell again, but only if the batch hadn't written that version.
 pub spec fn is_noted(
-  was: History,
-  now: History,
+  was: BatchProgress,
+  now: BatchProgress,
   before: [Cell],
   change: Change,
   author: Str,
@@ -170,7 +172,12 @@ spec fn shows(cells: [Cell], change: Change, cell_id: Text, id: Text) -> Bool {
 }
 
 // No cell is lost, and a version only if the change is based on it and it isn't unseen.
-pub spec fn keeps_unseen(before: [Cell], after: [Cell], change: Change, now: History) -> Bool {
+pub spec fn keeps_unseen(
+  before: [Cell],
+  after: [Cell],
+  change: Change,
+  now: BatchProgress,
+) -> Bool {
   every earlier in before {
     any kept in after {
       kept.id == earlier.id and every version in earlier.versions {
@@ -189,8 +196,8 @@ pub spec fn replaces_seen(
   after: [Cell],
   change: Change,
   author: Str,
-  was: History,
-  now: History,
+  was: BatchProgress,
+  now: BatchProgress,
 ) -> Bool {
   cell_id = change.cell_id()
   made = change.new_version(author) else return true
@@ -231,16 +238,16 @@ pub spec fn is_recorded(before: [Cell], after: [Cell], cell_id: Text, saved: Sav
 
 spec fn others(cells: [Cell], id: Text) -> [Cell] { cells.filter(cell => cell.id != id) }
 
-// `history` is that of the batch that the change is part of.
-pub fn apply(edit cells: List<Cell>, change: Change, author: Str, edit history: History) {
+// `progress` is that of the batch that the change is part of.
+pub fn apply(edit cells: List<Cell>, change: Change, author: Str, edit progress: BatchProgress) {
   // A change is refused only if it names a cell that the notebook never had.
   claim if fails UnknownCell { id } { change.needs(id) and not has_cell(old cells, id) }
   claim if fails { identical(cells, old cells) }
 
-  claim if succeeds { is_noted(old history, history, old cells, change, author) }
-  claim if succeeds { keeps_unseen(old cells, cells, change, history) }
+  claim if succeeds { is_noted(old progress, progress, old cells, change, author) }
+  claim if succeeds { keeps_unseen(old cells, cells, change, progress) }
   claim if succeeds {
-    replaces_seen(old cells, cells, change, author, old history, history)
+    replaces_seen(old cells, cells, change, author, old progress, progress)
   }
 
   claim if succeeds { makes_nothing_up(old cells, cells, change, author) }
@@ -250,7 +257,7 @@ pub fn apply(edit cells: List<Cell>, change: Change, author: Str, edit history: 
   claim if change is :add(_) {
     every earlier in old cells {
       earlier.is_deleted()
-        or (old history).written.has((earlier.id, versions.deletion_id))
+        or (old progress).written.has((earlier.id, versions.deletion_id))
         or every version in earlier.versions { has_version(cells, earlier.id, version.id) }
     }
   }
@@ -281,8 +288,8 @@ pub fn apply(edit cells: List<Cell>, change: Change, author: Str, edit history: 
     match change {
       :move(Move { cell, after }) =>
         is_placed(cells, cell, after) and is_permutation(cells, old cells)
-      :add(addition) => is_added(old cells, cells, addition, history)
-      :revise(_) | :delete(_) | :upload(_) => have_same_order(old cells, cells)
+      :add(addition) => is_added(old cells, cells, addition, progress)
+      :edit(_) | :delete(_) | :upload(_) => have_same_order(old cells, cells)
     }
   }
 
@@ -296,14 +303,14 @@ pub fn apply(edit cells: List<Cell>, change: Change, author: Str, edit history: 
   claim if have_distinct_ids(old cells) { have_distinct_ids(cells) }
 
   match change {
-    :add(addition) => add(edit cells, addition, author, edit history)
-    :revise(revision) => {
-      at = position(cells, revision.cell)
-      history.revise(edit cells[at], revision.base, versions.written(revision.source, author))
+    :add(addition) => add(edit cells, addition, author, edit progress)
+    :edit(edited) => {
+      at = position(cells, edited.cell)
+      progress.merge_edit(edit cells[at], edited.base, versions.written(edited.source, author))
     }
     :delete(deletion) => {
       at = position(cells, deletion.cell)
-      history.revise(edit cells[at], deletion.base, versions.deletion(author))
+      progress.merge_edit(edit cells[at], deletion.base, versions.deletion(author))
     }
     :move(Move { cell, after }) => move(edit cells, position(cells, cell), gap_after(cells, after))
     :upload(Upload { cell, run }) => {
@@ -326,24 +333,28 @@ fn gap_after(cells: [Cell], after: CellId?) -> Size {
 
 // Two editors may pick the same id for a new cell. Their versions then compete, where the first put
 // it. After a deletion of the cell in the same batch, an `add` is an edit based on that deletion.
-fn add(edit cells: List<Cell>, addition: Addition, author: Str, edit history: History) {
+fn add(edit cells: List<Cell>, addition: Addition, author: Str, edit progress: BatchProgress) {
   claim identical(others(cells, addition.cell), others(old cells, addition.cell))
-  claim if succeeds { is_added(old cells, cells, addition, history) }
-  claim if succeeds { keeps_unseen(old cells, cells, :add(addition), history) }
+  claim if succeeds { is_added(old cells, cells, addition, progress) }
+  claim if succeeds { keeps_unseen(old cells, cells, :add(addition), progress) }
 
   gap = gap_after(cells, addition.after)
   version = versions.written(addition.source, author)
   match cells.find_where(cell => cell.id == addition.cell) {
     none => {
-      history.written.add((addition.cell, version.id))
+      progress.written.add((addition.cell, version.id))
       cells.insert(gap, Cell { id: addition.cell, versions: [version] })
     }
     some(at) => {
       deletion: (Text, Text) = (addition.cell, versions.deletion_id)
       was_deleted = cells[at].is_deleted()
-      is_undo = was_deleted or history.written.has(deletion)
-      history.revise(edit cells[at], if is_undo { [versions.deletion_id] } else { [] }, version)
-      if was_deleted and not history.unseen.has(deletion) { move(edit cells, at, gap) }
+      is_undo = was_deleted or progress.written.has(deletion)
+      progress.merge_edit(
+        edit cells[at],
+        if is_undo { [versions.deletion_id] } else { [] },
+        version,
+      )
+      if was_deleted and not progress.unseen.has(deletion) { move(edit cells, at, gap) }
     }
   }
 }

@@ -4,7 +4,7 @@ import ./batches
 import ./cells { Cell, have_distinct_ids }
 import ./changes { Change }
 import ./freshness { Judgment }
-import ./history { History }
+import ./batch_progress { BatchProgress }
 import ./names
 import ./planning
 import ./results { SavedResult }
@@ -327,13 +327,13 @@ pub fn running_a_pinned_cell_again_invalidates_nothing(
   before: [Cell],
   upload: Change,
   author: Str,
-  edit history: History,
+  edit progress: BatchProgress,
 ) -> ProofOnly<Bool> {
   claim if succeeds { result }
 
   saved = upload.new_result(author) else return proof_only(true)
   var after = copy before
-  changes.apply(edit after, upload, author, edit history)
+  changes.apply(edit after, upload, author, edit progress)
   cell_id = upload.cell_id()
   at = before.find_where(cell => cell.id == cell_id) else return proof_only(false)
   (was, now) = (freshness.judge(before).current, freshness.judge(after).current)

@@ -9,7 +9,7 @@ import server/scenarios { Reply, TestClient, anonymous, as_user, day, power_loss
 import server/two_worlds
 import server/verbs { Verbs }
 import ./cells { CellId }
-import ./changes { Change, Revision, Upload }
+import ./changes { Change, Edit, Upload }
 import ./results { Run, Stamp }
 import ./samples { add, delete, move, ran, result_id, rewrite, version_id, with_output }
 import ./copies
@@ -283,17 +283,17 @@ test "a retry has to keep each list in the same order" with scenarios {
   with_server(() => {
     team = new_team()
     source = samples.source("c d = a b")
-    sent = Revision { cell: "c", base: [version_id("c = b"), version_id("c = 1")], source }
-    expect send_from(team.ed, team.path, "tablet", 1, [:revise(sent)]).status() == 200
+    sent = Edit { cell: "c", base: [version_id("c = b"), version_id("c = 1")], source }
+    expect send_from(team.ed, team.path, "tablet", 1, [:edit(sent)]).status() == 200
 
     reordered = [
-      Revision { ..sent, base: sent.base.reversed() },
-      Revision { ..sent, source: Source { ..source, reads: source.reads.reversed() } },
-      Revision { ..sent, source: Source { ..source, defines: source.defines.reversed() } },
+      Edit { ..sent, base: sent.base.reversed() },
+      Edit { ..sent, source: Source { ..source, reads: source.reads.reversed() } },
+      Edit { ..sent, source: Source { ..source, defines: source.defines.reversed() } },
     ]
 
-    for revision in reordered {
-      retry = send_from(team.ed, team.path, "tablet", 1, [:revise(revision)])
+    for edited in reordered {
+      retry = send_from(team.ed, team.path, "tablet", 1, [:edit(edited)])
       expect retry.status() == 409 and retry.text_at("error") == "out_of_sequence"
     }
   })
@@ -1329,7 +1329,7 @@ test "a deletion that's overruled loses no pinned result, whoever syncs first" w
 
     expect team.results() == ["a conflict pinned=true", "first input_stale"]
     base: versions.VersionIds = [versions.deletion_id, version_id("x = 2")]
-    team.sync_ann([:revise(Revision { cell: "load", base, source: samples.source(sampling) })])
+    team.sync_ann([:edit(Edit { cell: "load", base, source: samples.source(sampling) })])
     expect team.results() == ["a current pinned=true", "first current"]
     expect team.to_rerun().is_empty()
   })

@@ -23,7 +23,7 @@ pub type Deed =
   | ran(Text, Run)
 
 // What a batch has done so far. Each item is a cell's id and some code.
-data History {
+data Progress {
   seen: List<(Text, Text)> = [],
   written: List<(Text, Text)> = [],
   brought: List<(Text, Text)> = [],
@@ -41,11 +41,11 @@ fn Notebook.find(self, id: Str) -> Size {
 }
 
 pub fn Notebook.merge(edit self, batch: [Deed], author: Text) {
-  var history = History {}
+  var progress = Progress {}
   for deed in batch {
     match deed {
-      :add(id, after, code) => @add(edit history, id, after, code, author)
-      :rewrite(id, base, code) => @rewrite(edit history, id, base, code, author)
+      :add(id, after, code) => @add(edit progress, id, after, code, author)
+      :rewrite(id, base, code) => @rewrite(edit progress, id, base, code, author)
       :move(id, after) => @put(@cells[@find(id)], after)
       :ran(id, run) => @cells[@find(id)].runs.push(run)
     }
@@ -59,7 +59,7 @@ fn Notebook.put(edit self, take cell: Cell, after: Text?) {
 
 fn Notebook.add(
   edit self,
-  edit history: History,
+  edit progress: Progress,
   id: Text,
   after: Text?,
   code: Text,
@@ -67,36 +67,36 @@ fn Notebook.add(
 ) {
   if not @cells.any(cell => cell.id == id) { @put(Cell { id, codes: [], authors: Map() }, after) }
   was_deleted = @cells[@find(id)].codes == [deleted]
-  is_undo = was_deleted or history.written.has((id, deleted))
-  @rewrite(edit history, id, if is_undo { [deleted] } else { [] }, code, author)
+  is_undo = was_deleted or progress.written.has((id, deleted))
+  @rewrite(edit progress, id, if is_undo { [deleted] } else { [] }, code, author)
   if was_deleted and @cells[@find(id)].codes == [code] { @put(@cells[@find(id)], after) }
 }
 
 fn Notebook.rewrite(
   edit self,
-  edit history: History,
+  edit progress: Progress,
   id: Text,
   base: [Text],
   code: Text,
   author: Text,
 ) {
   for listed in base {
-    if not history.written.has((id, listed)) { history.seen.push((id, listed)) }
+    if not progress.written.has((id, listed)) { progress.seen.push((id, listed)) }
   }
 
   edit cell = @cells[@find(id)]
   if cell.codes.has(code) or not base.has(code) {
     cell.codes.retain(other => {
-      may_replace = history.seen.has((id, other)) or history.brought.has((id, other))
+      may_replace = progress.seen.has((id, other)) or progress.brought.has((id, other))
       other == code or not (base.has(other) and may_replace)
     })
   }
 
-  history.written.push((id, code))
+  progress.written.push((id, code))
   if not cell.codes.has(code) {
     cell.codes.push(code)
     cell.authors[code] = author
-    history.brought.push((id, code))
+    progress.brought.push((id, code))
   }
 }
 

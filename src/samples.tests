@@ -1,7 +1,7 @@
 // Short ways to write changes, for the other tests.
 import ./cells { Cell, CellId }
-import ./changes { Addition, Change, Deletion, Move, Revision, Upload }
-import ./history { History }
+import ./changes { Addition, Change, Deletion, Move, Edit, Upload }
+import ./batch_progress { BatchProgress }
 import ./results { Digest, Run, Stamp }
 import ./versions { Name, Source, VersionId }
 
@@ -25,16 +25,16 @@ pub fn add(cell: CellId, after: CellId?, code: versions.Code) -> Change {
 }
 
 pub fn rewrite(cell: CellId, from: versions.Code, to: versions.Code) -> Change {
-  :revise(Revision { cell, base: [version_id(from)], source: source(to) })
+  :edit(Edit { cell, base: [version_id(from)], source: source(to) })
 }
 
 // An edit by someone who had two competing versions before them.
 pub fn settle(cell: CellId, one: versions.Code, other: versions.Code, to: versions.Code) -> Change {
-  :revise(Revision { cell, base: [version_id(one), version_id(other)], source: source(to) })
+  :edit(Edit { cell, base: [version_id(one), version_id(other)], source: source(to) })
 }
 
 pub fn undelete(cell: CellId, code: versions.Code) -> Change {
-  :revise(Revision { cell, base: [versions.deletion_id], source: source(code) })
+  :edit(Edit { cell, base: [versions.deletion_id], source: source(code) })
 }
 
 pub fn delete(cell: CellId, seen: versions.Code) -> Change {
@@ -72,8 +72,8 @@ pub fn result_id(change: Change) -> Digest {
 pub fn merged(cells: [Cell], made: [Change]) -> List<Cell> {
   var after = copy cells
   for change in made {
-    var history = History(after, Set.of([change.cell_id()]))
-    changes.apply(edit after, change, "ann", edit history)
+    var progress = BatchProgress(after, Set.of([change.cell_id()]))
+    changes.apply(edit after, change, "ann", edit progress)
   }
 
   after

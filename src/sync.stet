@@ -34,7 +34,7 @@ data Batch is Json { device: Device, sequence: Sequence, changes: Changes }
 fn Batch.receipt(self) -> Receipt {
   tidy = @changes.map(change => match change {
     :upload(Upload { cell, run }) => Change.upload(Upload { cell, run: run.with_sorted_inputs() })
-    :add(_) | :revise(_) | :delete(_) | :move(_) => change
+    :add(_) | :edit(_) | :delete(_) | :move(_) => change
   })
 
   Receipt { sequence: @sequence, digest: versions.digest(json.encode(tidy)) }

@@ -5,7 +5,7 @@ import sim
 import server/saved_state
 import ./batches
 import ./catching_up
-import ./changes { Deletion, Revision }
+import ./changes { Deletion, Edit }
 import ./model { Deed }
 import ./planning
 import ./quotas
@@ -84,13 +84,13 @@ fn World.act(edit self, tablet: Size, action: Action, stamp: results.Stamp) {
     }
     :rewrite(at, pick) => {
       cell = seen[at % seen.size]
-      revision = Revision {
+      edited = Edit {
         cell: cell.id,
         base: cell.codes.map(code => id_of(code)),
         source: samples.source(codes[pick]),
       }
 
-      @queue(tablet, :rewrite(cell.id, cell.codes, codes[pick]), :revise(revision))
+      @queue(tablet, :rewrite(cell.id, cell.codes, codes[pick]), :edit(edited))
     }
     :delete(at) => {
       cell = seen[at % seen.size]

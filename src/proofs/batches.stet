@@ -2,9 +2,9 @@
 // `first` is the notebook before the batch, and `before` and `after` are around its change `at`.
 part of batches
 
-// The history says just what the batch's first `count` changes have written and seen.
-spec fn is_history(
-  history: History,
+// `progress` has just what the batch's first `count` changes have written and seen.
+spec fn is_progress(
+  progress: BatchProgress,
   first: [Cell],
   made: [Change],
   count: Int,
@@ -12,9 +12,9 @@ spec fn is_history(
 ) -> Bool {
   0 <= count <= made.size and every cell_id: Text {
     every id: Text {
-      history.written.has((cell_id, id))
+      progress.written.has((cell_id, id))
           == any at in 0..count { made[at].writes(cell_id, id, author) }
-        and if history.unseen.has((cell_id, id)) {
+        and if progress.unseen.has((cell_id, id)) {
           has_version(first, cell_id, id) and not has_seen(made[..count], cell_id, id, author)
         } else {
           not has_version(first, cell_id, id)
@@ -26,22 +26,22 @@ spec fn is_history(
   }
 }
 
-proof fn history_follows(
-  was: History,
-  now: History,
+proof fn progress_follows(
+  was: BatchProgress,
+  now: BatchProgress,
   first: [Cell],
   before: [Cell],
   made: [Change],
   at: Size,
   author: Str,
 ) {
-  require at < made.size and is_history(was, first, made, at, author)
+  require at < made.size and is_progress(was, first, made, at, author)
   require changes.is_noted(was, now, before, made[at], author)
-  claim is_history(now, first, made, at + 1, author)
+  claim is_progress(now, first, made, at + 1, author)
 }
 
 proof fn unseen_versions_stay(
-  now: History,
+  now: BatchProgress,
   first: [Cell],
   before: [Cell],
   after: [Cell],
@@ -49,14 +49,14 @@ proof fn unseen_versions_stay(
   at: Size,
   author: Str,
 ) {
-  require at < made.size and is_history(now, first, made, at + 1, author)
+  require at < made.size and is_progress(now, first, made, at + 1, author)
   require keeps_unseen_versions(first, before, made[..at], author)
   require changes.keeps_unseen(before, after, made[at], now)
   claim keeps_unseen_versions(first, after, made[..=at], author)
 }
 
 proof fn new_versions_stay(
-  now: History,
+  now: BatchProgress,
   before: [Cell],
   after: [Cell],
   made: [Change],
@@ -73,8 +73,8 @@ proof fn new_versions_stay(
 }
 
 proof fn past_versions_go(
-  was: History,
-  now: History,
+  was: BatchProgress,
+  now: BatchProgress,
   first: [Cell],
   before: [Cell],
   after: [Cell],
@@ -83,7 +83,7 @@ proof fn past_versions_go(
   author: Str,
 ) {
   require at < made.size
-  require is_history(was, first, made, at, author), is_history(now, first, made, at + 1, author)
+  require is_progress(was, first, made, at, author), is_progress(now, first, made, at + 1, author)
   require changes.replaces_seen(before, after, made[at], author, was, now)
   require changes.makes_nothing_up(before, after, made[at], author)
   claim if have_distinct_ids(after) and drops_what_it_went_past(first, before, made[..at], author) {

@@ -5,10 +5,10 @@ import ./changes
 import ./versions { Version }
 
 // Each item is a cell's id and a version's. The versions in `unseen` were there before the batch.
-pub data History { unseen: Set<(Text, Text)>, written: Set<(Text, Text)> = Set() }
+pub data BatchProgress { unseen: Set<(Text, Text)>, written: Set<(Text, Text)> = Set() }
 
-// The history of a batch that's about to change the cells whose ids are in `altered`.
-pub fn History.new(cells: [Cell], altered: Set<Text>) -> History {
+// The progress of a batch that's about to change the cells whose ids are in `altered`.
+pub fn BatchProgress.new(cells: [Cell], altered: Set<Text>) -> BatchProgress {
   claim result.written.is_empty()
   claim every key: (Text, Text) {
     result.unseen.has(key) == (altered.has(key.0) and changes.has_version(cells, key.0, key.1))
@@ -25,11 +25,11 @@ pub fn History.new(cells: [Cell], altered: Set<Text>) -> History {
     }
   }
 
-  History { unseen }
+  BatchProgress { unseen }
 }
 
 // Merges the batch's next edit, which leaves alone any version that the batch hasn't seen.
-pub fn History.revise(edit self, edit cell: Cell, base: [Text], take version: Version) {
+pub fn BatchProgress.merge_edit(edit self, edit cell: Cell, base: [Text], take version: Version) {
   spec made = old version
   claim identical(cell, Cell { ..old cell, versions: cell.versions })
   claim every key: (Text, Text) {
@@ -73,5 +73,5 @@ pub fn History.revise(edit self, edit cell: Cell, base: [Text], take version: Ve
   }
 
   @written.add((cell.id, version.id))
-  cell.revise(replaced, version)
+  cell.merge_edit(replaced, version)
 }

@@ -29,11 +29,13 @@ pub fn receive(
 
   // Only a device's next batch changes anything, and it uses up its number.
   claim if fails or result.is_repeat { identical(state, old state) }
-  claim if succeeds and not result.is_repeat { sent.sequence == (last?.sequence else 0) + 1 }
-  claim if succeeds { state.receipt(id, sender.member_id, sender.device) == sent }
+  claim if succeeds and not result.is_repeat {
+    sent.sequence == (last?.sequence else 0) + 1
+      and state.receipt(id, sender.member_id, sender.device) == sent
+  }
 
   // A batch that's acknowledged has been saved, and a retry is always acknowledged.
-  claim (succeeds and result.is_repeat) == (last == sent)
+  claim (succeeds and result.is_repeat) == receipts.is_repeat(last, sent, made)
   claim if succeeds and (old state).is_intact(id) { state.holds(id, result.cells) }
   claim if succeeds
       and not result.is_repeat
@@ -51,7 +53,7 @@ pub fn receive(
   claim if fails and sent.sequence == (last?.sequence else 0) + 1 { save_batch failed _ }
 
   saved = viewer.receipt(state, sender.member_id, sender.device)
-  match receipts.arrival(saved, sent) {
+  match receipts.arrival(saved, sent, made) {
     :next => {
       cells = save_batch(edit state, viewer, made, sender.name)
       notebook_id = viewer.notebook_id()

@@ -30,31 +30,15 @@ type Changes = List<Change> where it.size <= 1000
 type Device = Text where 1 <= it.size <= 64
 data Batch is Json { device: Device, sequence: Sequence, changes: Changes }
 
-// A JSON object's members have no order, so a retry may list a run's inputs differently.
-fn Batch.receipt(self) -> Receipt {
-  tidy = @changes.map(change => match change {
-    :upload(Upload { cell, run }) => Change.upload(Upload { cell, run: run.with_sorted_inputs() })
-    :add(_) | :edit(_) | :delete(_) | :move(_) => change
-  })
-
-  Receipt { sequence: @sequence, digest: versions.digest(json.encode(tidy)) }
-}
-
-// Receipts are kept for good, and those of earlier builds hashed the inputs as they were sent.
-fn Batch.has_old_receipt(self, last: Receipt) -> Bool {
-  last.sequence == @sequence and last.digest == versions.digest(json.encode(@changes))
-}
-
 fn sync(caller: SignedIn<Text>, request: Request, id: Str, batch: Batch) -> Response {
-  receipt = batch.receipt()
+  // A batch can be megabytes, so it's hashed before the write, which holds up other writers.
+  sent = receipts.for_batch(batch.sequence, batch.changes)
 
   // Receipts do the job of idempotency keys here.
   database.write(request, rules.caller(caller).ignore_idempotency_key(), (state, tx) => {
     viewer = access.writer_for(state, tx, id, :change)
     author = tx.members.get(tx.user_id) else panic("accounts are never removed")
     sender = Sender { member_id: tx.user_id, name: author.name, device: batch.device }
-    last = viewer.receipt(state, tx.user_id, batch.device)
-    sent = if last is some(saved) and batch.has_old_receipt(saved) { saved } else { receipt }
     received = saving.receive(edit state, viewer, sender, sent, batch.changes)
     http.json_of(200, outcome(received.cells, batch.changes, received.is_repeat))
   })

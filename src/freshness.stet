@@ -55,6 +55,11 @@ pub spec fn shown_position(cell: Cell, current: Size?) -> Int {
   cell.results.size - 1
 }
 
+pub spec fn current_id(cells: [Cell], current: [Size?], at: Int) -> Text? {
+  if not (0 <= at < cells.size and at < current.size) { return none }
+  cells[at].results.get(try current[at])?.id
+}
+
 pub data Judgment { definers: List<Definers>, current: Currents }
 
 pub spec fn Judgment.is_of(self, cells: [Cell]) -> Bool {

@@ -1,9 +1,9 @@
 // What the claims on one write and one reply add up to, over a notebook's whole life. This module
 // is only proofs, and nothing calls it. Its `history` has what a reader was shown at each revision,
 // which the service never stores.
-import ./catching_up { CellUpdate, Update, entry_of }
-import ./revisions { Part, Revisions, is_alike }
-import ./views { CellView, ResultView }
+import ../catching_up { CellUpdate, Update, entry_of }
+import ../revisions { Part, Revisions, is_alike }
+import ../views { CellView, ResultView }
 
 spec fn order_of(shown: [CellView]) -> [Text] { shown.map(cell => cell.id) }
 
@@ -63,7 +63,7 @@ pub proof fn an_older_notebook_is_summed_up(noted: Revisions, history: [List<Cel
   claim sums_up(noted, history)
 }
 
-// `save_batch`, `save_choice` and `save_pin` claim that what they store `follows` what was there.
+// `saving.is_one_write` says that what each write stores `follows` what was there.
 pub proof fn each_write_keeps_it_summed_up(
   last: Revisions,
   noted: Revisions,

@@ -27,6 +27,7 @@ spec fn source_id(cells: [Cell], at: Int, name: Text) -> Text? {
   if names.nearest(cells, at, name) is some(from) { cells[from].id } else { none }
 }
 
+// What makes a move harmless: each name comes from the same cell as it did, or from none in both.
 spec fn have_same_sources(before: [Cell], after: [Cell]) -> Bool {
   opaque
   every from in 0..before.size {
@@ -68,38 +69,11 @@ proof fn same_sources_give_same_results(
       place[at] < after.size and identical(after[place[at]], before[at])
     }
 
-    a_reordering_that_keeps_sources_invalidates_nothing(before, after, place, was, now)
+    first_cells_agree(before, after, place, was.current, now.current, before.size)
   }
 }
 
-// Each cell of `before` is in `after`, unchanged, at the position that `place` gives. Every name
-// that it reads comes from the same cell as it did, or from none in both.
-pub spec fn keeps_sources(before: [Cell], after: [Cell], place: [Size]) -> Bool {
-  place.size == before.size and every at in 0..before.size {
-    place[at] < after.size
-      and identical(after[place[at]], before[at])
-      and every name in before[at].reads() {
-        match names.nearest(before, at, name) {
-          none => names.nearest(after, place[at], name) is none
-          some(from) => names.nearest(after, place[at], name) == place[from]
-        }
-      }
-  }
-}
-
-pub proof fn a_reordering_that_keeps_sources_invalidates_nothing(
-  before: [Cell],
-  after: [Cell],
-  place: [Size],
-  was: Judgment,
-  now: Judgment,
-) {
-  require keeps_sources(before, after, place), was.is_of(before), now.is_of(after)
-  claim every at in 0..before.size { now.current[place[at]] == was.current[at] }
-
-  first_cells_agree(before, after, place, was.current, now.current, before.size)
-}
-
+// `place` has the position in `after` of each cell of `before`.
 proof fn first_cells_agree(
   before: [Cell],
   after: [Cell],
@@ -108,7 +82,11 @@ proof fn first_cells_agree(
   now: [Size?],
   count: Size,
 ) {
-  require keeps_sources(before, after, place)
+  require have_same_sources(before, after), have_distinct_ids(after)
+  require place.size == before.size and every at in 0..before.size {
+    place[at] < after.size and identical(after[place[at]], before[at])
+  }
+
   require count <= before.size and was.size == before.size and now.size == after.size
   require every at in 0..before.size { freshness.is_judged(before, was, at) }
   require every at in 0..after.size { freshness.is_judged(after, now, at) }
@@ -118,7 +96,11 @@ proof fn first_cells_agree(
     last = count - 1
     first_cells_agree(before, after, place, was, now, last)
 
-    // This cell reads only from those above it, which agree, so the same results match.
+    // This cell reads from the same ones as it did, and they agree, so the same results match.
+    prove every name in before[last].reads() {
+      source_id(before, last, name) == source_id(after, place[last], name)
+    }
+
     prove every saved in before[last].results {
       freshness.matches(before, was, last, saved)
         == freshness.matches(after, now, place[last], saved)

@@ -203,6 +203,17 @@ fn team_with(cells: List<Change>) -> Team {
   Team { ann, ed, rea, path }
 }
 
+fn Team.sync(self, editor: TestClient, made: List<Change>) {
+  expect send(editor, @path, made).status() == 200
+}
+
+// Syncs a batch, and returns the reply's `conflicts`.
+fn Team.conflicts_after(self, editor: TestClient, made: List<Change>) -> Text {
+  reply = send(editor, @path, made)
+  expect reply.status() == 200
+  reply.json_at("conflicts")
+}
+
 // Returns each cell's code, with "|" between competing versions.
 fn Team.codes(self) -> List<Text> {
   notebook = @rea.get(@path)
@@ -224,7 +235,7 @@ test "offline changes are merged with the team's, and outlast a power failure" w
   with_server(() => {
     team = new_team()
     online = [rewrite("a", "a = 1", "a = 2"), move("c", none), delete("b", "b = a")]
-    expect send(team.ann, team.path, online).json_at("conflicts") == "[]"
+    expect team.conflicts_after(team.ann, online) == "[]"
     expect team.codes() == ["c = b", "a = 2"]
 
     offline = [
@@ -232,7 +243,7 @@ test "offline changes are merged with the team's, and outlast a power failure" w
       rewrite("b", "b = a", "b = a 1"),
       rewrite("c", "c = b", "c = a"),
     ]
-    expect send(team.ed, team.path, offline).json_at("conflicts") == `["a","b"]`
+    expect team.conflicts_after(team.ed, offline) == `["a","b"]`
 
     power_loss()
     start([])
@@ -258,8 +269,7 @@ test "a batch that's sent again weeks later doesn't undo what came between" with
     team = new_team()
     batch = [rewrite("a", "a = 1", "a = 2"), move("c", none)]
     expect send_from(team.ed, team.path, "tablet", 1, batch).json_at("is_repeat") == "false"
-    expect send(team.ann, team.path, [rewrite("a", "a = 2", "a = 3"), move("c", "b")]).status()
-      == 200
+    team.sync(team.ann, [rewrite("a", "a = 2", "a = 3"), move("c", "b")])
     wait(14 * day)
     expect send_from(team.ed, team.path, "tablet", 1, batch).json_at("is_repeat") == "true"
     expect team.codes() == ["a = 3", "b = a", "c = b"]
@@ -305,11 +315,11 @@ test "a retry calls an upload superseded if it matches, but has been dropped" wi
     batch = [ran("a", "a = 1")]
     expect send_from(team.ed, team.path, "tablet", 1, batch).text_at("results.0.state") == "current"
     for change in [delete("a", "a = 1"), samples.undelete("a", "a = 1")] {
-      expect send(team.ann, team.path, [change]).status() == 200
+      team.sync(team.ann, [change])
     }
 
     retry = send_from(team.ed, team.path, "tablet", 1, batch)
-    expect retry.text_at("results.0.state") == "superseded" and team.states()[0] == "none"
+    expect retry.text_at("results.0.state") == "superseded" and team.results()[0] == "none"
   })
 }
 
@@ -388,8 +398,8 @@ fn choose(editor: TestClient, path: Str, cell: Str, keep: Code, over: Code) -> R
 
 // Leaves cell "a" with the versions "a = 2" and "a = 3".
 fn Team.disagree(self) {
-  expect send(@ann, @path, [rewrite("a", "a = 1", "a = 2")]).status() == 200
-  expect send(@ed, @path, [rewrite("a", "a = 1", "a = 3")]).status() == 200
+  @sync(@ann, [rewrite("a", "a = 1", "a = 2")])
+  @sync(@ed, [rewrite("a", "a = 1", "a = 3")])
 }
 
 test "an editor chooses between competing versions, and a reader can't" with scenarios {
@@ -426,27 +436,15 @@ fn run_all(first: Code) -> List<Change> {
   [a, b, ran("c", "c = b", [("b", b)])]
 }
 
-// Returns what a reader is told of each cell's result.
-fn Team.states(self) -> List<Text> {
-  notebook = @rea.get(@path)
-  List.filled_by(notebook.int_at("cells.size"), cell => {
-    result = "cells.{cell}.result"
-    if notebook.json_at(result) == "null" { return "none" }
-    state = notebook.text_at("{result}.state")
-    if state == "stale" { notebook.text_at("{result}.reason") } else { state }
-  })
-}
-
 test "a reader sees each name's source, and which results are stale" with scenarios {
   with_server(() => {
     team = new_team()
-    expect team.states() == ["none", "none", "none"]
+    expect team.results() == ["none", "none", "none"]
     expect send(team.ed, team.path, run_all("a = 1")).text_at("results.2.state") == "current"
-    expect team.states() == ["current", "current", "current"]
+    expect team.results() == ["first current", "first current", "first current"]
 
-    expect send(team.ann, team.path, [rewrite("a", "a = 1", "a = 2"), move("c", none)]).status()
-      == 200
-    expect team.states() == ["undefined_name", "code_changed", "input_stale"]
+    team.sync(team.ann, [rewrite("a", "a = 1", "a = 2"), move("c", none)])
+    expect team.results() == ["first undefined_name", "first code_changed", "first input_stale"]
     notebook = team.rea.get(team.path)
     expect notebook.json_at("cells.0.sources") == `{"b":null}`
     expect notebook.json_at("cells.2.sources") == `{"a":"a"}`
@@ -459,12 +457,11 @@ test "results made offline are stale if the team has moved on, and displace noth
     with scenarios {
   with_server(() => {
     team = new_team()
-    expect send(team.ann, team.path, [rewrite("a", "a = 1", "a = 2")] + run_all("a = 2")).status()
-      == 200
+    team.sync(team.ann, [rewrite("a", "a = 1", "a = 2")] + run_all("a = 2"))
     late = send(team.ed, team.path, run_all("a = 1"))
     reasons = List.filled_by(3, i => late.text_at("results.{i}.reason"))
     expect reasons == ["code_changed", "input_changed", "input_changed"]
-    expect team.states() == ["current", "current", "current"]
+    expect team.results() == ["first current", "first current", "first current"]
     expect team.rea.get(team.path).text_at("cells.2.result.id") == result_id(run_all("a = 2")[2])
   })
 }
@@ -472,15 +469,13 @@ test "results made offline are stale if the team has moved on, and displace noth
 test "the results of whichever version is chosen are current, with no rerun" with scenarios {
   with_server(() => {
     team = new_team()
-    expect send(team.ann, team.path, [rewrite("a", "a = 1", "a = 2")] + run_all("a = 2")).status()
-      == 200
-    expect send(team.ed, team.path, [rewrite("a", "a = 1", "a = 3")] + run_all("a = 3")).status()
-      == 200
-    expect team.states() == ["conflict", "input_stale", "input_stale"]
+    team.sync(team.ann, [rewrite("a", "a = 1", "a = 2")] + run_all("a = 2"))
+    team.sync(team.ed, [rewrite("a", "a = 1", "a = 3")] + run_all("a = 3"))
+    expect team.results() == ["first conflict", "first input_stale", "first input_stale"]
 
     (keep, over) = each<(Code, Code)>(("a = 2", "a = 3"), ("a = 3", "a = 2"))
     expect choose(team.ann, team.path, "a", keep, over).status() == 204
-    expect team.states() == ["current", "current", "current"]
+    expect team.results() == ["first current", "first current", "first current"]
     expect team.rea.get(team.path).text_at("cells.0.result.output") == "ran {keep}"
   })
 }
@@ -488,14 +483,11 @@ test "the results of whichever version is chosen are current, with no rerun" wit
 // The notebook has the cells "top" and "c", which is `n = 100`. Ann then syncs `anns`.
 fn team_after(anns: List<Change>) -> Team {
   team = team_with([add("top", none, "# top"), add("c", "top", "n = 100")])
-  expect send(team.ann, team.path, anns).status() == 200
+  team.sync(team.ann, anns)
   team
 }
 
 fn edit_n(from: Int, to: Int) -> Change { rewrite("c", "n = {from}", "n = {to}") }
-
-// Syncs a batch of Ed's, and returns the reply's `conflicts`.
-fn Team.sync_ed(self, made: List<Change>) -> Text { send(@ed, @path, made).json_at("conflicts") }
 
 // Returns who is credited with each version of the cell at this position.
 fn Team.authors(self, cell: Int) -> List<Text> {
@@ -506,11 +498,11 @@ fn Team.authors(self, cell: Int) -> List<Text> {
 test "a draft that an editor went past leaves a teammate's version and its result" with scenarios {
   with_server(() => {
     team = team_after([edit_n(100, 200), ran("c", "n = 200")])
-    expect team.sync_ed([edit_n(100, 200), edit_n(200, 300)]) == `["c"]`
+    expect team.conflicts_after(team.ed, [edit_n(100, 200), edit_n(200, 300)]) == `["c"]`
     expect team.codes() == ["# top", "n = 200 | n = 300"] and team.authors(1) == ["ann", "ed"]
 
     expect choose(team.ed, team.path, "c", "n = 200", "n = 300").status() == 204
-    expect team.states() == ["none", "current"]
+    expect team.results() == ["none", "first current"]
     expect team.rea.get(team.path).text_at("cells.1.result.author") == "ann"
   })
 }
@@ -518,7 +510,7 @@ test "a draft that an editor went past leaves a teammate's version and its resul
 test "undoing a draft doesn't undo a teammate's edit" with scenarios {
   with_server(() => {
     team = team_after([edit_n(100, 200)])
-    expect team.sync_ed([edit_n(100, 200), edit_n(200, 100)]) == `["c"]`
+    expect team.conflicts_after(team.ed, [edit_n(100, 200), edit_n(200, 100)]) == `["c"]`
     expect team.codes() == ["# top", "n = 200 | n = 100"] and team.authors(1) == ["ann", "ed"]
   })
 }
@@ -527,7 +519,7 @@ test "undoing a deletion doesn't undo a teammate's, or move the cell" with scena
   with_server(() => {
     team = team_after([delete("c", "n = 100")])
     undo = each(samples.undelete("c", "n = 100"), add("c", none, "n = 100"))
-    expect team.sync_ed([delete("c", "n = 100"), undo]) == `["c"]`
+    expect team.conflicts_after(team.ed, [delete("c", "n = 100"), undo]) == `["c"]`
     expect team.codes() == ["# top", "deleted | n = 100"] and team.authors(1) == ["ann", "ed"]
   })
 }
@@ -535,7 +527,8 @@ test "undoing a deletion doesn't undo a teammate's, or move the cell" with scena
 test "adding a cell again withdraws the batch's own deletion of it" with scenarios {
   with_server(() => {
     team = team_after([edit_n(100, 200)])
-    expect team.sync_ed([delete("c", "n = 100"), add("c", none, "n = 300")]) == `["c"]`
+    expect team.conflicts_after(team.ed, [delete("c", "n = 100"), add("c", none, "n = 300")])
+      == `["c"]`
     expect team.codes() == ["# top", "n = 200 | n = 300"] and team.authors(1) == ["ann", "ed"]
   })
 }
@@ -543,7 +536,8 @@ test "adding a cell again withdraws the batch's own deletion of it" with scenari
 test "a cell that's deleted and added again moves, if nobody else has changed it" with scenarios {
   with_server(() => {
     team = team_after([])
-    expect team.sync_ed([delete("c", "n = 100"), add("c", none, "n = 300")]) == "[]"
+    expect team.conflicts_after(team.ed, [delete("c", "n = 100"), add("c", none, "n = 300")])
+      == "[]"
     expect team.codes() == ["n = 300", "# top"]
   })
 }
@@ -551,7 +545,8 @@ test "a cell that's deleted and added again moves, if nobody else has changed it
 test "two editors who end on the same code make one version, credited to the first" with scenarios {
   with_server(() => {
     team = team_after([edit_n(100, 200)])
-    expect team.sync_ed([edit_n(100, 200), edit_n(200, 300), edit_n(300, 200)]) == "[]"
+    expect team.conflicts_after(team.ed, [edit_n(100, 200), edit_n(200, 300), edit_n(300, 200)])
+      == "[]"
     expect team.codes() == ["# top", "n = 200"] and team.authors(1) == ["ann"]
   })
 }
@@ -559,7 +554,8 @@ test "two editors who end on the same code make one version, credited to the fir
 test "a version that a batch has seen stays seen, though the batch writes it too" with scenarios {
   with_server(() => {
     team = team_after([edit_n(100, 200)])
-    expect team.sync_ed([edit_n(200, 300), edit_n(300, 200), edit_n(200, 400)]) == "[]"
+    expect team.conflicts_after(team.ed, [edit_n(200, 300), edit_n(300, 200), edit_n(200, 400)])
+      == "[]"
     expect team.codes() == ["# top", "n = 400"] and team.authors(1) == ["ed"]
   })
 }
@@ -567,9 +563,9 @@ test "a version that a batch has seen stays seen, though the batch writes it too
 test "an editor can settle a conflict offline, and go on editing" with scenarios {
   with_server(() => {
     team = team_after([edit_n(100, 200)])
-    expect team.sync_ed([edit_n(100, 300)]) == `["c"]`
+    expect team.conflicts_after(team.ed, [edit_n(100, 300)]) == `["c"]`
     choice = samples.settle("c", "n = 200", "n = 300", to: "n = 200")
-    expect team.sync_ed([choice, edit_n(200, 400)]) == "[]"
+    expect team.conflicts_after(team.ed, [choice, edit_n(200, 400)]) == "[]"
     expect team.codes() == ["# top", "n = 400"] and team.authors(1) == ["ed"]
   })
 }
@@ -577,11 +573,11 @@ test "an editor can settle a conflict offline, and go on editing" with scenarios
 test "an offline choice of a version that has since been dropped competes" with scenarios {
   with_server(() => {
     team = sample_team()
-    team.sync_ann([rewrite("load", sampling, "x = 1")])
-    expect team.sync_ed([rewrite("load", sampling, "x = 2")]) == `["load"]`
+    team.sync(team.ann, [rewrite("load", sampling, "x = 1")])
+    expect team.conflicts_after(team.ed, [rewrite("load", sampling, "x = 2")]) == `["load"]`
     choice = samples.settle("load", "x = 1", "x = 2", to: "x = 1")
-    team.sync_ann([choice, rewrite("load", "x = 1", "x = 3")])
-    expect team.sync_ed([choice]) == `["load"]`
+    team.sync(team.ann, [choice, rewrite("load", "x = 1", "x = 3")])
+    expect team.conflicts_after(team.ed, [choice]) == `["load"]`
     expect team.codes()[0] == "x = 3 | x = 1" and team.authors(0) == ["ann", "ed"]
   })
 }
@@ -608,7 +604,7 @@ test "an editor gets the cells to rerun in order, and those that can't be run" w
   with_server(() => {
     team = new_team()
     made = run_all("a = 1") + [rewrite("b", "b = a", "b = a 1"), add("d", "c", "d = missing")]
-    expect send(team.ed, team.path, made).status() == 200
+    team.sync(team.ed, made)
     plan = team.ed.get("{team.path}/rerun")
     expect plan.int_at("rerun.size") == 2
     expect plan.text_at("rerun.0.cell") == "b" and plan.text_at("rerun.1.cell") == "c"
@@ -648,23 +644,24 @@ test "an output over 1 MiB refuses its batch, even if a later run supersedes it"
 }
 
 // Returns the path of a notebook with a cell "load" that defines x, and 30 below it that read x.
-fn new_plots(owner: TestClient) -> Text {
+fn new_gallery(owner: TestClient) -> Text {
   path = new_notebook(owner)
   plots = List.filled_by(30, i => add("plot-{i}", "load", "= x"))
   expect send(owner, path, [add("load", none, "x = 0")] + plots).status() == 200
   path
 }
 
-// The batch that edits "load" to `x = k` and reruns everything, which makes 4.5 MB of plots.
-fn plots_run(k: Int) -> List<Change> {
+// The batch of round k, which edits "load" to `x = k` and reruns everything, making 4.5 MB of
+// plots.
+fn edit_and_rerun(k: Int) -> List<Change> {
   load = with_output(ran("load", "x = {k}", stamp: "{k}"), 0)
   plots =
     List.filled_by(30, i => with_output(ran("plot-{i}", "= x", [("x", load)], "{k}"), 150_000))
   [rewrite("load", "x = {k - 1}", "x = {k}"), load] + plots
 }
 
-fn run_plots(editor: TestClient, path: Str, times: Int) {
-  for k in 1..=times { expect send(editor, path, plots_run(k)).status() == 200 }
+fn sync_rounds(editor: TestClient, path: Str, rounds: Int) {
+  for k in 1..=rounds { expect send(editor, path, edit_and_rerun(k)).status() == 200 }
 }
 
 fn count_current(notebook: Reply) -> Int { notebook.body.count(`"state":"current"`) }
@@ -674,9 +671,9 @@ test "a 4.5 MB notebook can be rerun again and again" with scenarios {
 
   with_server(() => {
     ann = sign_up("ann")
-    path = new_plots(ann)
+    path = new_gallery(ann)
     for k in 1..=10 {
-      expect send(ann, path, plots_run(k)).status() == 200
+      expect send(ann, path, edit_and_rerun(k)).status() == 200
       expect count_current(ann.get(path)) == 31
       expect ann.get("{path}/rerun").json_at("rerun") == "[]"
     }
@@ -691,8 +688,8 @@ test "a 4.5 MB notebook can be rerun again and again" with scenarios {
 test "while there's room, an undo makes an earlier run current again" with scenarios {
   with_server(() => {
     ann = sign_up("ann")
-    path = new_plots(ann)
-    run_plots(ann, path, 3)
+    path = new_gallery(ann)
+    sync_rounds(ann, path, 3)
     expect send(ann, path, [rewrite("load", "x = 3", "x = 1")]).status() == 200
     notebook = ann.get(path)
     expect count_current(notebook) == 31 and notebook.body.count(`"stamp":"1"`) == 31
@@ -702,12 +699,12 @@ test "while there's room, an undo makes an earlier run current again" with scena
 test "moving cells doesn't write their results to the disk again" with scenarios {
   with_server(() => {
     team = new_team()
-    expect send(team.ed, team.path, run_all("a = 1")).status() == 200
+    team.sync(team.ed, run_all("a = 1"))
     writes = scenarios.count_writes_containing("ran c = b")
     expect writes > 0
 
     made = [move("c", none), rewrite("a", "a = 1", "a = 2"), move("a", "b")]
-    expect send(team.ed, team.path, made).status() == 200
+    team.sync(team.ed, made)
     expect scenarios.count_writes_containing("ran c = b") == writes
 
     power_loss()
@@ -723,8 +720,8 @@ fn largest_run(cell: CellId, code: Code, stamp: Stamp = "first") -> Change {
 test "room is made in cells that a batch doesn't name, and no more than it needs" with scenarios {
   with_server(() => {
     ann = sign_up("ann")
-    path = new_plots(ann)
-    run_plots(ann, path, 3)
+    path = new_gallery(ann)
+    sync_rounds(ann, path, 3)
     added = List.filled_by(4, i => add("{i}", none, "a = 1"))
     uploads = List.filled_by(4, i => largest_run("{i}", "a = 1"))
     expect send(ann, path, added + uploads).status() == 200
@@ -745,13 +742,13 @@ test "making room leaves each competing version its result" with scenarios {
 
   with_server(() => {
     ann = sign_up("ann")
-    path = new_plots(ann)
+    path = new_gallery(ann)
     codes: List<Code> = ["# one", "# other"]
     for code in codes {
       expect send(ann, path, [add("a", "plot-0", code), largest_run("a", code)]).status() == 200
     }
 
-    run_plots(ann, path, 10)
+    sync_rounds(ann, path, 10)
     keep = each(0, 1)
     expect choose(ann, path, "a", codes[keep], codes[1 - keep]).status() == 204
     notebook = ann.get(path)
@@ -793,20 +790,16 @@ fn load_run() -> Change {
   :upload(Upload { ..upload, run: Run { ..upload.run, output: "é" } })
 }
 
-fn plot_run(size: Size = 150_000) -> Change {
-  with_output(ran("plot", "= x", [("x", load_run())]), size)
-}
+fn plot_of_size(size: Size) -> Change { with_output(plot_that_read(load_run()), size) }
 
-fn plot_batch() -> List<Change> {
+fn report_batch() -> List<Change> {
   cells = [add("load", none, "x = 1"), add("plot", "load", "= x"), add("note", "plot", "# note")]
-  cells + [load_run(), plot_run()]
+  cells + [load_run(), plot_of_size(150_000)]
 }
 
 // The notebook has "load", which defines x, "plot", which reads it, and "note", which has no
 // result.
-fn plot_team() -> Team { team_with(plot_batch()) }
-
-fn Team.sync_ann(self, made: List<Change>) { expect send(@ann, @path, made).status() == 200 }
+fn report_team() -> Team { team_with(report_batch()) }
 
 fn Team.output_path(self, cell: Str, upload: Change) -> Text {
   "{@path}/cells/{cell}/results/{result_id(upload)}"
@@ -814,30 +807,30 @@ fn Team.output_path(self, cell: Str, upload: Change) -> Text {
 
 test "the team can fetch the output of any result that a cell keeps, shown or not" with scenarios {
   with_server(() => {
-    (team, stranger) = (plot_team(), sign_up("stranger"))
-    team.sync_ann([plot_run(200_000)])
+    (team, stranger) = (report_team(), sign_up("stranger"))
+    team.sync(team.ann, [plot_of_size(200_000)])
     for size in [150_000, 200_000] {
-      path = team.output_path("plot", plot_run(size))
+      path = team.output_path("plot", plot_of_size(size))
       expect team.rea.get(path).body == json.object().put("output", "x".repeat(size)).finish()
       expect stranger.get(path).status() == 404
       for cell in ["load", "nowhere", "x".repeat(3900)] {
-        expect team.rea.get(team.output_path(cell, plot_run(size))).status() == 404
+        expect team.rea.get(team.output_path(cell, plot_of_size(size))).status() == 404
       }
     }
 
-    team.sync_ann([delete("plot", "= x")])
+    team.sync(team.ann, [delete("plot", "= x")])
     for size in [150_000, 200_000] {
-      expect team.rea.get(team.output_path("plot", plot_run(size))).status() == 404
+      expect team.rea.get(team.output_path("plot", plot_of_size(size))).status() == 404
     }
   })
 }
 
 test "the output of a result that has been dropped is gone" with scenarios {
   with_server(() => {
-    team = plot_team()
-    team.sync_ann(List.filled_by(4, size => plot_run(size)))
-    expect team.rea.get(team.output_path("plot", plot_run())).status() == 404
-    expect team.rea.get(team.output_path("plot", plot_run(0))).body == `{"output":""}`
+    team = report_team()
+    team.sync(team.ann, List.filled_by(4, size => plot_of_size(size)))
+    expect team.rea.get(team.output_path("plot", plot_of_size(150_000))).status() == 404
+    expect team.rea.get(team.output_path("plot", plot_of_size(0))).body == `{"output":""}`
   })
 }
 
@@ -916,7 +909,7 @@ fn Team.since(self, revision: Int) -> List<Text> { outline(@changes("since={revi
 
 test "catching up from 0 gives everything, and from the latest revision nothing" with scenarios {
   with_server(() => {
-    team = plot_team()
+    team = report_team()
     expect team.since(0) == [
       "revision 1",
       "order load plot note",
@@ -935,7 +928,7 @@ test "repeats, refusals and new members leave nothing to catch up on" with scena
     (ann, rea) = (sign_up("ann"), sign_up("rea"))
     path = new_notebook(ann)
     for _ in 0..2 {
-      expect send_from(ann, path, "tablet", 1, plot_batch()).status() == 200
+      expect send_from(ann, path, "tablet", 1, report_batch()).status() == 200
     }
 
     refused = [rewrite("load", "x = 1", "x = 2"), move("nowhere", none)]
@@ -949,7 +942,7 @@ test "repeats, refusals and new members leave nothing to catch up on" with scena
 
 test "catching up needs a place on the team, and a revision that there has been" with scenarios {
   with_server(() => {
-    (team, stranger) = (plot_team(), sign_up("stranger"))
+    (team, stranger) = (report_team(), sign_up("stranger"))
     for query in ["since=2", "since={"9".repeat(30)}"] {
       refusal = team.changes(query)
       expect refusal.status() == 409 and refusal.text_at("error") == "unknown_revision"
@@ -967,13 +960,13 @@ test "catching up needs a place on the team, and a revision that there has been"
 
 test "a result that goes stale, or is current again, is sent without its output" with scenarios {
   with_server(() => {
-    team = plot_team()
-    team.sync_ann([rewrite("load", "x = 1", "x = 2")])
+    team = report_team()
+    team.sync(team.ann, [rewrite("load", "x = 1", "x = 2")])
     expect team.since(1)
       == ["revision 2", "load: versions stale code_changed", "plot: stale input_stale x"]
     expect team.changes("since=1").body.size < 2000
 
-    team.sync_ann([rewrite("load", "x = 2", "x = 1")])
+    team.sync(team.ann, [rewrite("load", "x = 2", "x = 1")])
     for since in [1, 2] {
       expect team.since(since) == ["revision 3", "load: versions current", "plot: current"]
     }
@@ -985,7 +978,7 @@ test "a run that's uploaded again with its inputs reordered is no change" with s
     inputs: List<(Name, Change)> = [("b", load_run()), ("a", load_run())]
     team = team_with([add("note", none, "# note"), ran("note", "# note", inputs)])
     first = team.since(0)
-    team.sync_ann([ran("note", "# note", inputs.reversed())])
+    team.sync(team.ann, [ran("note", "# note", inputs.reversed())])
     expect team.changes("since=1").body == `{"revision":2,"cells":[]}`
     expect first[2] == "note: versions sources stale wrong_inputs a output"
   })
@@ -993,12 +986,12 @@ test "a run that's uploaded again with its inputs reordered is no change" with s
 
 test "after a move, a tablet is sent the order, and any sources that changed" with scenarios {
   with_server(() => {
-    team = plot_team()
-    team.sync_ann([move("plot", none), move("plot", "load")])
+    team = report_team()
+    team.sync(team.ann, [move("plot", none), move("plot", "load")])
     expect team.changes("since=1").body == `{"revision":2,"cells":[]}`
-    team.sync_ann([move("note", none)])
+    team.sync(team.ann, [move("note", none)])
     expect team.since(2) == ["revision 3", "order note load plot"]
-    team.sync_ann([move("plot", none)])
+    team.sync(team.ann, [move("plot", none)])
     expect team.since(3)
       == ["revision 4", "order plot note load", "plot: sources stale undefined_name x"]
     expect team.changes("since=3").json_at("cells.0.sources") == `{"x":null}`
@@ -1007,12 +1000,12 @@ test "after a move, a tablet is sent the order, and any sources that changed" wi
 
 test "a deleted cell leaves the order, and is sent whole if it comes back" with scenarios {
   with_server(() => {
-    team = plot_team()
-    team.sync_ann([delete("load", "x = 1")])
+    team = report_team()
+    team.sync(team.ann, [delete("load", "x = 1")])
     expect team.since(1)
       == ["revision 2", "order plot note", "plot: sources stale undefined_name x"]
 
-    expect team.sync_ed([rewrite("load", "x = 1", "x = 3")]) == `["load"]`
+    expect team.conflicts_after(team.ed, [rewrite("load", "x = 1", "x = 3")]) == `["load"]`
     expect team.changes("since=2").int_at("cells.0.versions.size") == 2
     for since in [1, 2] {
       expect team.since(since) == [
@@ -1032,21 +1025,21 @@ test "a deleted cell leaves the order, and is sent whole if it comes back" with 
 test "once every cell is deleted, the order is sent empty" with scenarios {
   with_server(() => {
     team = team_with([add("a", none, "a = 1")])
-    team.sync_ann([delete("a", "a = 1")])
+    team.sync(team.ann, [delete("a", "a = 1")])
     expect team.changes("since={each(0, 1)}").body == `{"revision":2,"order":[],"cells":[]}`
   })
 }
 
 test "a result that's shown again after another is sent with its output" with scenarios {
   with_server(() => {
-    team = plot_team()
+    team = report_team()
     load = ran("load", "x = 2")
-    team.sync_ann([rewrite("load", "x = 1", "x = 2"), load, ran("plot", "= x", [("x", load)])])
-    team.sync_ann([rewrite("load", "x = 2", "x = 1")])
+    team.sync(team.ann, [rewrite("load", "x = 1", "x = 2"), load, plot_that_read(load)])
+    team.sync(team.ann, [rewrite("load", "x = 2", "x = 1")])
     reply = team.changes("since=2")
     expect outline(reply) == ["revision 3", "load: versions current output", "plot: current output"]
     expect reply.text_at("cells.0.result.output") == "é"
-    expect reply.text_at("cells.1.result.id") == result_id(plot_run())
+    expect reply.text_at("cells.1.result.id") == result_id(plot_of_size(150_000))
     expect team.changes("since=1").body == reply.body
 
     power_loss()
@@ -1057,8 +1050,8 @@ test "a result that's shown again after another is sent with its output" with sc
 
 test "an output that's over max_output is replaced by its size in bytes" with scenarios {
   with_server(() => {
-    team = plot_team()
-    team.sync_ann([plot_run(200_000)])
+    team = report_team()
+    team.sync(team.ann, [plot_of_size(200_000)])
     for limit in ["", "&max_output=200000", "&max_output={"9".repeat(30)}"] {
       reply = team.changes("since=1{limit}")
       expect outline(reply) == ["revision 2", "plot: current output"]
@@ -1070,7 +1063,7 @@ test "an output that's over max_output is replaced by its size in bytes" with sc
     expect deferred.int_at("cells.0.result.output_bytes") == 200_000
     expect team.changes("since=0&max_output=1").int_at("cells.0.result.output_bytes") == 2
 
-    expect team.sync_ed([plot_run(200_000)]) == "[]"
+    expect team.conflicts_after(team.ed, [plot_of_size(200_000)]) == "[]"
     credited = team.changes("since=2&max_output=0")
     expect outline(credited) == ["revision 3", "plot: current"]
     expect credited.text_at("cells.0.result.author") == "ed"
@@ -1104,7 +1097,7 @@ test "whatever fails, a batch is saved with its revision, and a tablet catches u
   with_server(() => {
     team = new_team()
     var history: List<copies.Shown> = [[], team.shown()]
-    team.sync_ann(run_all("a = 1"))
+    team.sync(team.ann, run_all("a = 1"))
     history.push(team.shown())
 
     _ = simulate(() => team.edit_from_tablet(0))
@@ -1131,7 +1124,7 @@ const sampling: Code = "x = # sample()"
 
 fn sample(stamp: Stamp) -> Change { ran("load", sampling, stamp: stamp) }
 
-fn plot_of(load: Change) -> Change { ran("plot", "= x", [("x", load)]) }
+fn plot_that_read(load: Change) -> Change { ran("plot", "= x", [("x", load)]) }
 
 // "load" has drawn sample "a", and "plot" has read it.
 fn sample_team() -> Team {
@@ -1139,23 +1132,23 @@ fn sample_team() -> Team {
     add("load", none, sampling),
     add("plot", "load", "= x"),
     sample("a"),
-    plot_of(sample("a")),
+    plot_that_read(sample("a")),
   ])
 }
 
-// Returns each cell's result as its stamp, its state or else why it's stale, and any `pinned`.
+// Returns each cell's result as its stamp, its state or else why it's stale, and any `pinned`. It's
+// "none" if the cell has no result.
 fn Team.results(self) -> List<Text> {
-  notebook = @rea.get(@path)
-  body = json.parse(notebook.body)
-  var lines = List<Text>()
-  for cell in body.at("cells").items() {
-    shown = cell.at("result")
-    state = shown.at("reason").as_text() else shown.at("state").text()
+  body = json.parse(@rea.get(@path).body)
+  body.at("cells").items().map(cell => {
+    shown = cell.get("result") else panic("a cell with no result has a null")
+    if not shown.has_value() { return Text("none") }
+    state = shown.at("state").text()
+    verdict = if state == "stale" { shown.at("reason").text() } else { state }
+    expect (shown.get("reason") is not none) == (state == "stale")
     mark = if shown.get("pinned") is none { "" } else { " pinned={shown.at("pinned").bool()}" }
-    lines.push("{shown.at("stamp").text()} {state}{mark}")
-  }
-
-  lines
+    "{shown.at("stamp").text()} {verdict}{mark}"
+  })
 }
 
 fn Team.to_rerun(self) -> List<Text> {
@@ -1199,7 +1192,7 @@ test "running a pinned cell again changes nothing, even after a restart" with sc
 test "pinning a superseded result brings back the results that read it" with scenarios {
   with_server(() => {
     team = sample_team()
-    _ = team.sync_ed([sample("b")])
+    team.sync(team.ed, [sample("b")])
     expect team.results() == ["b current", "first input_changed"] and team.to_rerun() == ["plot"]
     team.pin_as(team.ed, sample("a"))
     expect team.results() == ["a current pinned=true", "first current"]
@@ -1214,7 +1207,7 @@ test "with its pin off, a cell shows its latest matching upload" with scenarios 
     team = sample_team()
     is_pinned_first = each(true, false)
     if is_pinned_first { team.pin_as(team.ann, sample("a")) }
-    _ = team.sync_ed([sample("b")])
+    team.sync(team.ed, [sample("b")])
     if not is_pinned_first { team.pin_as(team.ann, sample("a")) }
 
     expect unpin(team.ed, team.path, "load").status() == 204 and team.revision() == 4
@@ -1228,13 +1221,13 @@ test "a new pin replaces the old, and stays if its result is uploaded again" wit
   with_server(() => {
     team = sample_team()
     team.pin_as(team.ann, sample("a"))
-    _ = team.sync_ed([sample("b")])
+    team.sync(team.ed, [sample("b")])
     team.pin_as(team.ed, sample("b"))
     expect team.results() == ["b current pinned=true", "first input_changed"]
     expect send(team.ann, team.path, [sample("a")]).text_at("results.0.state") == "superseded"
     expect team.results()[0] == "b current pinned=true"
 
-    team.sync_ann([sample("b"), sample("a")])
+    team.sync(team.ann, [sample("b"), sample("a")])
     expect team.results()[0] == "b current pinned=true"
     expect team.rea.get(team.path).text_at("cells.0.result.author") == "ann"
   })
@@ -1253,7 +1246,7 @@ test "a pin needs an editor, a known cell and one of that cell's results" with s
       expect unpin(caller, team.path, cell).status() == status
     }
 
-    gone = pin(team.ann, team.path, "load", plot_of(sample("a")))
+    gone = pin(team.ann, team.path, "load", plot_that_read(sample("a")))
     expect gone.status() == 409 and gone.text_at("error") == "result_gone"
     for (body, status) in [(`{}`, 400), (`{"result":null}`, 400), (`{"result":"nope"}`, 409)] {
       expect team.ann.post("{team.path}/cells/load/pin", body).status() == status
@@ -1282,16 +1275,16 @@ test "a pin or an unpinning adds a revision each time, unless it repeats its key
 test "a stale pin is shown until another run matches, and comes back with an undo" with scenarios {
   with_server(() => {
     team = sample_team()
-    team.sync_ann([sample("b"), rewrite("load", sampling, "x = 2")])
+    team.sync(team.ann, [sample("b"), rewrite("load", sampling, "x = 2")])
     team.pin_as(team.ann, sample("a"))
     expect team.results() == ["a code_changed pinned=true", "first input_stale"]
     expect team.to_rerun() == ["load", "plot"]
 
     edited = List.filled_by(5, i => ran("load", "x = 2", stamp: "c{i}"))
-    team.sync_ann(edited + [plot_of(edited[4])])
+    team.sync(team.ann, edited + [plot_that_read(edited[4])])
     expect team.results() == ["c4 current", "first current"] and team.to_rerun().is_empty()
 
-    team.sync_ann([rewrite("load", "x = 2", sampling), sample("b")])
+    team.sync(team.ann, [rewrite("load", "x = 2", sampling), sample("b")])
     expect team.results() == ["a current pinned=true", "first current"]
   })
 }
@@ -1299,7 +1292,8 @@ test "a stale pin is shown until another run matches, and comes back with an und
 test "a pin settles no conflict, and outlasts a choice" with scenarios {
   with_server(() => {
     team = sample_team()
-    expect team.sync_ed([sample("b"), rewrite("load", "x = 0", "x = 2")]) == `["load"]`
+    expect team.conflicts_after(team.ed, [sample("b"), rewrite("load", "x = 0", "x = 2")])
+      == `["load"]`
     team.pin_as(team.ann, sample("a"))
     expect team.results() == ["a conflict pinned=true", "first input_stale"]
     expect team.codes() == ["{sampling} | x = 2", "= x"]
@@ -1329,7 +1323,7 @@ test "a deletion that's overruled loses no pinned result, whoever syncs first" w
 
     expect team.results() == ["a conflict pinned=true", "first input_stale"]
     base: versions.VersionIds = [versions.deletion_id, version_id("x = 2")]
-    team.sync_ann([:edit(Edit { cell: "load", base, source: samples.source(sampling) })])
+    team.sync(team.ann, [:edit(Edit { cell: "load", base, source: samples.source(sampling) })])
     expect team.results() == ["a current pinned=true", "first current"]
     expect team.to_rerun().is_empty()
   })
@@ -1338,8 +1332,8 @@ test "a deletion that's overruled loses no pinned result, whoever syncs first" w
 test "choosing a deletion blocks the cells below, and loses no pinned result" with scenarios {
   with_server(() => {
     team = agreed_team()
-    team.sync_ann([rewrite("load", sampling, "x = 2")])
-    expect team.sync_ed([delete("load", sampling)]) == `["load"]`
+    team.sync(team.ann, [rewrite("load", sampling, "x = 2")])
+    expect team.conflicts_after(team.ed, [delete("load", sampling)]) == `["load"]`
     expect team.to_rerun().is_empty()
     expect team.blocked()
       == `[{"cell":"load","reason":"conflict"},{"cell":"plot","reason":"input_blocked","name":"x"}]`
@@ -1349,7 +1343,7 @@ test "choosing a deletion blocks the cells below, and loses no pinned result" wi
     expect team.codes() == ["= x"]
     expect team.blocked() == `[{"cell":"plot","reason":"undefined_name","name":"x"}]`
 
-    team.sync_ann([samples.undelete("load", sampling)])
+    team.sync(team.ann, [samples.undelete("load", sampling)])
     expect team.results() == ["a current pinned=true", "first current"]
   })
 }
@@ -1357,14 +1351,14 @@ test "choosing a deletion blocks the cells below, and loses no pinned result" wi
 test "a deleted cell's pinned result is hidden until the cell comes back" with scenarios {
   with_server(() => {
     team = agreed_team()
-    _ = team.sync_ed([sample("b"), delete("load", sampling)])
+    team.sync(team.ed, [sample("b"), delete("load", sampling)])
     expect team.codes() == ["= x"] and team.results() == ["first undefined_name"]
     gone = pin(team.ann, team.path, "load", sample("a"))
     expect gone.status() == 409 and gone.text_at("error") == "result_gone"
     expect team.rea.get(team.output_path("load", sample("a"))).status() == 200
     expect team.rea.get(team.output_path("load", sample("b"))).status() == 404
 
-    _ = team.sync_ed([each(add("load", none, sampling), samples.undelete("load", sampling))])
+    team.sync(team.ed, [each(add("load", none, sampling), samples.undelete("load", sampling))])
     expect team.results() == ["a current pinned=true", "first current"]
     expect team.since(3) == [
       "revision 4",
@@ -1380,17 +1374,21 @@ test "a deleted cell's pinned result gives way only when a write needs the room"
 
   with_server(() => {
     agreed = with_output(sample("a"), 1_000_000)
-    team =
-      team_with([add("load", none, sampling), add("plot", "load", "= x"), agreed, plot_of(agreed)])
+    team = team_with([
+      add("load", none, sampling),
+      add("plot", "load", "= x"),
+      agreed,
+      plot_that_read(agreed),
+    ])
     team.pin_as(team.ann, agreed)
-    _ = team.sync_ed([delete("load", sampling)])
+    team.sync(team.ed, [delete("load", sampling)])
     count = each(15, 16)
     for i in 0..count {
       made = [add("{i}", "plot", "# note"), with_output(ran("{i}", "# note"), 1_000_000)]
-      expect send(team.ed, team.path, made).status() == 200
+      team.sync(team.ed, made)
     }
 
-    _ = team.sync_ed([add("load", none, sampling)])
+    team.sync(team.ed, [add("load", none, sampling)])
     back = team.changes("since={3 + count}")
     if count == 15 {
       expect back.json_at("cells.0.result.pinned") == "true"
@@ -1406,7 +1404,7 @@ fn four_more_samples() -> List<Change> { [sample("b"), sample("c"), sample("d"),
 test "a mistaken pin or unpinning can be put right, even after a restart" with scenarios {
   with_server(() => {
     team = agreed_team()
-    _ = team.sync_ed(four_more_samples())
+    team.sync(team.ed, four_more_samples())
     if each(true, false) {
       expect unpin(team.ed, team.path, "load").status() == 204
       expect team.results() == ["e current", "first input_changed"]
@@ -1415,7 +1413,7 @@ test "a mistaken pin or unpinning can be put right, even after a restart" with s
       expect team.results() == ["e current pinned=true", "first input_changed"]
     }
 
-    _ = team.sync_ed([move("load", none), add("note", "plot", "# note"), ran("note", "# note")])
+    team.sync(team.ed, [move("load", none), add("note", "plot", "# note"), ran("note", "# note")])
     power_loss()
     start([])
     team.pin_as(team.ed, sample("a"))
@@ -1427,17 +1425,17 @@ test "a mistaken pin or unpinning can be put right, even after a restart" with s
 test "a result that has lost its pin can go at its cell's next batch or choice" with scenarios {
   with_server(() => {
     team = agreed_team()
-    _ = team.sync_ed(four_more_samples())
+    team.sync(team.ed, four_more_samples())
     is_choice = each(false, true)
     if is_choice {
-      expect team.sync_ed([rewrite("load", "x = 0", "x = 2")]) == `["load"]`
+      expect team.conflicts_after(team.ed, [rewrite("load", "x = 0", "x = 2")]) == `["load"]`
     }
 
     expect unpin(team.ed, team.path, "load").status() == 204
     if is_choice {
       expect choose(team.ed, team.path, "load", sampling, "x = 2").status() == 204
     } else {
-      _ = team.sync_ed([sample("f")])
+      team.sync(team.ed, [sample("f")])
     }
 
     gone = pin(team.ed, team.path, "load", sample("a"))
@@ -1448,9 +1446,9 @@ test "a result that has lost its pin can go at its cell's next batch or choice" 
 test "unpinning a deleted cell takes its pin off, and leaves its result" with scenarios {
   with_server(() => {
     team = agreed_team()
-    _ = team.sync_ed([delete("load", sampling)])
+    team.sync(team.ed, [delete("load", sampling)])
     expect unpin(team.ann, team.path, "load").status() == 204
-    _ = team.sync_ed([add("load", none, sampling)])
+    team.sync(team.ed, [add("load", none, sampling)])
     expect team.results() == ["a current", "first current"]
   })
 }
@@ -1460,16 +1458,16 @@ test "a rerun can make a pinned result match again, and the cells below should r
   with_server(() => {
     team = new_team()
     [a, b, c] = run_all("a = 1") else panic("there are three cells")
-    team.sync_ann([b])
+    team.sync(team.ann, [b])
     team.pin_as(team.ann, b)
     expect team.to_rerun() == ["a", "b", "c"]
 
     // This tablet takes no notice of the pin.
     expect team.rea.get(team.path).json_at("cells.1.result.pinned") == "true"
     again = ran("b", "b = a", [("a", a)], "again")
-    _ = team.sync_ed([a, again, ran("c", "c = b", [("b", again)])])
+    team.sync(team.ed, [a, again, ran("c", "c = b", [("b", again)])])
     expect team.to_rerun() == ["c"]
-    _ = team.sync_ed([c])
+    team.sync(team.ed, [c])
     expect team.results() == ["first current", "first current pinned=true", "first current"]
   })
 }
@@ -1480,7 +1478,7 @@ const drawing: Code = "x = d # sample()"
 fn data_runs(d: Int, stamp: Stamp = "first") -> List<Change> {
   top = ran("data", "d = {d}", stamp: stamp)
   load = ran("load", drawing, [("d", top)], stamp)
-  [top, load, plot_of(load)]
+  [top, load, plot_that_read(load)]
 }
 
 // The first run of "load" is pinned. "data" is back at its first code, but has lost that run.
@@ -1489,10 +1487,10 @@ fn team_after_detour() -> Team {
   team = team_with(cells[..] + data_runs(0))
   team.pin_as(team.ann, data_runs(0)[1])
   for d in 1..=5 {
-    _ = team.sync_ed([rewrite("data", "d = {d - 1}", "d = {d}")] + data_runs(d))
+    team.sync(team.ed, [rewrite("data", "d = {d - 1}", "d = {d}")] + data_runs(d))
   }
 
-  _ = team.sync_ed([rewrite("data", "d = 5", "d = 0")])
+  team.sync(team.ed, [rewrite("data", "d = 5", "d = 0")])
   expect team.to_rerun() == ["data", "load", "plot"]
   team
 }
@@ -1519,7 +1517,7 @@ test "a pinned cell is rerun if its inputs or its code differ from the pin's" wi
     expect count_current(send(team.ed, team.path, data_runs(0, "new"))) == 3
     expect team.to_rerun().is_empty()
 
-    _ = team.sync_ed([rewrite("load", drawing, "x = d 2")])
+    team.sync(team.ed, [rewrite("load", drawing, "x = d 2")])
     expect team.to_rerun() == ["load", "plot"]
     expect not team.ed.get("{team.path}/rerun").body.contains(`"pin"`)
   })
@@ -1548,7 +1546,7 @@ test "a pin that races with reruns either holds, or is refused" with scenarios {
 test "whatever fails, a pin is saved with its revision or not at all" with scenarios {
   with_server(() => {
     team = sample_team()
-    team.sync_ann([sample("b")])
+    team.sync(team.ann, [sample("b")])
     reply = simulate(() => pin(team.ed, team.path, "load", sample("a")))
     if reply.end is :status(204) or team.revision() != 2 {
       expect team.results() == ["a current pinned=true", "first current"]

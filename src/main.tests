@@ -5,21 +5,23 @@ import tasks
 import server/access_test { Customer }
 import server/http { Request, SignedIn }
 import server/request_search
-import server/scenarios { Reply, TestClient, anonymous, as_user, day, power_loss, start, wait }
+import server/scenarios { TestClient, anonymous, as_user, day, power_loss, start, wait }
 import server/two_worlds
 import server/verbs { Verbs }
 import ./cells { CellId }
 import ./changes { Change, Edit, Upload }
+import ./copies
 import ./results { Run, Stamp }
 import ./samples { add, delete, move, ran, result_id, rewrite, version_id, with_output }
-import ./copies
+import ./scenes/helpers/chain { edit_from_tablet, new_team, run_all }
+import ./scenes/helpers/random_draw { agreed_team, plot_that_read, sample, sample_team, sampling }
+import ./scenes/helpers/requests {
+  choose, enter, long_id, new_notebook, pin, send, send_from, share, sign_up, unpin,
+}
+import ./scenes/helpers/teams { Team, count_current, outline, team_with }
 import ./versions { Code, Name, Source }
 
-fn with_server(scenario: fn()) { scenarios.run(main, scenario) }
-
-fn sign_up(name: Str) -> TestClient {
-  as_user(name).with_login(anonymous().post("/join", "name={name}&password={name}+password", :form))
-}
+pub fn with_server(scenario: fn()) { scenarios.run(main, scenario) }
 
 test "a member can make a notebook, which needs a title" with scenarios {
   with_server(() => {
@@ -28,12 +30,6 @@ test "a member can make a notebook, which needs a title" with scenarios {
     expect ann.post("/notebooks", `{"title":""}`).status() == 400
     expect anonymous().post("/notebooks", `{"title":"Sales"}`).status() == 401
   })
-}
-
-// Returns the new notebook's path.
-fn new_notebook(owner: TestClient, title: Str = "Sales") -> Text {
-  id = owner.post("/notebooks", json.object().put("title", title).finish()).text_at("id")
-  "/notebooks/{id}"
 }
 
 test "members list their own notebooks, a page at a time" with scenarios {
@@ -73,10 +69,6 @@ test "a member owns up to 100 notebooks, and deleting one makes room" with scena
   })
 }
 
-fn share(owner: TestClient, path: Str, name: Str, role: Str) -> Reply {
-  owner.post("{path}/members", json.object().put("name", name).put("role", role).finish())
-}
-
 test "only the owner shares a notebook, and stays its owner" with scenarios {
   with_server(() => {
     (ann, ed, rea) = (sign_up("ann"), sign_up("ed"), sign_up("rea"))
@@ -110,11 +102,6 @@ test "a member can leave a team, or be removed by its owner" with scenarios {
     expect ann.delete("{path}/members/{ed_id}").status() == 404
     for former in [ed, rea] { expect former.get("{path}/members").status() == 404 }
   })
-}
-
-fn enter(route: Str, name: Str) -> Reply {
-  anonymous()
-    .post(route, json.object().put("name", name).put("password", "a long password").finish())
 }
 
 test "a name with an @ is refused, and makes no account" with scenarios {
@@ -167,67 +154,6 @@ test "anyone who can sign up can be added to a team" (words: FewTexts) with scen
         expect share(ann, path, name, "editor").status() == 200
       }
     }
-  })
-}
-
-fn send_from(
-  editor: TestClient,
-  path: Str,
-  device: Str,
-  sequence: Int,
-  made: List<Change>,
-) -> Reply {
-  batch = json.object().put("device", device).put("sequence", sequence).put("changes", made)
-  editor.post("{path}/sync", batch.finish())
-}
-
-// Sends the first batch of a new device.
-fn send(editor: TestClient, path: Str, made: List<Change>) -> Reply {
-  send_from(editor, path, "device {Random.below(1 << 40)}", 1, made)
-}
-
-// Ann owns the notebook at `path`, Ed edits it and Rea reads it.
-data Team { ann: TestClient, ed: TestClient, rea: TestClient, path: Text }
-
-// The notebook starts with cells "a", "b" and "c", each of which reads from the one above.
-fn new_team() -> Team {
-  team_with([add("a", none, "a = 1"), add("b", "a", "b = a"), add("c", "b", "c = b")])
-}
-
-fn team_with(cells: List<Change>) -> Team {
-  (ann, ed, rea) = (sign_up("ann"), sign_up("ed"), sign_up("rea"))
-  path = new_notebook(ann)
-  expect share(ann, path, "ed", "editor").status() == 200
-  expect share(ann, path, "rea", "reader").status() == 200
-  expect send(ann, path, cells).status() == 200
-  Team { ann, ed, rea, path }
-}
-
-fn Team.sync(self, editor: TestClient, made: List<Change>) {
-  expect send(editor, @path, made).status() == 200
-}
-
-// Syncs a batch, and returns the reply's `conflicts`.
-fn Team.conflicts_after(self, editor: TestClient, made: List<Change>) -> Text {
-  reply = send(editor, @path, made)
-  expect reply.status() == 200
-  reply.json_at("conflicts")
-}
-
-// Returns each cell's code, with "|" between competing versions.
-fn Team.codes(self) -> List<Text> {
-  notebook = @rea.get(@path)
-  List.filled_by(notebook.int_at("cells.size"), cell => {
-    List
-      .filled_by(notebook.int_at("cells.{cell}.versions.size"), version => {
-        source = "cells.{cell}.versions.{version}.source"
-        if notebook.json_at(source) == "null" {
-          "deleted"
-        } else {
-          notebook.text_at("{source}.code")
-        }
-      })
-      .join(" | ")
   })
 }
 
@@ -358,17 +284,10 @@ test "a batch out of sequence is refused, and each editor's devices count apart"
   })
 }
 
-// Each of these batches edits cell "a" in two steps, so one that's saved in part or twice shows.
-fn Team.edit_from_tablet(self, number: Int) -> Reply {
-  (draft, final) = ("a = {number} 0", "a = {number} 1")
-  batch = [rewrite("a", "a = 1", draft), rewrite("a", draft, final)]
-  send_from(if number == 0 { @ann } else { @ed }, @path, "tablet {number}", 1, batch)
-}
-
 test "when several tablets sync at once, each one's edit is kept once" with scenarios {
   with_server(() => {
     team = new_team()
-    replies = simulate(only: [], () => tasks.map_index(4, i => team.edit_from_tablet(i % 3)))
+    replies = simulate(only: [], () => tasks.map_index(4, i => edit_from_tablet(team, i % 3)))
     expect replies.count(reply => reply.json_at("is_repeat") == "true") == 1
     expect team.codes()[0].split_text(" | ").list().sorted() == ["a = 0 1", "a = 1 1", "a = 2 1"]
   })
@@ -378,22 +297,17 @@ test "whatever fails, a batch is saved whole or not at all, and a retry saves it
     with scenarios {
   with_server(() => {
     team = new_team()
-    replies = simulate(() => tasks.map_index(2, i => team.edit_from_tablet(i)))
+    replies = simulate(() => tasks.map_index(2, i => edit_from_tablet(team, i)))
     saved = team.codes()[0]
     for i, reply in replies {
       is_saved = saved.contains("a = {i} 1")
       if reply.end is :status(200) { expect is_saved }
       expect not saved.contains("a = {i} 0")
-      expect team.edit_from_tablet(i).json_at("is_repeat") == "{is_saved}"
+      expect edit_from_tablet(team, i).json_at("is_repeat") == "{is_saved}"
     }
 
     expect team.codes()[0].split_text(" | ").list().sorted() == ["a = 0 1", "a = 1 1"]
   })
-}
-
-fn choose(editor: TestClient, path: Str, cell: Str, keep: Code, over: Code) -> Reply {
-  choice = json.object().put("keep", version_id(keep)).put("over", [version_id(over)])
-  editor.post("{path}/cells/{cell}/choice", choice.finish())
 }
 
 // Leaves cell "a" with the versions "a = 2" and "a = 3".
@@ -427,13 +341,6 @@ test "of two opposite choices at once, one is saved and the other is refused" wi
     expect statuses.sorted() == [204, 409]
     expect team.codes()[0] == codes[if statuses[0] == 204 { 0 } else { 1 }]
   })
-}
-
-// The uploads of running a new team's three cells, with `first` as the code of "a".
-fn run_all(first: Code) -> List<Change> {
-  a = ran("a", first)
-  b = ran("b", "b = a", [("a", a)])
-  [a, b, ran("c", "c = b", [("b", b)])]
 }
 
 test "a reader sees each name's source, and which results are stale" with scenarios {
@@ -488,12 +395,6 @@ fn team_after(anns: List<Change>) -> Team {
 }
 
 fn edit_n(from: Int, to: Int) -> Change { rewrite("c", "n = {from}", "n = {to}") }
-
-// Returns who is credited with each version of the cell at this position.
-fn Team.authors(self, cell: Int) -> List<Text> {
-  (notebook, listed) = (@rea.get(@path), "cells.{cell}.versions")
-  List.filled_by(notebook.int_at("{listed}.size"), at => notebook.text_at("{listed}.{at}.author"))
-}
 
 test "a draft that an editor went past leaves a teammate's version and its result" with scenarios {
   with_server(() => {
@@ -664,8 +565,6 @@ fn sync_rounds(editor: TestClient, path: Str, rounds: Int) {
   for k in 1..=rounds { expect send(editor, path, edit_and_rerun(k)).status() == 200 }
 }
 
-fn count_current(notebook: Reply) -> Int { notebook.body.count(`"state":"current"`) }
-
 test "a 4.5 MB notebook can be rerun again and again" with scenarios {
   set_time_limit(120s)
 
@@ -801,10 +700,6 @@ fn report_batch() -> List<Change> {
 // result.
 fn report_team() -> Team { team_with(report_batch()) }
 
-fn Team.output_path(self, cell: Str, upload: Change) -> Text {
-  "{@path}/cells/{cell}/results/{result_id(upload)}"
-}
-
 test "the team can fetch the output of any result that a cell keeps, shown or not" with scenarios {
   with_server(() => {
     (team, stranger) = (report_team(), sign_up("stranger"))
@@ -833,8 +728,6 @@ test "the output of a result that has been dropped is gone" with scenarios {
     expect team.rea.get(team.output_path("plot", plot_of_size(0))).body == `{"output":""}`
   })
 }
-
-fn Team.revision(self) -> Int { @rea.get(@path).int_at("revision") }
 
 test "each batch or choice that's saved adds a revision, and nothing else does" with scenarios {
   with_server(() => {
@@ -875,37 +768,6 @@ test "a choice that's sent again adds a revision, unless it repeats its key" wit
     expect team.revision() == 4
   })
 }
-
-fn Team.changes(self, query: Str) -> Reply { @rea.get("{@path}/changes?{query}") }
-
-// Returns a line for a reply's revision, one for any order, and one for each entry, with its parts.
-fn outline(reply: Reply) -> List<Text> {
-  body = json.parse(reply.body)
-  var lines: List<Text> = ["revision {body.at("revision").int()}"]
-  if body.root().get("order") is not none {
-    lines.push("order {body.at("order").decode<List<Text>>().join(" ")}")
-  }
-
-  for entry in body.at("cells").items() {
-    var words: List<Text> = ["{entry.at("id").text()}:"]
-    for name in ["versions", "sources"] {
-      if entry.get(name) is not none { words.push(name) }
-    }
-
-    shown = entry.at("result")
-    if entry.get("result") is not none and not shown.has_value() { words.push("null") }
-    for name in ["state", "reason", "name"] { words.push(shown.at(name).as_text() else continue) }
-    for name in ["output", "output_bytes"] {
-      if shown.get(name) is not none { words.push(name) }
-    }
-
-    lines.push(words.join(" "))
-  }
-
-  lines
-}
-
-fn Team.since(self, revision: Int) -> List<Text> { outline(@changes("since={revision}")) }
 
 test "catching up from 0 gives everything, and from the latest revision nothing" with scenarios {
   with_server(() => {
@@ -1080,7 +942,7 @@ test "tablets that sync and catch up at once each get one revision's notebook" w
   with_server(() => {
     team = new_team()
     replies = simulate(only: [], () => tasks.map_index(3, i => {
-      expect team.edit_from_tablet(i).status() == 200
+      expect edit_from_tablet(team, i).status() == 200
       team.changes("since=1")
     }))
 
@@ -1100,63 +962,13 @@ test "whatever fails, a batch is saved with its revision, and a tablet catches u
     team.sync(team.ann, run_all("a = 1"))
     history.push(team.shown())
 
-    _ = simulate(() => team.edit_from_tablet(0))
+    _ = simulate(() => edit_from_tablet(team, 0))
     if team.codes()[0] != "a = 1" { history.push(team.shown()) }
     for since in 0..history.size {
       copies.expect_catches_up(history, since, none, team.changes("since={since}").body)
     }
   })
 }
-
-fn pin(editor: TestClient, path: Str, cell: Str, upload: Change) -> Reply {
-  editor.post("{path}/cells/{cell}/pin", json.object().put("result", result_id(upload)).finish())
-}
-
-fn unpin(editor: TestClient, path: Str, cell: Str) -> Reply {
-  editor.delete("{path}/cells/{cell}/pin")
-}
-
-fn Team.pin_as(self, editor: TestClient, upload: Change) {
-  expect pin(editor, @path, upload.cell_id(), upload).status() == 204
-}
-
-const sampling: Code = "x = # sample()"
-
-fn sample(stamp: Stamp) -> Change { ran("load", sampling, stamp: stamp) }
-
-fn plot_that_read(load: Change) -> Change { ran("plot", "= x", [("x", load)]) }
-
-// "load" has drawn sample "a", and "plot" has read it.
-fn sample_team() -> Team {
-  team_with([
-    add("load", none, sampling),
-    add("plot", "load", "= x"),
-    sample("a"),
-    plot_that_read(sample("a")),
-  ])
-}
-
-// Returns each cell's result as its stamp, its state or else why it's stale, and any `pinned`. It's
-// "none" if the cell has no result.
-fn Team.results(self) -> List<Text> {
-  body = json.parse(@rea.get(@path).body)
-  body.at("cells").items().map(cell => {
-    shown = cell.get("result") else panic("a cell with no result has a null")
-    if not shown.has_value() { return Text("none") }
-    state = shown.at("state").text()
-    verdict = if state == "stale" { shown.at("reason").text() } else { state }
-    expect (shown.get("reason") is not none) == (state == "stale")
-    mark = if shown.get("pinned") is none { "" } else { " pinned={shown.at("pinned").bool()}" }
-    "{shown.at("stamp").text()} {verdict}{mark}"
-  })
-}
-
-fn Team.to_rerun(self) -> List<Text> {
-  plan = @ed.get("{@path}/rerun")
-  List.filled_by(plan.int_at("rerun.size"), at => plan.text_at("rerun.{at}.cell"))
-}
-
-fn Team.blocked(self) -> Text { @ed.get("{@path}/rerun").json_at("blocked") }
 
 test "a pinned result is marked, and a tablet is sent just that" with scenarios {
   with_server(() => {
@@ -1300,13 +1112,6 @@ test "a pin settles no conflict, and outlasts a choice" with scenarios {
     expect choose(team.ann, team.path, "load", sampling, "x = 2").status() == 204
     expect team.results() == ["a current pinned=true", "first current"]
   })
-}
-
-// Ann has pinned sample "a", so the notebook is at revision 2.
-fn agreed_team() -> Team {
-  team = sample_team()
-  team.pin_as(team.ann, sample("a"))
-  team
 }
 
 test "a deletion that's overruled loses no pinned result, whoever syncs first" with scenarios {
@@ -1556,8 +1361,6 @@ test "whatever fails, a pin is saved with its revision or not at all" with scena
     }
   })
 }
-
-fn long_id(seed: Str) -> CellId { versions.digest(seed) }
 
 // One team, which has used every route. Its texts have its name in them, so that a leak shows.
 fn set_up_team(name: Str) -> Customer {

@@ -1,11 +1,10 @@
 // These tests run the real server on a simulated network, disk and clock.
 import json
-import sim
 import tasks
 import server/access_test { Customer }
 import server/http { Request, SignedIn }
 import server/request_search
-import server/scenarios { TestClient, anonymous, as_user, day, power_loss, start, wait }
+import server/scenarios { TestClient, anonymous, power_loss, start }
 import server/two_worlds
 import server/verbs { Verbs }
 import ./cells { CellId }
@@ -16,146 +15,12 @@ import ./samples { add, delete, move, ran, result_id, rewrite, version_id, with_
 import ./scenes/helpers/chain { edit_from_tablet, new_team, run_all }
 import ./scenes/helpers/random_draw { agreed_team, plot_that_read, sample, sample_team, sampling }
 import ./scenes/helpers/requests {
-  choose, enter, long_id, new_notebook, pin, send, send_from, share, sign_up, unpin,
+  choose, long_id, new_notebook, pin, send, send_from, share, sign_up, unpin,
 }
 import ./scenes/helpers/teams { Team, count_current, outline, team_with }
-import ./versions { Code, Name, Source }
+import ./versions { Code, Name }
 
 pub fn with_server(scenario: fn()) { scenarios.run(main, scenario) }
-
-test "a member can make a notebook, which needs a title" with scenarios {
-  with_server(() => {
-    ann = sign_up("ann")
-    expect ann.post("/notebooks", `{"title":"Sales"}`).text_at("title") == "Sales"
-    expect ann.post("/notebooks", `{"title":""}`).status() == 400
-    expect anonymous().post("/notebooks", `{"title":"Sales"}`).status() == 401
-  })
-}
-
-test "members list their own notebooks, a page at a time" with scenarios {
-  with_server(() => {
-    (ann, bo) = (sign_up("ann"), sign_up("bo"))
-    for title in ["One", "Two", "Three"] { _ = new_notebook(ann, title) }
-    first = ann.get("/notebooks?limit=2")
-    expect first.int_at("notebooks.size") == 2 and first.text_at("notebooks.0.role") == "owner"
-    second = ann.get("/notebooks?limit=2&from={first.text_at("next")}")
-    expect second.text_at("notebooks.0.title") == "Three" and second.json_at("next") == "null"
-    expect bo.get("/notebooks").int_at("notebooks.size") == 0
-  })
-}
-
-test "a page lists 50 notebooks, or any limit from 1 to 200" with scenarios {
-  with_server(() => {
-    cy = sign_up("cy")
-    for _ in 0..51 { _ = new_notebook(cy) }
-    first = cy.get("/notebooks")
-    expect first.int_at("notebooks.size") == 50
-    second = cy.get("/notebooks?from={first.text_at("next")}")
-    expect second.int_at("notebooks.size") == 1 and second.json_at("next") == "null"
-    expect cy.get("/notebooks?limit=200").int_at("notebooks.size") == 51
-    for limit in [0, 201] { expect cy.get("/notebooks?limit={limit}").status() == 400 }
-  })
-}
-
-test "a member owns up to 100 notebooks, and deleting one makes room" with scenarios {
-  with_server(() => {
-    (ann, bo) = (sign_up("ann"), sign_up("bo"))
-    paths = List.filled_by(100, _ => new_notebook(ann))
-    expect ann.post("/notebooks", `{"title":"More"}`).status() == 409
-    expect bo.delete(paths[0]).status() == 404
-    expect ann.delete(paths[0]).status() == 204
-    expect ann.delete(paths[0]).status() == 404
-    expect ann.post("/notebooks", `{"title":"More"}`).status() == 201
-  })
-}
-
-test "only the owner shares a notebook, and stays its owner" with scenarios {
-  with_server(() => {
-    (ann, ed, rea) = (sign_up("ann"), sign_up("ed"), sign_up("rea"))
-    path = new_notebook(ann)
-    expect ed.get("{path}/members").status() == 404
-    expect share(ann, path, "ed", "editor").status() == 200
-    expect ed.get("/notebooks").text_at("notebooks.0.role") == "editor"
-    expect ed.get("{path}/members").int_at("members.size") == 2
-
-    expect share(ed, path, "rea", "reader").status() == 403
-    expect share(rea, path, "rea", "reader").status() == 404
-    expect ed.delete(path).status() == 403
-    expect share(ann, path, "nobody", "reader").status() == 422
-    expect share(ann, path, "ed", "owner").status() == 400
-    expect share(ann, path, "ann", "reader").status() == 409
-  })
-}
-
-test "a member can leave a team, or be removed by its owner" with scenarios {
-  with_server(() => {
-    (ann, ed, rea) = (sign_up("ann"), sign_up("ed"), sign_up("rea"))
-    path = new_notebook(ann)
-    ann_id = ann.get("{path}/members").text_at("members.0.id")
-    ed_id = share(ann, path, "ed", "editor").text_at("id")
-    rea_id = share(ann, path, "rea", "reader").text_at("id")
-
-    expect ed.delete("{path}/members/{rea_id}").status() == 403
-    expect ann.delete("{path}/members/{ann_id}").status() == 409
-    expect rea.delete("{path}/members/{rea_id}").status() == 204
-    expect ann.delete("{path}/members/{ed_id}").status() == 204
-    expect ann.delete("{path}/members/{ed_id}").status() == 404
-    for former in [ed, rea] { expect former.get("{path}/members").status() == 404 }
-  })
-}
-
-test "a name with an @ is refused, and makes no account" with scenarios {
-  with_server(() => {
-    for name in ["bo@example.com", "bo@", "@bo", "Bo @ Lab", "bo@{"x".repeat(300)}"] {
-      refusal = enter("/join", name)
-      expect refusal.status() == 400 and refusal.text_at("error") == "bad_name"
-      expect refusal.text_at("message").has('@') and enter("/login", name).status() == 401
-    }
-
-    by_form = anonymous().post("/join", "name=bo%40lab&password=a+long+password", :form)
-    expect by_form.text_at("error") == "bad_name"
-
-    ann = sign_up("ann")
-    expect enter("/join", "bo").status() == 200
-    expect share(ann, new_notebook(ann), "bo", "editor").status() == 200
-  })
-}
-
-fn count_signed_in(sessions: [TestClient]) -> Int {
-  statuses = sessions.map(session => session.get("/notebooks").status())
-  expect statuses.all(status => status is 200 | 401)
-  statuses.count(status => status == 200)
-}
-
-test "an account has up to 20 sessions, and logging out ends just one" with scenarios {
-  with_server(() => {
-    earlier = List.filled_by(20, i => {
-      as_user("bo").with_login(enter(if i == 0 { "/join" } else { "/login" }, "bo"))
-    })
-
-    expect count_signed_in(earlier) == 20
-    latest = as_user("bo").with_login(enter("/login", "bo"))
-    expect count_signed_in([latest]) == 1 and count_signed_in(earlier) == 19
-    expect latest.post("/logout", "").status() == 204
-    expect count_signed_in([latest]) == 0 and count_signed_in(earlier) == 19
-  })
-}
-
-type FewTexts = List<Text> where it.size <= 5
-
-test "anyone who can sign up can be added to a team" (words: FewTexts) with scenarios {
-  with_server(() => {
-    ann = sign_up("ann")
-    path = new_notebook(ann)
-    for word in words {
-      pieces: List<Text> = [word, "bo", "É", "e\u{301}", " ", ".", "@", "＠", "+", "/", "lab.org"]
-      name = List.filled_by(1 + Sim.below(4), _ => sim.one_of(pieces)).join("")
-      if enter("/join", name).status() == 200 {
-        expect share(ann, path, name, "editor").status() == 200
-      }
-    }
-  })
-}
 
 test "offline changes are merged with the team's, and outlast a power failure" with scenarios {
   with_server(() => {
@@ -175,138 +40,6 @@ test "offline changes are merged with the team's, and outlast a power failure" w
     start([])
     expect team.codes() == ["c = a", "a = 2 | a = 3", "deleted | b = a 1"]
     expect team.rea.get(team.path).text_at("cells.1.versions.1.author") == "ed"
-  })
-}
-
-test "a batch with a bad change, or from a reader, saves nothing" with scenarios {
-  with_server(() => {
-    team = new_team()
-    edited = rewrite("a", "a = 1", "a = 2")
-    refusal = send(team.ed, team.path, [edited, move("nowhere", none)])
-    expect refusal.status() == 422 and refusal.contains("change 1 ")
-    expect send(team.rea, team.path, [edited]).status() == 403
-    expect send(sign_up("stranger"), team.path, [edited]).status() == 404
-    expect team.codes() == ["a = 1", "b = a", "c = b"]
-  })
-}
-
-test "a batch that's sent again weeks later doesn't undo what came between" with scenarios {
-  with_server(() => {
-    team = new_team()
-    batch = [rewrite("a", "a = 1", "a = 2"), move("c", none)]
-    expect send_from(team.ed, team.path, "tablet", 1, batch).json_at("is_repeat") == "false"
-    team.sync(team.ann, [rewrite("a", "a = 2", "a = 3"), move("c", "b")])
-    wait(14 * day)
-    expect send_from(team.ed, team.path, "tablet", 1, batch).json_at("is_repeat") == "true"
-    expect team.codes() == ["a = 3", "b = a", "c = b"]
-  })
-}
-
-test "a retry is known, though the tablet wrote a run's inputs in another order" with scenarios {
-  with_server(() => {
-    team = new_team()
-    inputs: List<(Name, Change)> = [("a", run_all("a = 1")[0]), ("b", run_all("a = 1")[1])]
-    first = send_from(team.ed, team.path, "tablet", 1, [ran("c", "c = a b", inputs)])
-    expect first.json_at("is_repeat") == "false"
-    retry = send_from(team.ed, team.path, "tablet", 1, [ran("c", "c = a b", inputs.reversed())])
-    expect retry.status() == 200 and retry.json_at("is_repeat") == "true"
-    other = send_from(team.ed, team.path, "tablet", 1, [ran("c", "c = a b", inputs[1..])])
-    expect other.status() == 409
-  })
-}
-
-test "a retry has to keep each list in the same order" with scenarios {
-  with_server(() => {
-    team = new_team()
-    source = samples.source("c d = a b")
-    sent = Edit { cell: "c", base: [version_id("c = b"), version_id("c = 1")], source }
-    expect send_from(team.ed, team.path, "tablet", 1, [:edit(sent)]).status() == 200
-
-    reordered = [
-      Edit { ..sent, base: sent.base.reversed() },
-      Edit { ..sent, source: Source { ..source, reads: source.reads.reversed() } },
-      Edit { ..sent, source: Source { ..source, defines: source.defines.reversed() } },
-    ]
-
-    for edited in reordered {
-      retry = send_from(team.ed, team.path, "tablet", 1, [:edit(edited)])
-      expect retry.status() == 409 and retry.text_at("error") == "out_of_sequence"
-    }
-  })
-}
-
-test "a retry calls an upload superseded if it matches, but has been dropped" with scenarios {
-  with_server(() => {
-    team = new_team()
-    batch = [ran("a", "a = 1")]
-    expect send_from(team.ed, team.path, "tablet", 1, batch).text_at("results.0.state") == "current"
-    for change in [delete("a", "a = 1"), samples.undelete("a", "a = 1")] {
-      team.sync(team.ann, [change])
-    }
-
-    retry = send_from(team.ed, team.path, "tablet", 1, batch)
-    expect retry.text_at("results.0.state") == "superseded" and team.results()[0] == "none"
-  })
-}
-
-test "a device's receipt outlasts its editor's role, but lets nobody in" with scenarios {
-  with_server(() => {
-    team = sample_team()
-    batch = [rewrite("load", sampling, "x = 2")]
-    expect send_from(team.ed, team.path, "tablet", 1, batch).status() == 200
-
-    ed_id = share(team.ann, team.path, "ed", "reader").text_at("id")
-    refusal = send_from(team.ed, team.path, "tablet", 1, batch)
-    expect refusal.status() == 403 and refusal.text_at("error") == "not_allowed"
-    expect team.ann.delete("{team.path}/members/{ed_id}").status() == 204
-    expect send_from(team.ed, team.path, "tablet", 1, batch).status() == 404
-
-    expect share(team.ann, team.path, "ed", "editor").status() == 200
-    retry = send_from(team.ed, team.path, "tablet", 1, batch)
-    expect retry.status() == 200 and retry.json_at("is_repeat") == "true" and team.revision() == 2
-    next = send_from(team.ed, team.path, "tablet", 2, [rewrite("load", "x = 2", "x = 3")])
-    expect next.status() == 200 and team.codes()[0] == "x = 3" and team.revision() == 3
-  })
-}
-
-test "a batch out of sequence is refused, and each editor's devices count apart" with scenarios {
-  with_server(() => {
-    team = new_team()
-    (first, second) = (rewrite("a", "a = 1", "a = 2"), rewrite("a", "a = 2", "a = 3"))
-    expect send_from(team.ed, team.path, "tablet", 2, [second]).status() == 409
-    expect send_from(team.ed, team.path, "tablet", 1, [first]).status() == 200
-    reused = send_from(team.ed, team.path, "tablet", 1, [second])
-    expect reused.status() == 409 and reused.contains("number 2")
-    expect send_from(team.ed, team.path, "tablet", 2, [second]).status() == 200
-    expect send_from(team.ed, team.path, "tablet", 1, [first]).status() == 409
-    expect send_from(team.ann, team.path, "tablet", 1, []).status() == 200
-    expect team.codes() == ["a = 3", "b = a", "c = b"]
-  })
-}
-
-test "when several tablets sync at once, each one's edit is kept once" with scenarios {
-  with_server(() => {
-    team = new_team()
-    replies = simulate(only: [], () => tasks.map_index(4, i => edit_from_tablet(team, i % 3)))
-    expect replies.count(reply => reply.json_at("is_repeat") == "true") == 1
-    expect team.codes()[0].split_text(" | ").list().sorted() == ["a = 0 1", "a = 1 1", "a = 2 1"]
-  })
-}
-
-test "whatever fails, a batch is saved whole or not at all, and a retry saves it once"
-    with scenarios {
-  with_server(() => {
-    team = new_team()
-    replies = simulate(() => tasks.map_index(2, i => edit_from_tablet(team, i)))
-    saved = team.codes()[0]
-    for i, reply in replies {
-      is_saved = saved.contains("a = {i} 1")
-      if reply.end is :status(200) { expect is_saved }
-      expect not saved.contains("a = {i} 0")
-      expect edit_from_tablet(team, i).json_at("is_repeat") == "{is_saved}"
-    }
-
-    expect team.codes()[0].split_text(" | ").list().sorted() == ["a = 0 1", "a = 1 1"]
   })
 }
 

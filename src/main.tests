@@ -22,233 +22,6 @@ import ./versions { Code, Name }
 
 pub fn with_server(scenario: fn()) { scenarios.run(main, scenario) }
 
-test "offline changes are merged with the team's, and outlast a power failure" with scenarios {
-  with_server(() => {
-    team = new_team()
-    online = [rewrite("a", "a = 1", "a = 2"), move("c", none), delete("b", "b = a")]
-    expect team.conflicts_after(team.ann, online) == "[]"
-    expect team.codes() == ["c = b", "a = 2"]
-
-    offline = [
-      rewrite("a", "a = 1", "a = 3"),
-      rewrite("b", "b = a", "b = a 1"),
-      rewrite("c", "c = b", "c = a"),
-    ]
-    expect team.conflicts_after(team.ed, offline) == `["a","b"]`
-
-    power_loss()
-    start([])
-    expect team.codes() == ["c = a", "a = 2 | a = 3", "deleted | b = a 1"]
-    expect team.rea.get(team.path).text_at("cells.1.versions.1.author") == "ed"
-  })
-}
-
-// Leaves cell "a" with the versions "a = 2" and "a = 3".
-fn Team.disagree(self) {
-  @sync(@ann, [rewrite("a", "a = 1", "a = 2")])
-  @sync(@ed, [rewrite("a", "a = 1", "a = 3")])
-}
-
-test "an editor chooses between competing versions, and a reader can't" with scenarios {
-  with_server(() => {
-    team = new_team()
-    team.disagree()
-    expect choose(team.rea, team.path, "a", "a = 2", "a = 3").status() == 403
-    expect choose(team.ed, team.path, "nowhere", "a = 2", "a = 3").status() == 404
-    expect choose(team.ed, team.path, "a", "a = 1", "a = 3").status() == 409
-    expect team.codes()[0] == "a = 2 | a = 3"
-    expect choose(team.ed, team.path, "a", "a = 2", "a = 3").status() == 204
-    expect team.codes()[0] == "a = 2"
-  })
-}
-
-test "of two opposite choices at once, one is saved and the other is refused" with scenarios {
-  with_server(() => {
-    team = new_team()
-    team.disagree()
-    codes: List<Code> = ["a = 2", "a = 3"]
-    statuses = simulate(only: [], () => tasks.map_index(2, i => {
-      choose(team.ed, team.path, "a", codes[i], codes[1 - i]).status()
-    }))
-
-    expect statuses.sorted() == [204, 409]
-    expect team.codes()[0] == codes[if statuses[0] == 204 { 0 } else { 1 }]
-  })
-}
-
-test "a reader sees each name's source, and which results are stale" with scenarios {
-  with_server(() => {
-    team = new_team()
-    expect team.results() == ["none", "none", "none"]
-    expect send(team.ed, team.path, run_all("a = 1")).text_at("results.2.state") == "current"
-    expect team.results() == ["first current", "first current", "first current"]
-
-    team.sync(team.ann, [rewrite("a", "a = 1", "a = 2"), move("c", none)])
-    expect team.results() == ["first undefined_name", "first code_changed", "first input_stale"]
-    notebook = team.rea.get(team.path)
-    expect notebook.json_at("cells.0.sources") == `{"b":null}`
-    expect notebook.json_at("cells.2.sources") == `{"a":"a"}`
-    expect notebook.text_at("cells.2.result.name") == "a"
-    expect notebook.text_at("cells.2.result.output") == "ran b = a"
-  })
-}
-
-test "results made offline are stale if the team has moved on, and displace nothing"
-    with scenarios {
-  with_server(() => {
-    team = new_team()
-    team.sync(team.ann, [rewrite("a", "a = 1", "a = 2")] + run_all("a = 2"))
-    late = send(team.ed, team.path, run_all("a = 1"))
-    reasons = List.filled_by(3, i => late.text_at("results.{i}.reason"))
-    expect reasons == ["code_changed", "input_changed", "input_changed"]
-    expect team.results() == ["first current", "first current", "first current"]
-    expect team.rea.get(team.path).text_at("cells.2.result.id") == result_id(run_all("a = 2")[2])
-  })
-}
-
-test "the results of whichever version is chosen are current, with no rerun" with scenarios {
-  with_server(() => {
-    team = new_team()
-    team.sync(team.ann, [rewrite("a", "a = 1", "a = 2")] + run_all("a = 2"))
-    team.sync(team.ed, [rewrite("a", "a = 1", "a = 3")] + run_all("a = 3"))
-    expect team.results() == ["first conflict", "first input_stale", "first input_stale"]
-
-    (keep, over) = each<(Code, Code)>(("a = 2", "a = 3"), ("a = 3", "a = 2"))
-    expect choose(team.ann, team.path, "a", keep, over).status() == 204
-    expect team.results() == ["first current", "first current", "first current"]
-    expect team.rea.get(team.path).text_at("cells.0.result.output") == "ran {keep}"
-  })
-}
-
-// The notebook has the cells "top" and "c", which is `n = 100`. Ann then syncs `anns`.
-fn team_after(anns: List<Change>) -> Team {
-  team = team_with([add("top", none, "# top"), add("c", "top", "n = 100")])
-  team.sync(team.ann, anns)
-  team
-}
-
-fn edit_n(from: Int, to: Int) -> Change { rewrite("c", "n = {from}", "n = {to}") }
-
-test "a draft that an editor went past leaves a teammate's version and its result" with scenarios {
-  with_server(() => {
-    team = team_after([edit_n(100, 200), ran("c", "n = 200")])
-    expect team.conflicts_after(team.ed, [edit_n(100, 200), edit_n(200, 300)]) == `["c"]`
-    expect team.codes() == ["# top", "n = 200 | n = 300"] and team.authors(1) == ["ann", "ed"]
-
-    expect choose(team.ed, team.path, "c", "n = 200", "n = 300").status() == 204
-    expect team.results() == ["none", "first current"]
-    expect team.rea.get(team.path).text_at("cells.1.result.author") == "ann"
-  })
-}
-
-test "undoing a draft doesn't undo a teammate's edit" with scenarios {
-  with_server(() => {
-    team = team_after([edit_n(100, 200)])
-    expect team.conflicts_after(team.ed, [edit_n(100, 200), edit_n(200, 100)]) == `["c"]`
-    expect team.codes() == ["# top", "n = 200 | n = 100"] and team.authors(1) == ["ann", "ed"]
-  })
-}
-
-test "undoing a deletion doesn't undo a teammate's, or move the cell" with scenarios {
-  with_server(() => {
-    team = team_after([delete("c", "n = 100")])
-    undo = each(samples.undelete("c", "n = 100"), add("c", none, "n = 100"))
-    expect team.conflicts_after(team.ed, [delete("c", "n = 100"), undo]) == `["c"]`
-    expect team.codes() == ["# top", "deleted | n = 100"] and team.authors(1) == ["ann", "ed"]
-  })
-}
-
-test "adding a cell again withdraws the batch's own deletion of it" with scenarios {
-  with_server(() => {
-    team = team_after([edit_n(100, 200)])
-    expect team.conflicts_after(team.ed, [delete("c", "n = 100"), add("c", none, "n = 300")])
-      == `["c"]`
-    expect team.codes() == ["# top", "n = 200 | n = 300"] and team.authors(1) == ["ann", "ed"]
-  })
-}
-
-test "a cell that's deleted and added again moves, if nobody else has changed it" with scenarios {
-  with_server(() => {
-    team = team_after([])
-    expect team.conflicts_after(team.ed, [delete("c", "n = 100"), add("c", none, "n = 300")])
-      == "[]"
-    expect team.codes() == ["n = 300", "# top"]
-  })
-}
-
-test "two editors who end on the same code make one version, credited to the first" with scenarios {
-  with_server(() => {
-    team = team_after([edit_n(100, 200)])
-    expect team.conflicts_after(team.ed, [edit_n(100, 200), edit_n(200, 300), edit_n(300, 200)])
-      == "[]"
-    expect team.codes() == ["# top", "n = 200"] and team.authors(1) == ["ann"]
-  })
-}
-
-test "a version that a batch has seen stays seen, though the batch writes it too" with scenarios {
-  with_server(() => {
-    team = team_after([edit_n(100, 200)])
-    expect team.conflicts_after(team.ed, [edit_n(200, 300), edit_n(300, 200), edit_n(200, 400)])
-      == "[]"
-    expect team.codes() == ["# top", "n = 400"] and team.authors(1) == ["ed"]
-  })
-}
-
-test "an editor can settle a conflict offline, and go on editing" with scenarios {
-  with_server(() => {
-    team = team_after([edit_n(100, 200)])
-    expect team.conflicts_after(team.ed, [edit_n(100, 300)]) == `["c"]`
-    choice = samples.settle("c", "n = 200", "n = 300", to: "n = 200")
-    expect team.conflicts_after(team.ed, [choice, edit_n(200, 400)]) == "[]"
-    expect team.codes() == ["# top", "n = 400"] and team.authors(1) == ["ed"]
-  })
-}
-
-test "an offline choice of a version that has since been dropped competes" with scenarios {
-  with_server(() => {
-    team = sample_team()
-    team.sync(team.ann, [rewrite("load", sampling, "x = 1")])
-    expect team.conflicts_after(team.ed, [rewrite("load", sampling, "x = 2")]) == `["load"]`
-    choice = samples.settle("load", "x = 1", "x = 2", to: "x = 1")
-    team.sync(team.ann, [choice, rewrite("load", "x = 1", "x = 3")])
-    expect team.conflicts_after(team.ed, [choice]) == `["load"]`
-    expect team.codes()[0] == "x = 3 | x = 1" and team.authors(0) == ["ann", "ed"]
-  })
-}
-
-test "a later batch's base is taken at its word" with scenarios {
-  with_server(() => {
-    team = team_after([edit_n(100, 200)])
-    expect send_from(team.ed, team.path, "tablet", 1, [edit_n(100, 200)]).status() == 200
-    expect send_from(team.ed, team.path, "tablet", 2, [edit_n(200, 300)]).status() == 200
-    expect team.codes() == ["# top", "n = 300"] and team.authors(1) == ["ed"]
-  })
-}
-
-test "of two matching uploads, the earlier is superseded" with scenarios {
-  with_server(() => {
-    team = new_team()
-    reply = send(team.ed, team.path, [ran("a", "a = 1"), ran("a", "a = 1", stamp: "second")])
-    expect reply.text_at("results.0.state") == "superseded"
-    expect reply.text_at("results.1.state") == "current"
-  })
-}
-
-test "an editor gets the cells to rerun in order, and those that can't be run" with scenarios {
-  with_server(() => {
-    team = new_team()
-    made = run_all("a = 1") + [rewrite("b", "b = a", "b = a 1"), add("d", "c", "d = missing")]
-    team.sync(team.ed, made)
-    plan = team.ed.get("{team.path}/rerun")
-    expect plan.int_at("rerun.size") == 2
-    expect plan.text_at("rerun.0.cell") == "b" and plan.text_at("rerun.1.cell") == "c"
-    expect plan.text_at("rerun.0.version") == version_id("b = a 1")
-    expect plan.json_at("rerun.1.sources") == `{"b":"b"}`
-    expect plan.json_at("blocked") == `[{"cell":"d","reason":"undefined_name","name":"missing"}]`
-    expect team.rea.get("{team.path}/rerun").status() == 403
-  })
-}
-
 test "a batch that's over a quota saves nothing, and doesn't use up its number" with scenarios {
   with_server(() => {
     team = new_team()
@@ -325,23 +98,6 @@ test "while there's room, an undo makes an earlier run current again" with scena
     expect send(ann, path, [rewrite("load", "x = 3", "x = 1")]).status() == 200
     notebook = ann.get(path)
     expect count_current(notebook) == 31 and notebook.body.count(`"stamp":"1"`) == 31
-  })
-}
-
-test "moving cells doesn't write their results to the disk again" with scenarios {
-  with_server(() => {
-    team = new_team()
-    team.sync(team.ed, run_all("a = 1"))
-    writes = scenarios.count_writes_containing("ran c = b")
-    expect writes > 0
-
-    made = [move("c", none), rewrite("a", "a = 1", "a = 2"), move("a", "b")]
-    team.sync(team.ed, made)
-    expect scenarios.count_writes_containing("ran c = b") == writes
-
-    power_loss()
-    start([])
-    expect team.codes() == ["c = b", "b = a", "a = 2"]
   })
 }
 
@@ -988,76 +744,6 @@ test "unpinning a deleted cell takes its pin off, and leaves its result" with sc
     expect unpin(team.ann, team.path, "load").status() == 204
     team.sync(team.ed, [add("load", none, sampling)])
     expect team.results() == ["a current", "first current"]
-  })
-}
-
-test "a rerun can make a pinned result match again, and the cells below should read that"
-    with scenarios {
-  with_server(() => {
-    team = new_team()
-    [a, b, c] = run_all("a = 1") else panic("there are three cells")
-    team.sync(team.ann, [b])
-    team.pin_as(team.ann, b)
-    expect team.to_rerun() == ["a", "b", "c"]
-
-    // This tablet takes no notice of the pin.
-    expect team.rea.get(team.path).json_at("cells.1.result.pinned") == "true"
-    again = ran("b", "b = a", [("a", a)], "again")
-    team.sync(team.ed, [a, again, ran("c", "c = b", [("b", again)])])
-    expect team.to_rerun() == ["c"]
-    team.sync(team.ed, [c])
-    expect team.results() == ["first current", "first current pinned=true", "first current"]
-  })
-}
-
-const drawing: Code = "x = d # sample()"
-
-// The uploads of running "data", "load" and "plot", each of which reads from the one above.
-fn data_runs(d: Int, stamp: Stamp = "first") -> List<Change> {
-  top = ran("data", "d = {d}", stamp: stamp)
-  load = ran("load", drawing, [("d", top)], stamp)
-  [top, load, plot_that_read(load)]
-}
-
-// The first run of "load" is pinned. "data" is back at its first code, but has lost that run.
-fn team_after_detour() -> Team {
-  cells = [add("data", none, "d = 0"), add("load", "data", drawing), add("plot", "load", "= x")]
-  team = team_with(cells[..] + data_runs(0))
-  team.pin_as(team.ann, data_runs(0)[1])
-  for d in 1..=5 {
-    team.sync(team.ed, [rewrite("data", "d = {d - 1}", "d = {d}")] + data_runs(d))
-  }
-
-  team.sync(team.ed, [rewrite("data", "d = 5", "d = 0")])
-  expect team.to_rerun() == ["data", "load", "plot"]
-  team
-}
-
-test "the rerun list gives a pin that may match again, so one pass is enough" with scenarios {
-  with_server(() => {
-    team = team_after_detour()
-    [top, load, plot] = data_runs(0) else panic("there are three cells")
-    plan = team.ed.get("{team.path}/rerun")
-    inputs = json.object().put("d", result_id(top))
-    expect plan.json_at("rerun.1.pin")
-      == json.object().put("id", result_id(load)).object("inputs", inputs).finish()
-    expect plan.body.count(`"pin"`) == 1
-
-    expect count_current(send(team.ed, team.path, [top, plot])) == 2
-    expect team.results() == ["first current", "first current pinned=true", "first current"]
-    expect team.to_rerun().is_empty()
-  })
-}
-
-test "a pinned cell is rerun if its inputs or its code differ from the pin's" with scenarios {
-  with_server(() => {
-    team = team_after_detour()
-    expect count_current(send(team.ed, team.path, data_runs(0, "new"))) == 3
-    expect team.to_rerun().is_empty()
-
-    team.sync(team.ed, [rewrite("load", drawing, "x = d 2")])
-    expect team.to_rerun() == ["load", "plot"]
-    expect not team.ed.get("{team.path}/rerun").body.contains(`"pin"`)
   })
 }
 

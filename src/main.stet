@@ -28,14 +28,9 @@ claim never uses State.save_cells except [saving.save]
 claim never uses State.save_revisions except [saving.save]
 
 fn add_routes(edit router: http.Router<Text>) {
-  outputs.add_route(edit router)
-  add_other_routes(edit router)
-}
-
-// Add new routes here, so that the tests of what outsiders can tell try them too.
-fn add_other_routes(edit router: http.Router<Text>) {
   accounts.add_routes(edit router)
   notebooks.add_routes(edit router)
+  outputs.add_routes(edit router)
   team.add_routes(edit router)
   sync.add_routes(edit router)
   router.health("/healthz", () => true)

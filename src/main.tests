@@ -1,77 +1,19 @@
-// These tests run the real server on a simulated network, disk and clock.
-import server/http { Request, SignedIn }
-import server/scenarios { TestClient, anonymous }
-import server/two_worlds
-import server/verbs { Verbs }
-import ./changes { Change }
-import ./samples { add, delete, move, ran, result_id, rewrite }
-import ./scenes/helpers/chain { new_team }
-import ./scenes/helpers/requests { choose, new_notebook, pin, send_from, share, sign_up, unpin }
+// Runs the server on a simulated network, disk and clock, for the tests in scenes/.
+import server/scenarios
 
 pub fn with_server(scenario: fn()) { scenarios.run(main, scenario) }
 
-fn secret_run() -> Change { ran("secret", "s = 42") }
-
-fn secret_work() -> List<Change> { [add("secret", none, "s = 42"), secret_run()] }
-
-// An outsider has guessed the secret cell's id, its code and its result. They cite those in each
-// input of a sync, a choice and a pin, to the secret's notebook and to one of their own.
-fn cite_secret(outsider: TestClient, secret_path: Str) {
-  guesses = [
-    add("mine", none, "m = s"),
-    add("next", "secret", "n = 1"),
-    move("mine", "secret"),
-    move("secret", none),
-    rewrite("secret", "s = 42", "s = 0"),
-    delete("secret", "s = 42"),
-    secret_run(),
-    ran("mine", "s = 42"),
-    ran("mine", "m = s", [("s", secret_run())]),
-    rewrite("mine", "s = 42", "m = 1"),
-    delete("mine", "s = 42"),
-    add("secret", none, "s = 42"),
-  ]
-
-  for path in [Text(secret_path), new_notebook(outsider)] {
-    for at, guess in guesses {
-      // The team's device has the first of these names too.
-      _ = send_from(outsider, path, "tablet {at}", 1, [guess])
-      for cell in ["mine", "secret"] {
-        _ = choose(outsider, path, cell, "s = 42", "s = 0")
-        _ = unpin(outsider, path, cell)
-        _ = pin(outsider, path, cell, secret_run())
-      }
-
-      for page in [
-        "",
-        "/rerun",
-        "/changes?since=0",
-        "/changes?since=2",
-        "/cells/secret/results/{result_id(secret_run())}",
-      ] {
-        _ = outsider.get("{path}{page}")
-      }
-    }
-  }
+// The server for `two_worlds`, which tries every combination of a scene's words in each route's
+// path. The route for an output has three inputs, which would take over 200,000 requests, and a
+// test can't make that many. So here that route's cell is always "secret".
+pub fn with_secret_cell_server(scenario: fn()) {
+  scenarios.run(() => {
+    serve_secret_cell() catch _ { return 1 }
+    0
+  }, scenario)
 }
 
-fn show_secret_output(
-  caller: SignedIn<Text>,
-  request: Request,
-  id: Str,
-  result: Str,
-) -> outputs.OutputView {
-  outputs.show(caller, request, id, "secret", result)
-}
-
-// `two_worlds` tries every combination of a scene's words in a path. With three inputs, that's over
-// 200,000 requests, which is more than a test can make. So here the cell is always the secret one.
-fn add_secret_routes(edit router: http.Router<Text>) {
-  router.read("GET /notebooks/:id/cells/secret/results/:result", show_secret_output)
-  add_other_routes(edit router)
-}
-
-fn serve_secret_routes() {
+fn serve_secret_cell() {
   with saved_state.Store = database.open() {
     http.serve(
       "127.0.0.1",
@@ -79,45 +21,31 @@ fn serve_secret_routes() {
       http.Config {},
       sign_in,
       http.coded_errors,
-      add_secret_routes,
+      add_secret_cell_routes,
       store: database.upkeep(),
     )
   }
 }
 
-fn with_secret_routes(scenario: fn()) {
-  scenarios.run(() => {
-    serve_secret_routes() catch _ { return 1 }
-    0
-  }, scenario)
+fn add_secret_cell_routes(edit router: http.Router<Text>) {
+  accounts.add_routes(edit router)
+  notebooks.add_routes(edit router)
+  outputs.add_secret_cell_route(edit router)
+  team.add_routes(edit router)
+  sync.add_routes(edit router)
+  router.health("/healthz", () => true)
 }
 
-test "an outsider can't tell that a notebook exists" with scenarios {
-  set_time_limit(120s)
-
-  two_worlds.run(with_secret_routes, worlds => {
-    (ann, bo) = (sign_up("ann"), sign_up("bo"))
-    notebook = worlds.secretly(owner: ann, outsiders: [bo, anonymous()], () => {
-      path = new_notebook(ann)
-      expect send_from(ann, path, "tablet 0", 1, secret_work()).status() == 200
-      ann.get(path)
-    })
-
-    cite_secret(bo, "/notebooks/{notebook.text_at("id")}")
-  })
+fn served_routes() -> List<Text> {
+  scenarios.served_routes().map(((method, path)) => "{method} {path}")
 }
 
-test "a former editor can't tell what the team has done since" with scenarios {
-  set_time_limit(120s)
-
-  two_worlds.run(with_secret_routes, worlds => {
-    team = new_team()
-    ed_id = share(team.ann, team.path, "ed", "editor").text_at("id")
-    expect team.ann.delete("{team.path}/members/{ed_id}").status() == 204
-    _ = worlds.secretly(owner: team.ann, outsiders: [team.ed], () => {
-      send_from(team.ann, team.path, "tablet 0", 1, secret_work())
-    })
-
-    cite_secret(team.ed, team.path)
+test "the server for `two_worlds` has every route that the real one has" with scenarios {
+  var real = List<Text>()
+  with_server(() => real = served_routes())
+  expect real.has("GET /notebooks/:id/cells/:cell/results/:result")
+  with_secret_cell_server(() => {
+    expect served_routes().map(route => route.replace("/secret/", "/:cell/")).sorted()
+      == real.sorted()
   })
 }

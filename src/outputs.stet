@@ -6,20 +6,13 @@ import server/verbs { Verbs }
 import ./access
 import ./state { database }
 
-pub fn add_route(edit router: http.Router<Text>) {
+pub fn add_routes(edit router: http.Router<Text>) {
   router.read("GET /notebooks/:id/cells/:cell/results/:result", show)
 }
 
-pub data OutputView { output: Text }
-pub OutputView is Json
+data OutputView is Json { output: Text }
 
-pub fn show(
-  caller: SignedIn<Text>,
-  request: Request,
-  id: Str,
-  cell: Str,
-  result: Str,
-) -> OutputView {
+fn show(caller: SignedIn<Text>, request: Request, id: Str, cell: Str, result: Str) -> OutputView {
   database.read(request, state => {
     viewer = access.viewer_for(state, caller, id, :see)
     kept = error.found(viewer.cell(state, cell)).results

@@ -1,6 +1,5 @@
 // The routes that change cells: a tablet sends what its editor did offline, or an editor settles a
 // conflict or pins a result.
-import error
 import format
 import json { Json }
 import server/http { Request, Response, SignedIn }
@@ -10,7 +9,7 @@ import ./access
 import ./cells { Cell }
 import ./changes { Change, Upload }
 import ./freshness
-import ./receipts { Receipt, Sequence }
+import ./receipts { Sequence }
 import ./saving { Sender }
 import ./state { database }
 import ./versions { VersionId, VersionIds }

@@ -94,38 +94,3 @@ class Notebook:
 
     def states(self):
         return [cell["result"]["state"] for cell in call("GET", self.path)["cells"]]
-
-    def expect_pin_holds_all(self, count):
-        """Pins the first cell's result, and runs it again. Ends with the same results shown as before."""
-        first = call("GET", self.path)["cells"][0]
-        run = {name: first["result"][name] for name in ["version", "inputs", "stamp", "output"]}
-        self.pin(first["id"], first["result"]["id"])
-        reply = self.sync([{"type": "result", "cell": first["id"], "run": {**run, "stamp": f"again {n}", "output": ""}}
-                           for n in range(1000)])
-        assert [upload["state"] for upload in reply["results"]] == ["superseded"] * 1000
-        assert self.states() == ["current"] * count
-        self.unpin(first["id"])
-        assert self.states() == ["current"] + ["stale"] * (count - 1)
-        self.sync([{"type": "result", "cell": first["id"], "run": run}])
-
-    def expect_pins_outlast_deletion(self):
-        """Pins every cell, deletes them all and brings them back. The first has been edited since it ran."""
-        for cell in call("GET", self.path)["cells"]:
-            self.pin(cell["id"], cell["result"]["id"])
-        cells = call("GET", self.path)["cells"]
-        self.sync([{"type": "delete", "cell": cell["id"], "base": [cell["versions"][0]["id"]]} for cell in cells])
-        assert self.states() == []
-        for at in range(0, len(cells), 5):
-            self.sync([{"type": "edit", "cell": cell["id"], "base": ["deleted"], "source": cell["versions"][0]["source"]}
-                       for cell in cells[at:at + 5]])
-        assert call("GET", self.path)["cells"] == cells
-        pins = [{name: cell["result"][name] for name in ["id", "inputs"]} for cell in cells[1:]]
-        assert [entry.get("pin") for entry in call("GET", self.path + "/rerun")["rerun"]] == [None] + pins
-
-    def expect_all_depend_on_first(self, count):
-        assert self.states() == ["current"] * count
-        entries = self.since(self.edit(0, "#"))["cells"]
-        assert self.states() == ["stale"] * count
-        assert [entry["result"]["state"] for entry in entries] == ["stale"] * count
-        assert self.since(0)["cells"] == call("GET", self.path)["cells"]
-        assert len(call("GET", self.path + "/rerun")["rerun"]) == count

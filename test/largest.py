@@ -3,6 +3,44 @@
 from client import Notebook, call, digest, sign_in, start
 
 
+def expect_pin_holds_all(notebook, count):
+    """Pins the first cell's result, and runs it again. Ends with the same results shown as before."""
+    first = call("GET", notebook.path)["cells"][0]
+    run = {name: first["result"][name] for name in ["version", "inputs", "stamp", "output"]}
+    notebook.pin(first["id"], first["result"]["id"])
+    reply = notebook.sync([{"type": "result", "cell": first["id"], "run": {**run, "stamp": f"again {n}", "output": ""}}
+                           for n in range(1000)])
+    assert [upload["state"] for upload in reply["results"]] == ["superseded"] * 1000
+    assert notebook.states() == ["current"] * count
+    notebook.unpin(first["id"])
+    assert notebook.states() == ["current"] + ["stale"] * (count - 1)
+    notebook.sync([{"type": "result", "cell": first["id"], "run": run}])
+
+
+def expect_pins_outlast_deletion(notebook):
+    """Pins every cell, deletes them all and brings them back. The first has been edited since it ran."""
+    for cell in call("GET", notebook.path)["cells"]:
+        notebook.pin(cell["id"], cell["result"]["id"])
+    cells = call("GET", notebook.path)["cells"]
+    notebook.sync([{"type": "delete", "cell": cell["id"], "base": [cell["versions"][0]["id"]]} for cell in cells])
+    assert notebook.states() == []
+    for at in range(0, len(cells), 5):
+        notebook.sync([{"type": "edit", "cell": cell["id"], "base": ["deleted"], "source": cell["versions"][0]["source"]}
+                       for cell in cells[at:at + 5]])
+    assert call("GET", notebook.path)["cells"] == cells
+    pins = [{name: cell["result"][name] for name in ["id", "inputs"]} for cell in cells[1:]]
+    assert [entry.get("pin") for entry in call("GET", notebook.path + "/rerun")["rerun"]] == [None] + pins
+
+
+def expect_all_depend_on_first(notebook, count):
+    assert notebook.states() == ["current"] * count
+    entries = notebook.since(notebook.edit(0, "#"))["cells"]
+    assert notebook.states() == ["stale"] * count
+    assert [entry["result"]["state"] for entry in entries] == ["stale"] * count
+    assert notebook.since(0)["cells"] == call("GET", notebook.path)["cells"]
+    assert len(call("GET", notebook.path + "/rerun")["rerun"]) == count
+
+
 def longest_chain():
     notebook = Notebook()
     ids = [f"{at:064}" for at in range(10_000)]
@@ -11,8 +49,8 @@ def longest_chain():
         notebook.sync(changes[at:at + 1000])
     notebook.sync(notebook.add_and_run("extra", [], []), "too_many_cells")
     notebook.sync([{"type": "move", "cell": ids[-1], "after": after} for after in [None, ids[-2]] * 500])
-    notebook.expect_pin_holds_all(10_000)
-    notebook.expect_all_depend_on_first(10_000)
+    expect_pin_holds_all(notebook, 10_000)
+    expect_all_depend_on_first(notebook, 10_000)
 
     notebook.edit(0, "")
     assert len(notebook.since(notebook.edit(-1, "#"))["cells"]) == 1
@@ -36,9 +74,9 @@ def most_names():
         changes += notebook.add_and_run(f"c{at}", names, names)
     notebook.sync(changes)
     notebook.sync(notebook.add_and_run("extra", names, names), "notebook_full")
-    notebook.expect_pin_holds_all(43)
-    notebook.expect_all_depend_on_first(43)
-    notebook.expect_pins_outlast_deletion()
+    expect_pin_holds_all(notebook, 43)
+    expect_all_depend_on_first(notebook, 43)
+    expect_pins_outlast_deletion(notebook)
 
 
 def most_sources():
@@ -59,12 +97,12 @@ def most_text():
     for at in range(12):
         notebook.sync(notebook.add_and_run(f"c{at}", ["x"] if at else [], ["x"], code, output))
     notebook.sync(notebook.add_and_run("extra", [], [], code, output), "notebook_full")
-    notebook.expect_pin_holds_all(12)
-    notebook.expect_all_depend_on_first(12)
+    expect_pin_holds_all(notebook, 12)
+    expect_all_depend_on_first(notebook, 12)
     deferred = notebook.since(0, "&max_output=0")["cells"][-1]["result"]
     assert deferred["output_bytes"] == 1 << 20
     assert call("GET", f"{notebook.path}/cells/c11/results/{deferred['id']}") == {"output": output}
-    notebook.expect_pins_outlast_deletion()
+    expect_pins_outlast_deletion(notebook)
 
 
 def most_spare_results():

@@ -1,42 +1,116 @@
 # Offline Code Notebook
 
-An HTTP service that merges edits to a shared programming notebook, and decides which uploaded
-results still match the code and inputs that produced them. It never runs any code. Editors work
-offline, sync later and get an ordered list of cells to rerun. Readers see which results are stale.
+This is an HTTP service for a team that shares a programming notebook, which is an ordered list of
+code cells with saved results. An editor can change and run cells on a tablet with no connection, and
+sync later. The service merges everyone's edits, and works out which results still match the code and
+inputs that produced them. Readers see which results are stale, and editors get a list of the cells to
+rerun, in order.
 
-## Run it
+The service never runs any code. Each cell declares the names that it reads and defines, and each name
+comes from the nearest earlier cell that defines it.
+
+## Try it
 
     stet build    # writes tmp/main
     tmp/main      # serves http://127.0.0.1:8080, and keeps its data in data/
 
-HOST, PORT and DATA change those. In another shell, make a notebook with two cells, and upload the
-first one's result:
+In another shell, sign up and make a notebook. These commands need curl, python3 and sha256sum.
 
 ```sh
 url=http://127.0.0.1:8080
 field() { python3 -c "import json, sys; print(json.load(sys.stdin)['$1'])"; }
+digest() { printf "$1" | sha256sum | cut -c1-64; }
+api() { route=$1; shift; curl -s -H "Authorization: Bearer $token" "$url$route" "$@"; echo; }
+
 token=$(curl -s $url/join --json '{"name": "ann", "password": "a long password"}' | field token)
-api() { path=$1; shift; curl -s -H "Authorization: Bearer $token" "$url$path" "$@"; echo; }
-
 id=$(api /notebooks --json '{"title": "Sales"}' | field id)
-version=$(printf '\nx\nx = 1' | sha256sum | cut -c1-64)
-api /notebooks/$id/sync --json '{"device": "tablet", "sequence": 1, "changes": [
-  {"type": "add", "cell": "load", "source": {"code": "x = 1", "reads": [], "defines": ["x"]}},
-  {"type": "add", "cell": "show", "after": "load", "source": {"code": "print(x)", "reads": ["x"], "defines": []}},
-  {"type": "result", "cell": "load", "run": {"version": "'$version'", "inputs": {}, "stamp": "1", "output": ""}}]}'
-
-api /notebooks/$id          # "load" has a current result
-api /notebooks/$id/rerun    # "show" is left to run
-api "/notebooks/$id/changes?since=1"    # nothing has changed since that batch
 ```
 
-Every notebook is kept in memory. Once three quarters of the machine's, or of STET_MEMORY, is in use,
-a write that adds data gets 507.
+Add a cell `load` that defines `x`, and a cell `show` that reads it, and upload a result for each. The
+ids of versions and results are hashes, which a tablet works out for itself.
 
-This build opens the data of earlier ones, but they can't open its data, so back up before you upgrade.
+```sh
+load_version=$(digest '\nx\nx = 1')
+show_version=$(digest 'x\n\nprint(x)')
+load_result=$(digest "load\n$load_version\n\n1\n")
+api /notebooks/$id/sync --json '{"device": "tablet", "sequence": 1, "changes": [
+  {"type": "add", "cell": "load", "source": {"code": "x = 1", "reads": [], "defines": ["x"]}},
+  {"type": "add", "cell": "show", "after": "load",
+   "source": {"code": "print(x)", "reads": ["x"], "defines": []}},
+  {"type": "result", "cell": "load",
+   "run": {"version": "'$load_version'", "inputs": {}, "stamp": "1", "output": ""}},
+  {"type": "result", "cell": "show",
+   "run": {"version": "'$show_version'", "inputs": {"x": "'$load_result'"}, "stamp": "1", "output": "1"}}]}'
+```
+
+Both results are current. The replies on this page have line breaks added, and their ids cut short.
+
+```json
+{"is_repeat": false, "conflicts": [], "results": [
+  {"cell": "load", "id": "cccbb7…", "state": "current"},
+  {"cell": "show", "id": "26a177…", "state": "current"}]}
+```
+
+Now edit `load`, and read the notebook.
+
+```sh
+api /notebooks/$id/sync --json '{"device": "tablet", "sequence": 2, "changes": [
+  {"type": "edit", "cell": "load", "base": ["'$load_version'"],
+   "source": {"code": "x = 2", "reads": [], "defines": ["x"]}}]}'
+api /notebooks/$id
+```
+
+Both results have gone stale. One ran the old code, and the other read from it.
+
+```json
+{"is_repeat": false, "conflicts": [], "results": []}
+{"id": "…", "title": "Sales", "role": "owner", "revision": 2, "cells": [
+  {"id": "load",
+   "versions": [{"id": "40a04a…", "author": "ann",
+                 "source": {"code": "x = 2", "reads": [], "defines": ["x"]}}],
+   "sources": {},
+   "result": {"id": "cccbb7…", "state": "stale", "reason": "code_changed",
+              "version": "0756e9…", "inputs": {}, "stamp": "1", "output": "", "author": "ann"}},
+  {"id": "show",
+   "versions": [{"id": "a435aa…", "author": "ann",
+                 "source": {"code": "print(x)", "reads": ["x"], "defines": []}}],
+   "sources": {"x": "load"},
+   "result": {"id": "26a177…", "state": "stale", "reason": "input_stale", "name": "x",
+              "version": "a435aa…", "inputs": {"x": "cccbb7…"}, "stamp": "1", "output": "1",
+              "author": "ann"}}]}
+```
+
+So both cells are on the rerun list, in the order to run them.
+
+```sh
+api /notebooks/$id/rerun
+```
+
+```json
+{"rerun": [
+  {"cell": "load", "version": "40a04a…", "sources": {}},
+  {"cell": "show", "version": "a435aa…", "sources": {"x": "load"}}], "blocked": []}
+```
+
+## Running a server
+
+The variables HOST, PORT and DATA set the server's address and its data folder.
 
 **The service is meant for a network whose users are trusted.** Anyone who can reach the server can
 sign up, and one account may store 1.6 GB, which can fill a small server for everyone.
+
+Every notebook is kept in memory. Once three quarters of the machine's memory, or of STET_MEMORY, is in
+use, a write that adds data gets 507. A full or busy server can also answer 503, so a client should try
+again later.
+
+This build opens the data of earlier ones, but they may not open its data, so back up before you upgrade.
+
+Restoring a backup takes back all that has happened since, and the service can't tell that it has:
+
+- Revision numbers are used again, so have every tablet catch up from 0.
+- Batch numbers go back too. A tablet that synced after the backup gets 409 `out_of_sequence`, whose
+  message gives the number to use.
+- Changes to a team are undone, so someone who was removed after the backup is on the team again.
 
 ## Routes
 
@@ -45,7 +119,7 @@ sign up, and one account may store 1.6 GB, which can fill a small server for eve
 | `POST /join`, `POST /login` | anyone | Takes `name` and `password`, and returns a bearer `token` |
 | `POST /logout` | signed in | Ends the session |
 | `POST /notebooks` | signed in | Makes a notebook with this `title`, which the caller owns |
-| `GET /notebooks` | signed in | Lists the caller's notebooks. Pass `limit`, and a page's `next` as `from` |
+| `GET /notebooks` | signed in | Lists the caller's notebooks, 50 at a time or a `limit` of up to 200. Pass a page's `next` as `from` |
 | `GET /notebooks/:id` | reader | The `revision`, and the `cells` in order, each with its `versions`, its `result`, and in `sources` the cell that each name comes from |
 | `GET /notebooks/:id/changes` | reader | What changed after the revision `since`. Pass `max_output` to leave big outputs for later |
 | `GET /notebooks/:id/cells/:cell/results/:result` | reader | The `output` of any result that the cell still keeps, shown or not |
@@ -63,6 +137,9 @@ sign up, and one account may store 1.6 GB, which can fill a small server for eve
 The owner is also an editor, and an editor is also a reader. Anyone else gets 404. A refusal is
 `{"error": CODE, "message": …}`.
 
+A session ends 30 days after its login. An account has up to 20 sessions, and a further login ends one
+of them. A tablet whose session has ended gets 401, logs in again and then syncs as usual.
+
 **A new account's name can't have an `@`,** since the service can't tell whose address that is. Joining
 under one gets 400 `bad_name`. An older account that's named by an address still logs in and has its
 notebooks, but can't be added to a team.
@@ -71,8 +148,9 @@ notebooks, but can't be added to a team.
 
 A batch is `{"device", "sequence", "changes"}`. Each device numbers its batches for a notebook
 from 1. If no reply comes, send the same batch again, however much later: it is saved once. Any other
-number than the next gets 409 `out_of_sequence`. A refused batch saves nothing, and doesn't use up
-its number. After a sync, catch up to see the team's changes.
+number than the next gets 409 `out_of_sequence`, and a batch that names a cell that never existed gets
+422 `unknown_cell`. A refused batch saves nothing, and doesn't use up its number. After a sync, catch up
+to see the team's changes.
 
 A retry must keep each list in the same order: `changes`, `base`, `reads` and `defines`. Otherwise
 it's another batch, and gets that 409. The members of a JSON object may come in any order.
@@ -89,13 +167,15 @@ it's another batch, and gets that 409. The members of a JSON object may come in 
 - A `source` is `{"code", "reads", "defines"}`.
 - A `run` is `{"version", "inputs", "stamp", "output"}`. `version` is the id of the version that ran.
   `inputs` maps each name that it read to the id of the result that defined it. `stamp` is a digest
-  of the values that the run defined, or a random word if you can't make one.
+  of the values that the run defined, or a random word if you can't make one. The service can't see
+  values, so a rerun with another stamp or another output makes the results below it stale.
 
 An edit or a deletion replaces the versions in its `base` that the batch has seen, or brought into
 the cell itself. Any other stays, with its author and its place, and competes with it, until an editor
 chooses one or makes an edit based on them all. A competing deletion is shown as a version whose id
 is `deleted` and whose source is null. The reply lists such cells in `conflicts`, and has the id and
-state of each upload in `results`.
+state of each upload in `results`. A choice whose `keep` is no longer one of the cell's versions gets
+409 `version_gone`.
 
 A batch has *seen* a version only if one of its changes lists it in `base`, and no earlier change in
 the batch wrote the same version of that cell. It then stays seen for the rest of the batch. So if you
@@ -144,18 +224,19 @@ they go in, the limits on size, and the finer rules.
 ## Pins
 
 Pin the run that the team has agreed on, such as a random sample, and running its cell again makes
-nothing stale. To go on from the example above:
+nothing stale. These commands pin a result from the example above, and take the pin off again.
 
 ```sh
-result=$(printf 'load\n%s\n\n1\n' $version | sha256sum | cut -c1-64)
-api /notebooks/$id/cells/load/pin --json '{"result": "'$result'"}'
-api /notebooks/$id                            # that result has "pinned": true
+api /notebooks/$id/cells/load/pin --json '{"result": "'$load_result'"}'
 api /notebooks/$id/cells/load/pin -X DELETE
 ```
 
-Both get 204. You can pin any result that the cell keeps, even a superseded one, and any other gets
-409 `result_gone`. An unknown cell gets 404. A cell has one pin at most, so a new one replaces it.
+Both get 204. You can pin any result that the cell keeps, even a stale or superseded one, and any other
+gets 409 `result_gone`. An unknown cell gets 404. A cell has one pin at most, so a new one replaces it.
 Pinning doesn't change a result's author, or which upload is the latest.
+
+**A pin doesn't hold the cells above it.** If one that it read from is run again with another stamp, the
+pinned result goes stale. So pin those cells too, if their stamps are random.
 
 Neither request drops a result, so you can put a mistake right by pinning again. A result that has lost
 its pin may go at the next batch or choice that changes its cell, other than by a move, or when a write
@@ -228,106 +309,49 @@ never named the cell, or a later one changed it back. Every earlier revision wor
 A `since` beyond the notebook's revision gets 409 `unknown_revision`. A missing `since` gets 400, as
 does a `since` or `max_output` that isn't a whole number from 0 up.
 
-Restoring the server from a backup takes its revisions back, and their numbers are then used again. So
-after a restore, have every tablet start again from 0.
+## What's proved, and what's only tested
 
-## What's proved, and what's tested
+`stet prove --thorough` checks the proofs, and `stet test --thorough --scripts` runs the tests. NOTES.md
+gives the rules in full. These are proved for every notebook:
 
-These are proved for every notebook. The numbers are those of the rules in NOTES.md.
+- **Results.** A result is shown as current only if its code, and all that's upstream of it, match what
+  was run. Names come from the nearest earlier cell, and moves that change no name's source make nothing
+  stale.
+- **Edits.** A batch removes none of the notebook's versions that it hasn't seen, except that an `add`
+  can start a deleted cell again. The versions that it ends on are kept. A choice drops only the
+  versions that it lists.
+- **Reruns.** The list has exactly the cells that aren't current and can run, and following it once
+  makes them current.
+- **Retries.** A batch is stored whole and once. A repeat or a refusal changes nothing.
+- **Room.** Dropping spare results changes nothing that's shown, and a notebook only counts as full
+  once they have all gone.
+- **Pins.** Running a pinned cell again with the same code and inputs makes nothing stale. If a notebook
+  fits in 16 MiB with all that a write adds, it loses no pinned result, and pinning changes only the pin.
+- **Catching up.** A tablet that catches up has exactly what the whole notebook shows, and is sent no
+  part that has stayed the same.
+- **Access.** Only the team can read a notebook, only its editors can change its cells, and only its
+  owner can share or delete it.
 
-1. A cell has a current result exactly when one of its results *matches*: it ran the cell's only
-   version, read each name from the current result of that name's source, and read nothing else. So
-   every cell upstream of a current result has a current result too, of the code that it has now.
-   A reader is shown each cell that isn't deleted, in order, with all of its versions. The result shown
-   is the current one, or else the pinned one, or else the latest, and is marked `pinned` exactly when
-   it's pinned. It has the version, inputs and output that were uploaded.
-2. Each name resolves to the nearest earlier cell that defines it. A moved or added cell lands just
-   after the one that the change names, or at the top, and the other cells keep their order. But an
-   `add` moves nothing if its id is in use, or if it leaves an unseen deletion to compete.
-3. A batch of moves that ends with each name's source as it was leaves the same results current.
-4. Once a batch is stored, the notebook has every cell that it had, and every version that the batch
-   hadn't seen, with its author. The one exception is that an `add` can start a deleted cell again
-   without having seen the deletion, unless the batch had itself deleted that cell. The notebook has
-   each version that the batch made, unless a later change in the batch was based on it.
-   An edit or a deletion replaces each version in its `base` that the batch has seen or brought in. So
-   does a choice made offline, if the chosen version is still there. An `add` withdraws a deletion that
-   the batch brought in. The `choice` route drops just the versions that it lists, apart from the one
-   it keeps.
-5. The rerun list has exactly the cells that aren't current and can run, each after those that it
-   reads from. An entry has a `pin` exactly when its cell's pinned result ran its version. If a tablet
-   follows the steps above, each new result is current, as is each pin that it skipped a cell for, and
-   each result that was before. Every other cell that's neither current nor deleted is counted as blocked.
-6. A batch is stored whole, with each change applied once and in its turn, and only if it has its
-   device's next number, which it then uses up. If a device's latest batch comes again, it's
-   acknowledged and changes nothing. A refused batch changes nothing either. No route takes a device's
-   number back while its notebook exists. An upload that's spare may be dropped at once, as in 9.
-7. A notebook's title and cells are only read for someone on its team. Only its editors change its
-   cells, and only its owner deletes it or changes its team, apart from someone leaving. Storing a
-   batch, a choice or a pin changes no other notebook's cells.
-8. Once its sender has been let in as an editor, a device's next batch is refused only if it names an
-   unknown cell or passes a quota. A notebook is only too large if it's over 16 MiB with no spare
-   result left.
-9. Dropping results, to make room or at any other write, changes no code, nor which result a cell
-   shows, nor whether that result is current or pinned. Each competing version keeps its latest result.
-10. Each stored batch, choice, pin or unpinning adds one revision, and records exactly which parts now
-    look different to a reader. A copy from any earlier revision, with the changes applied and the
-    deferred outputs filled in, has exactly the order and cells that the whole notebook shows.
-11. Catching up sends no order or part that has been the same at every revision from `since` on. It
-    sends no output or size for a result that the cell has shown all that time.
-12. A pinned result that matches is current. While it matches, uploading another run with its code and
-    inputs changes no cell's current result, and leaves it pinned. This doesn't cover a new run of a
-    cell that it reads from, which can make it stale.
-13. Pinning and unpinning change no cell's code or place. If one is refused, nothing changes.
-14. A batch loses no pin or pinned result, even a deleted cell's, unless the notebook is over 16 MiB once
-    the batch is merged. In a notebook within that size, nor does a choice, and pinning or unpinning
-    changes nothing in its cells but that one pin.
+The proofs stop short in these places:
 
-A batch also writes a cell to the store only if it has a change to that cell other than a move, or
-to make room.
+- They begin once a request has been read, and end at the store's tables and a reply's values. They
+  trust the library's sign-in and store, SHA-256, and a tablet's word for what it saw and ran.
+- Where a cell lands, what an offline choice replaces and running a pinned cell again are proved for one
+  change at a time. Following the rerun list is proved given that each new run is its cell's latest, and
+  that nothing else has changed. For all four, the outcome of a whole batch is only tested.
+- They need a stored notebook to list each cell once. Every route is proved to keep that true, but
+  nothing checks it of older data. That a notebook's record of revisions is first stored as the proofs
+  expect is only tested.
 
-Where those proofs stop:
+The limits on a team's size, a member's notebooks and an editor's devices are checked at every save.
+The rest is only tested:
 
-- They compare versions, results and batches by their hashes, so they rely on SHA-256, and on the
-  client's word for what it ran. Working out the hashes is only tested.
-- "Seen" is judged within one batch, as Syncing explains. Nothing shows that an editor really saw a
-  version that their batch lists before writing it.
-- Where a cell lands (2), what an offline choice replaces (4) and running a pinned cell again (12) are
-  proved of one change at a time. Following the rerun list (5) is proved given that each new run is its
-  cell's latest result, and that nothing else has changed since the list was made. For all four, the
-  outcome of a whole batch is only tested.
-- They start from a request that has been read and is within its limits, and end at the store's tables
-  and a reply's values. They trust the library's sign-in and store. A server that's short of memory,
-  disk or time can still refuse a good batch.
-- Those about stored cells and moves need a notebook's order to list each of its cells once. That's
-  proved of a new server, and to stay true under every route. Nothing checks it of older data.
-- Catching up is proved in three steps: a new or older notebook's record starts right, each write
-  keeps it right, and a right record gives a right reply. That the store starts a notebook with
-  that record is only tested, and so is fetching a deferred output.
-
-The limits on a team's size, a member's notebooks and an editor's devices aren't proved, but are
-checked at each save. The rules on who may change what are both proved and checked.
-
-These are only tested:
-
-- The JSON, and the few lines of each route that pass a request to the proved code. So are the
-  authors, stamps, `sources`, `blocked` and reasons in replies, and the `conflicts` and `results` in a
-  sync's.
-- Someone whose role allows a request is let in. The proofs in 7 only keep others out.
-- Which spare results a cell keeps while there's room, the order that they go in, and that dropping
-  them stops as soon as the notebook fits.
-- A pin outlasts restarts, and goes with its result. When a write needs room, a waiting pin's result is
-  the last spare to go.
-- Anyone who can sign up can be added to a team, and the order of a run's inputs changes no reply.
-- The order of a cell's versions after a sync, and that code which two editors end on is listed once.
-- Merging, staleness and the rerun list agree with a plain model, as two tablets edit, pin and sync
-  at random. Following the list by its JSON alone leaves nothing to rerun, and blocks nothing new.
-- Catching up from every revision agrees with a plain model that keeps the whole history, including
-  the order of a reply's entries. What's stored for it is one small row for each notebook and cell.
-- A batch is saved whole, only once and with its revision, through simultaneous syncs, crashes and
-  disk faults. A pin is saved with its revision through those too.
-- test/upgrade.py opens a store that was written before there were revisions, catches up on it and
-  pins a result. test/upgrade_names.py opens one with an `@` in an account's name, and unsorted inputs.
-- Each route keeps teams and roles apart. No reply tells a stranger that a notebook exists, or a
-  former editor what has been done since, even if they guess its ids. Timing isn't compared.
-- test/largest.py runs the built server on the largest notebooks, where each request takes about half
-  a second or less.
+- Tests cover the JSON, the hashes, accounts and sessions, fetching an output, and the authors, stamps,
+  sources, reasons, conflicts and blocked cells in replies. They check that those whose role allows a
+  request are let in, and that no reply tells an outsider anything. They don't compare timing.
+- Two tablets edit, pin and sync at random, and are compared with plain models. Those tests and others
+  cover the order of a cell's versions, which spare results are kept, and the order in which they go.
+- Simulated crashes, disk faults and simultaneous requests test that a batch or a pin is saved with its
+  revision, or not at all.
+- The scripts in test/ open stores that earlier builds wrote, and run the largest notebooks, where each
+  request takes about half a second or less.

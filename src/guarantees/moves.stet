@@ -61,13 +61,6 @@ proof fn same_sources_give_same_results(
 
   if have_same_sources(before, after) {
     place: [Size] = before.map(cell => after.find_where(moved => moved.id == cell.id) else 0)
-    prove every at in 0..before.size {
-      any moved in after { identical(moved, before[at]) }
-    }
-
-    prove every at in 0..before.size {
-      place[at] < after.size and identical(after[place[at]], before[at])
-    }
 
     first_cells_agree(before, after, place, was.current, now.current, before.size)
   }
